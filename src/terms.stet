@@ -1,0 +1,24 @@
+// What the coach sells, and on what conditions.
+import json { Json }
+
+// Every time and duration is a multiple of this many minutes. So lessons that are packed as tightly
+// as they can be still begin at times that a student can book.
+pub const step = 5
+
+pub type Length = Int where 15 <= it <= 480 and it % step == 0
+pub type Pause = Int where 0 <= it <= 240 and it % step == 0
+pub type Cents = Int where 0 <= it <= 1_000_000_000
+
+pub data Product { minutes: Length, price_cents: Cents }
+
+type Products = List<Product>
+  where 1 <= it.size <= 24 and Set.of(it.map(product => product.minutes)).size == it.size,
+    "must have 1 to 24 lessons, each of a different length"
+
+pub data Terms {
+  lessons: Products,
+  break_minutes: Pause,  // The coach's rest between any two lessons.
+  trip_minutes: Pause,   // The time between home and the club, in either direction.
+}
+
+pub Terms is Json
