@@ -1,12 +1,6 @@
 // These tests break each rule in `State.rules` on purpose. The routes never do, so nothing else
 // would notice if a rule were weakened or removed.
-import ./terms { Product }
-
-const some_terms = Terms {
-  lessons: [Product { minutes: 60, price_cents: 5000 }],
-  break_minutes: 10,
-  trip_minutes: 30,
-}
+import ./samples { sample_terms }
 
 // Returns the name of the rule that this edit breaks, if any.
 fn broken_rule(before: State, user: Str, make_edit: fn(edit State)) -> Text? {
@@ -18,7 +12,7 @@ fn broken_rule(before: State, user: Str, make_edit: fn(edit State)) -> Text? {
 }
 
 test "only the coach sets the terms" {
-  expect broken_rule(State {}, "coach", state => state.terms = some_terms) is none
-  expect broken_rule(State {}, "ann", state => state.terms = some_terms)
+  expect broken_rule(State {}, "coach", state => state.terms = sample_terms) is none
+  expect broken_rule(State {}, "ann", state => state.terms = sample_terms)
     == "only the coach sets the terms"
 }
