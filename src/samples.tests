@@ -13,3 +13,19 @@ pub const sample_terms = Terms {
   break_minutes: 10,
   trip_minutes: 30,
 }
+
+// Generated tests draw small numbers, and scale them to whole steps.
+pub type Steps = Int where 0 <= it <= 8
+
+pub data DrawnTerms { shortest: Steps, longer_by: Steps, rest: Steps, trip: Steps }
+
+pub fn DrawnTerms.terms(self) -> Terms {
+  shortest = 15 + @shortest * 5
+  lengths: List<Length> = [shortest, shortest + 5 + @longer_by * 5, 110]
+  Terms {
+    ..sample_terms,
+    lessons: lengths.map(minutes => Product { minutes, price_cents: 100 }),
+    break_minutes: @rest * 5,
+    trip_minutes: @trip * 5,
+  }
+}
