@@ -1,4 +1,5 @@
 // Sample values for the tests that need no server. Their times count from one midnight.
+import ./day { Day, Lesson }
 import ./gaps { Place, Slot }
 import ./terms { Length, Product, Terms }
 
@@ -28,4 +29,10 @@ pub fn DrawnTerms.terms(self) -> Terms {
     break_minutes: @rest * 5,
     trip_minutes: @trip * 5,
   }
+}
+
+// A day from 9:00 to 17:00, whose lessons are named "0", "1" and so on.
+pub fn day_with(slots: [Slot], terms: Terms = sample_terms) -> Day {
+  lessons = List.filled_by(slots.size, i => Lesson { id: "{i}", slot: slots[i] })
+  Day.of(terms, at(9), at(17), lessons) else panic("the sample's lessons fit")
 }

@@ -1,0 +1,99 @@
+// One day of the coach's calendar. Only this module can change its lessons.
+import server/store
+import ./gaps { Gap, Slot, time_needed, turnaround }
+import ./minutes { Minute }
+import ./terms { Terms }
+
+// Every student's offers are worked out from these, so a lesson doesn't say whose it is.
+pub data Lesson { id: Text, slot: Slot }
+
+// A day has its own terms, since its lessons may not leave room for a break that's lengthened
+// later.
+pub type Day {
+  pub readonly terms: Terms,
+  pub readonly opens: Minute,
+  pub readonly closes: Minute,
+  pub readonly lessons: List<Lesson>,
+}
+  // allow(slow-guard): a day has room for only about 100 lessons.
+  claim is_workable(@terms, @opens, @closes, @lessons)
+
+pub Day is store.Row
+pub Day is Equal
+
+// The lessons are in order and within the hours, and every break and trip has its time.
+pub spec fn is_workable(terms: Terms, opens: Int, closes: Int, lessons: [Lesson]) -> Bool {
+  opens < closes
+    and (every lesson in lessons { is_within(opens, closes, lesson.slot) })
+    and every j in 0..lessons.size {
+      every i in 0..j { leaves_time(terms, lessons[i].slot, lessons[j].slot) }
+    }
+}
+
+pub spec fn is_within(opens: Int, closes: Int, slot: Slot) -> Bool {
+  opens <= slot.start and slot.start + slot.minutes <= closes
+}
+
+pub spec fn leaves_time(terms: Terms, earlier: Slot, later: Slot) -> Bool {
+  later.start - (earlier.start + earlier.minutes) >= time_needed(terms, earlier.place, later.place)
+}
+
+// Returns none if the lessons don't fit these hours and terms.
+pub fn Day.of(terms: Terms, opens: Minute, closes: Minute, lessons: [Lesson]) -> Day? {
+  claim (result is not none) == is_workable(terms, opens, closes, lessons)
+  claim if result is some(day) {
+    day.terms == terms and day.opens == opens and day.closes == closes and day.lessons == lessons
+  }
+
+  if opens >= closes { return none }
+  for at, lesson in lessons {
+    invariant is_workable(terms, opens, closes, lessons[..at])
+
+    if lesson.slot.start < opens or lesson.slot.end() > closes { return none }
+    if not lessons[..at].all(earlier => can_follow(terms, earlier.slot, lesson.slot)) {
+      return none
+    }
+  }
+
+  Day { terms, opens, closes, lessons }
+}
+
+pub fn can_follow(terms: Terms, earlier: Slot, later: Slot) -> Bool {
+  earlier.end() + turnaround(terms, earlier.place, later.place) <= later.start
+}
+
+// The gaps before, between and after the lessons, however short. Time before `from` isn't for sale.
+pub fn Day.gaps(self, from: Minute) -> List<Gap> {
+  List.filled_by(@lessons.size + 1, at => Gap {
+    from: max(from, @opens),
+    until: @closes,
+    previous: @lessons.get(at - 1)?.slot,
+    next: @lessons.get(at)?.slot,
+  })
+}
+
+// Returns false, and changes nothing, if there's no room for the lesson.
+pub fn Day.add(edit self, lesson: Lesson) -> Bool {
+  claim result == has_room(old self, lesson.slot)
+  claim if result {
+    @lessons.has(lesson) and @lessons.size == (old @lessons).size + 1
+  } else {
+    @lessons == old @lessons
+  }
+
+  claim every other in old @lessons { @lessons.has(other) }
+
+  slot = lesson.slot
+  if slot.start < @opens or slot.end() > @closes { return false }
+  at = @lessons.find_where(other => other.slot.start > slot.start) else @lessons.size
+  if at > 0 and not can_follow(@terms, @lessons[at - 1].slot, slot) { return false }
+  if at < @lessons.size and not can_follow(@terms, slot, @lessons[at].slot) { return false }
+  @lessons.insert(at, lesson)
+  true
+}
+
+pub spec fn has_room(day: Day, slot: Slot) -> Bool {
+  is_within(day.opens, day.closes, slot) and every other in day.lessons {
+    leaves_time(day.terms, other.slot, slot) or leaves_time(day.terms, slot, other.slot)
+  }
+}
