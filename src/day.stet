@@ -62,6 +62,12 @@ pub fn can_follow(terms: Terms, earlier: Slot, later: Slot) -> Bool {
   earlier.end() + turnaround(terms, earlier.place, later.place) <= later.start
 }
 
+// Whether a break and a trip fit between this day and a later one, under the terms of either.
+pub fn Day.ends_well_before(self, later: Day) -> Bool {
+  needed = max(turnaround(@terms, :home, :club), turnaround(later.terms, :home, :club))
+  @closes + needed <= later.opens
+}
+
 // The gaps before, between and after the lessons, however short. Time before `from` isn't for sale.
 pub fn Day.gaps(self, from: Minute) -> List<Gap> {
   List.filled_by(@lessons.size + 1, at => Gap {

@@ -17,6 +17,13 @@ pub fn turnaround(terms: Terms, from: Place, to: Place) -> Int {
 // The lessons on either side of some free time, if there are any, and the hours that are for sale.
 pub data Gap { from: Minute, until: Minute, previous: Slot? = none, next: Slot? = none }
 
+// The gap's own ends, which include any breaks and trips. It's empty once it has passed.
+pub fn Gap.start(self) -> Minute {
+  if @previous is some(previous) { max(@from, previous.end()) } else { @from }
+}
+
+pub fn Gap.end(self) -> Minute { @next?.start else @until }
+
 // The earliest start and the latest end of lessons in one place. If there's no room for any, `end`
 // may come before `start`.
 pub data Span { start: Int, end: Int }

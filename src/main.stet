@@ -4,18 +4,22 @@
 import cores
 import settings
 import system
+import tzdata
+import zone { Zone }
 import server/auth
 import server/config
 import server/http
 import server/members
 import server/saved_state
 import ./accounts
+import ./day_routes
 import ./state { coach_role, database }
 import ./terms_routes
 
 fn add_routes(edit router: http.Router<Text>) {
   accounts.add_routes(edit router)
   terms_routes.add_routes(edit router)
+  day_routes.add_routes(edit router)
   router.health("/healthz", () => true)
 }
 
@@ -27,11 +31,13 @@ fn main() {
   system.private_file_modes()  // so that this machine's other users can't read what it saves
   host = settings.host("HOST") else "127.0.0.1"
   port = settings.port("PORT") else 8080
+  local = settings.parsed("TIME_ZONE", name => tzdata.load(name), "a zone such as Europe/Berlin")
+    else Zone.new_utc()
   http_config = http.Config { max_body: 65_536, staff_role: coach_role }
 
   // Check the settings first, since opening the data may upgrade it, and that can't be undone.
   http_config.validate(host)
-  with saved_state.Store = database.open() {
+  with saved_state.Store = database.open(), settings.Given = settings.give(local) {
     members.add_admin_from_env("COACH_NAME", "COACH_PASSWORD", database, coach_role)
     cores.each(config.core_count(port), _ => {
       http.serve(

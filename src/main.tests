@@ -2,15 +2,15 @@
 import server/access_test { Customer }
 import server/request_search
 import server/scenarios
-import ./scenes { coach_with_terms, log_in, sign_up, with_server }
+import ./scenes { coach_with_day, log_in, sign_up, with_server }
 
 fn set_up_student(name: Str) -> Customer {
-  coach = coach_with_terms()
+  coach = coach_with_day()
   (student, spare) = (sign_up(name), log_in(name))
   Customer {
     people: [student],
     staff: [coach],
-    staff_only: ["PUT /terms"],
+    staff_only: ["PUT /terms", "GET PUT DELETE /days/:date"],
     leavers: [(spare, spare.new_request("POST", "/logout", ""))],
   }
 }

@@ -1,5 +1,20 @@
 // A day is planned in whole minutes of real time, so a change of the clocks can't shorten a lesson
 // or a break.
+import ./terms { step }
 
 // A time, in minutes since 1970. The range covers every Moment.
 pub type Minute = Int where -10_000_000_000 <= it <= 10_000_000_000
+
+// Rounds up, so that comparing the result with a deadline is exact.
+pub fn minute_of(time: Moment) -> Minute {
+  claim every deadline: Int { (result <= deadline) == (time.ms() <= deadline * 60_000) }
+
+  time.ms().ceil_div(60_000)
+}
+
+// Returns none unless the time is exactly on a step, such as 9:00 or 9:05.
+pub fn on_step(time: Moment) -> Minute? {
+  if time.ms() % (step * 60_000) == 0 { minute_of(time) } else { none }
+}
+
+pub fn moment_of(minute: Minute) -> Moment { Moment.from_ms(minute * 60_000) }

@@ -1,9 +1,16 @@
 // Helpers for the tests that run the real server on a simulated network, disk and clock.
+import json
+import time
 import server/scenarios { TestClient, anonymous, as_user }
 import ./main
 
+// It starts on 1 March 2027, just after 10:00 by the coach's clock.
 pub fn with_server(scene: fn()) {
-  settings: List<Text> = ["COACH_NAME=coach", "COACH_PASSWORD=coach password"]
+  settings: List<Text> = [
+    "COACH_NAME=coach",
+    "COACH_PASSWORD=coach password",
+    "TIME_ZONE=Europe/Berlin",
+  ]
   scenarios.run(main.main, settings: settings, scene)
 }
 
@@ -29,4 +36,26 @@ pub fn coach_with_terms() -> TestClient {
   coach = log_in("coach")
   expect coach.put("/terms", usual_terms).status() == 200
   coach
+}
+
+// Most scenes are about one day, two weeks after they start.
+pub const the_day = "/days/2027-03-15"
+
+// A time on that day, such as "09:30", as the API writes it.
+pub fn on_the_day(clock: Str) -> Text { "2027-03-15T{clock}:00+01:00" }
+
+pub fn hours(opens: Str, closes: Str) -> Text {
+  json.object().put("opens", opens).put("closes", closes).finish()
+}
+
+pub fn coach_with_day(opens: Str = "09:00", closes: Str = "17:00") -> TestClient {
+  coach = coach_with_terms()
+  expect coach.put(the_day, hours(opens, closes)).status() == 200
+  coach
+}
+
+// Moves the clock forward to an RFC 3339 time.
+pub fn skip_to(timestamp: Str) {
+  target = time.parse(timestamp) else panic("that's a timestamp")
+  scenarios.move_clock(target - Moment.from_ms(scenarios.checkpoint().at))
 }

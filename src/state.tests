@@ -1,6 +1,6 @@
 // These tests break each rule in `State.rules` on purpose. The routes never do, so nothing else
 // would notice if a rule were weakened or removed.
-import ./samples { sample_terms }
+import ./samples { at, sample_terms }
 
 // Returns the name of the rule that this edit breaks, if any.
 fn broken_rule(before: State, user: Str, make_edit: fn(edit State)) -> Text? {
@@ -15,4 +15,28 @@ test "only the coach sets the terms" {
   expect broken_rule(State {}, "coach", state => state.terms = sample_terms) is none
   expect broken_rule(State {}, "ann", state => state.terms = sample_terms)
     == "only the coach sets the terms"
+}
+
+fn date(day: Int) -> Date { Date.of(1970, 1, day) else panic("that's a date") }
+
+fn open(edit state: State, day: Int, opens: Int, closes: Int) {
+  state.days.put(date(day), Day.of(sample_terms, opens, closes, []) else panic("those are hours"))
+}
+
+test "only the coach opens, changes or closes a day" {
+  var before = State {}
+  open(edit before, 1, at(9), at(17))
+  rule = "only the coach sets a day's hours and terms"
+  expect broken_rule(before, "coach", state => open(edit state, 1, at(9), at(18))) is none
+  expect broken_rule(before, "ann", state => open(edit state, 1, at(9), at(18))) == rule
+  expect broken_rule(before, "ann", state => open(edit state, 2, at(33), at(41))) == rule
+  expect broken_rule(before, "ann", state => state.days.remove(date(1))) == rule
+}
+
+test "days can't crowd each other" {
+  var before = State {}
+  open(edit before, 1, at(9), at(23, 45))
+  expect broken_rule(before, "coach", state => open(edit state, 2, at(24, 25), at(30))) is none
+  expect broken_rule(before, "coach", state => open(edit state, 2, at(24, 20), at(30)))
+    == "there's time for a break and a trip between days"
 }

@@ -1,0 +1,39 @@
+// Changes to the coach's calendar.
+import error
+import time { Date }
+import ./day { Day }
+import ./minutes { Minute }
+import ./state { State }
+
+pub fn find_day(state: State, date: Date) -> Day {
+  state.days.get(date) else fail error.not_found("the coach isn't teaching that day")
+}
+
+// Opens a day under the current terms, or changes its hours and keeps its lessons.
+pub fn set_hours(edit state: State, date: Date, opens: Minute, closes: Minute, now: Minute) {
+  terms = state.terms else fail error.conflict("set the terms first", code: "no_terms")
+  error.check(opens < closes, "a day has to open before it closes", code: "bad_hours")
+  if closes < now {
+    fail error.conflict("those hours are over", code: "too_late")
+  }
+
+  lessons = state.days.get(date)?.lessons else []
+  day = Day.of(terms, opens, closes, lessons) else fail error.conflict(
+    "the booked lessons don't fit those hours and the current terms",
+    code: "has_lessons",
+  )
+
+  if not state.is_clear_of_other_days(date, day) {
+    fail error.conflict("leave time for a break and a trip between days", code: "too_close")
+  }
+
+  state.days.put(date, day)
+}
+
+pub fn close_day(edit state: State, date: Date) {
+  if not find_day(state, date).lessons.is_empty() {
+    fail error.conflict("cancel the day's lessons first", code: "has_lessons")
+  }
+
+  state.days.remove(date)
+}

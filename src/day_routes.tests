@@ -1,0 +1,71 @@
+import server/scenarios
+import ./scenes {
+  coach_with_day, coach_with_terms, hours, log_in, on_the_day, sign_up, skip_to, the_day,
+  with_server,
+}
+
+with scenarios
+
+test "the coach opens a day, sees what fits in it, and closes it" {
+  with_server(() => {
+    (coach, ann) = (coach_with_day(), sign_up("ann"))
+    expect ann.get("/days").text_at("days.0.opens") == on_the_day("09:00")
+    expect ann.get(the_day).status() == 403
+
+    day = coach.get(the_day)
+    expect day.int_at("teachable_minutes") == 420
+    expect day.json_at("gaps.0.fits")
+      == `[{"minutes":60,"home":7,"club":7},{"minutes":90,"home":4,"club":4}]`
+
+    expect coach.delete(the_day).status() == 204
+    expect coach.get(the_day).status() == 404
+    expect ann.get("/days").int_at("days.size") == 0
+  })
+}
+
+test "time that has passed isn't counted, and nor are past days listed" {
+  with_server(() => {
+    coach = coach_with_day()
+    skip_to(on_the_day("14:51"))
+    expect coach.get(the_day).int_at("gaps.0.fits.0.home") == 1
+    skip_to("2027-03-16T00:01:00+01:00")
+    expect coach.get(the_day).int_at("gaps.size") == 0
+    expect coach.get("/days").int_at("days.size") == 0
+  })
+}
+
+test "hours that make no sense are refused" {
+  with_server(() => {
+    expect log_in("coach").put(the_day, hours("09:00", "17:00")).text_at("error") == "no_terms"
+    coach = coach_with_terms()
+    for (date, opens, closes, code) in [
+      ("2027-03-15", "09:00", "09:00", "bad_hours"),
+      ("2027-03-15", "09:01", "17:00", "bad_hours"),
+      ("2027-03-15", "09:00", "17:00:01", "bad_hours"),
+      ("2027-03-28", "02:30", "17:00", "bad_hours"),
+      ("2027-02-28", "09:00", "17:00", "too_late"),
+    ] {
+      expect coach.put("/days/{date}", hours(opens, closes)).text_at("error") == code
+    }
+
+    expect coach.put("/days/9999-12-31", hours("00:00", "23:55")).status() == 200
+  })
+}
+
+test "a break and a trip have to fit around midnight" {
+  with_server(() => {
+    coach = coach_with_day("00:10", "23:45")
+    expect coach.put("/days/2027-03-14", hours("20:00", "23:35")).text_at("error") == "too_close"
+    expect coach.put("/days/2027-03-14", hours("20:00", "23:30")).status() == 200
+    expect coach.put("/days/2027-03-16", hours("00:20", "03:00")).text_at("error") == "too_close"
+    expect coach.put("/days/2027-03-16", hours("00:25", "03:00")).status() == 200
+  })
+}
+
+test "the hour that the clocks skip can't be taught" {
+  with_server(() => {
+    coach = coach_with_terms()
+    expect coach.put("/days/2027-03-28", hours("01:00", "04:00")).status() == 200
+    expect coach.get("/days/2027-03-28").int_at("teachable_minutes") == 90
+  })
+}

@@ -1,0 +1,24 @@
+// Dates and times as the coach's clock shows them.
+import error
+import settings
+import time { Date, TimeOfDay }
+import zone { LocalTime, Zone }
+import ./minutes { Minute, moment_of, on_step }
+
+// The zone that main read from TIME_ZONE.
+pub fn coach_zone() -> Frozen<Zone> { settings.Given<Zone>.get() }
+
+// Where the clocks go back and show a time twice, this is the first.
+pub fn minute_at(local: Zone, date: Date, clock: TimeOfDay) -> Minute {
+  moment = match local.to_moment(LocalTime { date, time: clock }) {
+    :unique(moment) | :ambiguous(moment, _) => moment
+    :skipped(_, _) => fail error.bad_request("the clocks skip that time", code: "bad_hours")
+  }
+
+  on_step(moment) else fail error.bad_request("use multiples of 5 minutes", code: "bad_hours")
+}
+
+// Formats a time as in 2027-03-15T09:00:00+01:00.
+pub fn timestamp(local: Zone, minute: Minute) -> Text {
+  local.format("%FT%T%:z", moment_of(minute))
+}
