@@ -4,9 +4,15 @@ import time { Date }
 import ./day { Day }
 import ./minutes { Minute }
 import ./state { State }
+import ./terms { Length, Product }
 
 pub fn find_day(state: State, date: Date) -> Day {
   state.days.get(date) else fail error.not_found("the coach isn't teaching that day")
+}
+
+pub fn find_product(day: Day, minutes: Length) -> Product {
+  day.terms.lessons.first_where(lesson => lesson.minutes == minutes)
+    else fail error.bad_request("there are no lessons of that length", code: "no_such_length")
 }
 
 // Opens a day under the current terms, or changes its hours and keeps its lessons.

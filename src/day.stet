@@ -2,7 +2,7 @@
 import server/store
 import ./gaps { Gap, Slot, time_needed, turnaround }
 import ./minutes { Minute }
-import ./terms { Terms }
+import ./terms { Terms, step }
 
 // Every student's offers are worked out from these, so a lesson doesn't say whose it is.
 pub data Lesson { id: Text, slot: Slot }
@@ -68,8 +68,10 @@ pub fn Day.ends_well_before(self, later: Day) -> Bool {
   @closes + needed <= later.opens
 }
 
-// The gaps before, between and after the lessons, however short. Time before `from` isn't for sale.
-pub fn Day.gaps(self, from: Minute) -> List<Gap> {
+// The gaps before, between and after the lessons, however short. They leave out the time that's too
+// near to book.
+pub fn Day.gaps_for_sale(self, now: Minute) -> List<Gap> {
+  from = (now + @terms.lead_hours * 60).round_up(step)
   List.filled_by(@lessons.size + 1, at => Gap {
     from: max(from, @opens),
     until: @closes,

@@ -31,7 +31,7 @@ test "new hours and terms have to leave room for the lessons" {
 }
 
 test "a day has a gap on each side of every lesson" {
-  gaps = day_with([slot(at(11)), slot(at(14), 90, :club)]).gaps(at(9, 30))
+  gaps = day_with([slot(at(11)), slot(at(14), 90, :club)]).gaps_for_sale(at(8, 30))
   expect gaps.map(gap => gap.count_fitting(sample_terms, 60, :home)) == [1, 1, 0]
   expect gaps.map(gap => gap.count_fitting(sample_terms, 60, :club)) == [0, 1, 1]
 }

@@ -10,7 +10,7 @@ import ./local_time { coach_zone, minute_at, timestamp }
 import ./minutes { Minute, minute_of }
 import ./state { database }
 import ./teachable { Packings }
-import ./terms { Terms, step }
+import ./terms { Terms }
 
 pub fn add_routes(edit router: http.Router<Text>) {
   router.read("GET /days", list)
@@ -85,7 +85,7 @@ fn show(_: Staff<Text>, request: Request, date: Date) -> DayView {
 // Leaves out the gaps that are empty or have passed.
 fn gap_views(local: Zone, day: Day, now: Minute) -> List<GapView> {
   packings = Packings(day.terms, day.closes - day.opens)
-  day.gaps(now.round_up(step)).filter(gap => gap.start() < gap.end()).map(gap => GapView {
+  day.gaps_for_sale(now).filter(gap => gap.start() < gap.end()).map(gap => GapView {
     from: timestamp(local, gap.start()),
     until: timestamp(local, gap.end()),
     teachable_minutes: packings.teachable(gap),

@@ -23,10 +23,10 @@ test "the coach opens a day, sees what fits in it, and closes it" {
   })
 }
 
-test "time that has passed isn't counted, and nor are past days listed" {
+test "time that's too near to book isn't counted, and nor are past days listed" {
   with_server(() => {
     coach = coach_with_day()
-    skip_to(on_the_day("14:51"))
+    skip_to(on_the_day("13:51"))
     expect coach.get(the_day).int_at("gaps.0.fits.0.home") == 1
     skip_to("2027-03-16T00:01:00+01:00")
     expect coach.get(the_day).int_at("gaps.size") == 0

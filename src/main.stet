@@ -13,6 +13,7 @@ import server/members
 import server/saved_state
 import ./accounts
 import ./day_routes
+import ./lesson_routes
 import ./state { coach_role, database }
 import ./terms_routes
 
@@ -20,6 +21,7 @@ fn add_routes(edit router: http.Router<Text>) {
   accounts.add_routes(edit router)
   terms_routes.add_routes(edit router)
   day_routes.add_routes(edit router)
+  lesson_routes.add_routes(edit router)
   router.health("/healthz", () => true)
 }
 

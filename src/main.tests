@@ -2,11 +2,12 @@
 import server/access_test { Customer }
 import server/request_search
 import server/scenarios
-import ./scenes { coach_with_day, log_in, sign_up, with_server }
+import ./scenes { coach_with_day, log_in, sign_up, the_day, with_server }
 
 fn set_up_student(name: Str) -> Customer {
   coach = coach_with_day()
   (student, spare) = (sign_up(name), log_in(name))
+  expect student.get("{the_day}/offers?minutes=60&place=home").status() == 200
   Customer {
     people: [student],
     staff: [coach],

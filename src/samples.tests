@@ -1,7 +1,7 @@
 // Sample values for the tests that need no server. Their times count from one midnight.
 import ./day { Day, Lesson }
 import ./gaps { Place, Slot }
-import ./terms { Length, Product, Terms }
+import ./terms { Length, Product, Release, Terms }
 
 pub fn at(hour: Int, minute: Int = 0) -> Int { hour * 60 + minute }
 
@@ -13,6 +13,11 @@ pub const sample_terms = Terms {
   lessons: [Product { minutes: 60, price_cents: 5000 }, Product { minutes: 90, price_cents: 6999 }],
   break_minutes: 10,
   trip_minutes: 30,
+  lead_hours: 1,
+  releases: [
+    Release { hours_before: 72, extra_waste_minutes: 30 },
+    Release { hours_before: 24, extra_waste_minutes: 1440 },
+  ],
 }
 
 // Generated tests draw small numbers, and scale them to whole steps.
@@ -35,4 +40,20 @@ pub fn DrawnTerms.terms(self) -> Terms {
 pub fn day_with(slots: [Slot], terms: Terms = sample_terms) -> Day {
   lessons = List.filled_by(slots.size, i => Lesson { id: "{i}", slot: slots[i] })
   Day.of(terms, at(9), at(17), lessons) else panic("the sample's lessons fit")
+}
+
+pub data DrawnLesson { after: Steps, kind: Steps, place: Place }
+
+// Lays the lessons out from 9:00, each some way after the last, for as long as they fit.
+pub fn drawn_day(terms: Terms, lessons: [DrawnLesson], closes: Int) -> Day {
+  var day = Day.of(terms, at(9), closes, []) else panic("it closes after 9:00"), start = at(9)
+  for i, drawn in lessons {
+    start += drawn.after * 10
+    minutes = terms.lessons[drawn.kind % terms.lessons.size].minutes
+    if day.add(Lesson { id: "{i}", slot: slot(start, minutes, drawn.place) }) {
+      start += minutes + terms.break_minutes
+    }
+  }
+
+  day
 }

@@ -27,7 +27,12 @@ pub const usual_terms = """
   \{
     "lessons": [\{"minutes": 60, "price_cents": 5000}, \{"minutes": 90, "price_cents": 6999}],
     "break_minutes": 10,
-    "trip_minutes": 30
+    "trip_minutes": 30,
+    "lead_hours": 1,
+    "releases": [
+      \{"hours_before": 72, "extra_waste_minutes": 30},
+      \{"hours_before": 24, "extra_waste_minutes": 1440}
+    ]
   }
   """
 

@@ -15,10 +15,21 @@ type Products = List<Product>
   where 1 <= it.size <= 24 and Set.of(it.map(product => product.minutes)).size == it.size,
     "must have 1 to 24 lessons, each of a different length"
 
+pub type Hours = Int where 0 <= it <= 10_000
+pub type Waste = Int where 0 <= it <= 1440
+
+// Once a day opens in less than this long, it offers starts that waste this much more than the
+// best.
+pub data Release { hours_before: Hours, extra_waste_minutes: Waste }
+
+type Releases = List<Release> where it.size <= 24
+
 pub data Terms {
   lessons: Products,
   break_minutes: Pause,  // The coach's rest between any two lessons.
   trip_minutes: Pause,   // The time between home and the club, in either direction.
+  lead_hours: Hours,     // How long before its start a lesson has to be booked.
+  releases: Releases,
 }
 
 pub Terms is Json
