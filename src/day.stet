@@ -80,6 +80,8 @@ pub fn Day.gaps_for_sale(self, now: Minute) -> List<Gap> {
   })
 }
 
+pub fn Day.lesson(self, id: Str) -> Lesson? { @lessons.first_where(lesson => lesson.id == id) }
+
 // Returns false, and changes nothing, if there's no room for the lesson.
 pub fn Day.add(edit self, lesson: Lesson) -> Bool {
   claim result == has_room(old self, lesson.slot)

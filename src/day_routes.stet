@@ -4,8 +4,10 @@ import time { Date, TimeOfDay }
 import zone { Zone }
 import server/http { Request, Response, SignedIn, Staff }
 import server/verbs { Verbs }
+import ./access
 import ./calendar
 import ./day { Day }
+import ./lesson_view { LessonView, lesson_view }
 import ./local_time { coach_zone, minute_at, timestamp }
 import ./minutes { Minute, minute_of }
 import ./state { database }
@@ -63,19 +65,27 @@ fn close(coach: Staff<Text>, request: Request, date: Date) -> Response {
   })
 }
 
-data DayView is Json { day: HoursView, teachable_minutes: Int, gaps: List<GapView> }
+data DayView is Json {
+  day: HoursView,
+  lessons: List<LessonView>,
+  teachable_minutes: Int,
+  gaps: List<GapView>,
+}
+
 data GapView is Json { from: Text, until: Text, teachable_minutes: Int, fits: List<FitView> }
 
 // How many lessons of this length fit, if they're all at home or all at the club.
 data FitView is Json { minutes: Int, home: Int, club: Int }
 
-fn show(_: Staff<Text>, request: Request, date: Date) -> DayView {
+fn show(coach: Staff<Text>, request: Request, date: Date) -> DayView {
   (local, now) = (coach_zone(), minute_of(Clock.now()))
   database.read(request, state => {
     day = calendar.find_day(state, date)
+    viewer = access.viewer_for(http.caller_of_staff(coach))
     gaps = gap_views(local, day, now)
     DayView {
       day: hours_view(local, date, day),
+      lessons: day.lessons.map(lesson => lesson_view(local, state, viewer, lesson.id)),
       teachable_minutes: gaps.sum(gap => gap.teachable_minutes),
       gaps,
     }

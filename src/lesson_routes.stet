@@ -1,18 +1,24 @@
 // Students choose and book their lessons.
 import json { Json }
 import time { Date }
-import server/http { Request, SignedIn }
+import server/http { Created, Reply, Request, Response, SignedIn }
 import server/verbs { Verbs }
+import ./access
+import ./booking
 import ./calendar
-import ./gaps { Place }
+import ./gaps { Place, Slot }
+import ./lesson_view { LessonView, lesson_view }
 import ./local_time { coach_zone, timestamp }
-import ./minutes { minute_of }
+import ./minutes { minute_of, on_step }
 import ./offers { offers }
 import ./state { database }
 import ./terms { Length }
 
 pub fn add_routes(edit router: http.Router<Text>) {
   router.read("GET /days/:date/offers", list_offers)
+  router.write("POST /days/:date/lessons", create)
+  router.read("GET /lessons", list)
+  router.read("GET /lessons/:id", show)
 }
 
 data LessonWanted is http.Query { minutes: Length, place: Place }
@@ -37,4 +43,38 @@ fn list_offers(
       }),
     }
   })
+}
+
+data NewLesson is Json { start: Moment, minutes: Length, place: Place }
+
+fn create(student: SignedIn<Text>, request: Request, date: Date, new: NewLesson) -> Response {
+  local = coach_zone()
+  start = on_step(new.start) else fail booking.not_offered()
+  slot = Slot { start, minutes: new.minutes, place: new.place }
+  database.write(request, student, (state, tx) => {
+    id = booking.book(edit state, edit tx, date, slot)
+    Created(lesson_view(local, state, access.writer_for(tx), id)).respond()
+  })
+}
+
+data LessonsWanted is http.Query { from: Date? = none, cursor: Text = "" }
+
+data LessonsPage { lessons: List<LessonView>, next: Text? }
+LessonsPage is Json { writes_null = true }
+
+// The caller's own lessons by date, from today unless they ask for another.
+fn list(student: SignedIn<Text>, request: Request, wanted: LessonsWanted) -> LessonsPage {
+  local = coach_zone()
+  from = wanted.from else local.to_local(Clock.now()).date
+  database.read(request, state => {
+    viewer = access.viewer_for(student)
+    own = state.bookings.all_by(it => it.student_and_date).under(viewer.id).from((viewer.id, from))
+    page = own.page(wanted.cursor, 100, (id, _) => lesson_view(local, state, viewer, id))
+    LessonsPage { lessons: page.items, next: page.next }
+  })
+}
+
+fn show(caller: SignedIn<Text>, request: Request, id: Str) -> LessonView {
+  local = coach_zone()
+  database.read(request, state => lesson_view(local, state, access.viewer_for(caller), id))
 }

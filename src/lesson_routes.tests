@@ -1,9 +1,10 @@
-import server/scenarios { Reply, TestClient }
-import ./scenes { coach_with_day, on_the_day, sign_up, skip_to, the_day, with_server }
+import tasks
+import server/scenarios { TestClient }
+import ./scenes { book, coach_with_day, hours, on_the_day, sign_up, skip_to, the_day, with_server }
 
 with scenarios
 
-fn hour_offers(student: TestClient) -> Reply {
+fn hour_offers(student: TestClient) -> scenarios.Reply {
   student.get("{the_day}/offers?minutes=60&place=home")
 }
 
@@ -33,5 +34,60 @@ test "offers need an open day, a length that's sold and a place" {
     expect ann.get("/days/2027-03-16/offers?minutes=60&place=home").status() == 404
     expect ann.get("{the_day}/offers?minutes=45&place=home").text_at("error") == "no_such_length"
     expect ann.get("{the_day}/offers?minutes=60&place=park").status() == 400
+  })
+}
+
+test "a student books an offered start, and only they and the coach see it" {
+  with_server(() => {
+    (coach, ann, bo) = (coach_with_day("09:00", "11:40"), sign_up("ann"), sign_up("bo"))
+    booked = book(ann, "09:00")
+    expect booked.status() == 201 and booked.int_at("price_cents") == 5000
+
+    path = "/lessons/{booked.text_at("id")}"
+    expect ann.get(path).body == booked.body and coach.get(path).body == booked.body
+    expect ann.get("/lessons").json_at("lessons.0") == booked.body
+    expect ann.get("/lessons?from=2027-03-16").int_at("lessons.size") == 0
+    expect bo.get(path).status() == 404 and bo.get("/lessons").int_at("lessons.size") == 0
+
+    day = coach.get(the_day)
+    expect day.text_at("lessons.0.student") == "ann"
+    expect day.text_at("gaps.0.from") == on_the_day("10:00")
+    expect day.json_at("gaps.0.fits.1") == `{"minutes":90,"home":1,"club":0}`
+  })
+}
+
+test "a start that isn't on offer can't be booked" {
+  with_server(() => {
+    _ = coach_with_day("09:00", "11:40")
+    ann = sign_up("ann")
+    for clock in ["08:00", "09:01", "09:30", "10:45"] {
+      expect book(ann, clock).text_at("error") == "not_offered"
+    }
+
+    skip_to(on_the_day("08:01"))
+    expect book(ann, "09:00").text_at("error") == "not_offered"
+    expect book(ann, "09:30").status() == 201
+  })
+}
+
+test "a day can't be closed or shortened under its lessons" {
+  with_server(() => {
+    coach = coach_with_day("09:00", "11:40")
+    expect book(sign_up("ann"), "09:00").status() == 201
+    expect coach.delete(the_day).text_at("error") == "has_lessons"
+    expect coach.put(the_day, hours("09:05", "17:00")).text_at("error") == "has_lessons"
+    expect coach.put(the_day, hours("08:00", "10:00")).status() == 200
+    expect coach.get(the_day).int_at("lessons.size") == 1
+  })
+}
+
+test "of three students who want the same start at once, one gets it" {
+  with_server(() => {
+    coach = coach_with_day("09:00", "11:40")
+    students = [sign_up("ann"), sign_up("bo"), sign_up("cy")]
+    statuses =
+      simulate(only: [], () => tasks.map_index(3, i => book(students[i], "09:00").status()))
+    expect statuses.sorted() == [201, 409, 409]
+    expect coach.get(the_day).int_at("lessons.size") == 1
   })
 }

@@ -10,12 +10,17 @@ import server/auth
 import server/config
 import server/http
 import server/members
+import server/private_rows
 import server/saved_state
+import ./access
 import ./accounts
 import ./day_routes
 import ./lesson_routes
 import ./state { coach_role, database }
 import ./terms_routes
+
+// A booking can be read only by the function that checks who is asking.
+claim never uses private_rows.read_as except [access.read_booking]
 
 fn add_routes(edit router: http.Router<Text>) {
   accounts.add_routes(edit router)
@@ -35,7 +40,11 @@ fn main() {
   port = settings.port("PORT") else 8080
   local = settings.parsed("TIME_ZONE", name => tzdata.load(name), "a zone such as Europe/Berlin")
     else Zone.new_utc()
-  http_config = http.Config { max_body: 65_536, staff_role: coach_role }
+  http_config = http.Config {
+    max_body: 65_536,
+    staff_role: coach_role,
+    logged_params: ["date", "id"],
+  }
 
   // Check the settings first, since opening the data may upgrade it, and that can't be undone.
   http_config.validate(host)

@@ -1,7 +1,7 @@
 // Helpers for the tests that run the real server on a simulated network, disk and clock.
 import json
 import time
-import server/scenarios { TestClient, anonymous, as_user }
+import server/scenarios { Reply, TestClient, anonymous, as_user }
 import ./main
 
 // It starts on 1 March 2027, just after 10:00 by the coach's clock.
@@ -63,4 +63,10 @@ pub fn coach_with_day(opens: Str = "09:00", closes: Str = "17:00") -> TestClient
 pub fn skip_to(timestamp: Str) {
   target = time.parse(timestamp) else panic("that's a timestamp")
   scenarios.move_clock(target - Moment.from_ms(scenarios.checkpoint().at))
+}
+
+// Asks for an hour's lesson on the day.
+pub fn book(student: TestClient, clock: Str, place: Str = "home") -> Reply {
+  lesson = json.object().put("start", on_the_day(clock)).put("minutes", 60).put("place", place)
+  student.post("{the_day}/lessons", lesson.finish())
 }

@@ -40,3 +40,33 @@ test "days can't crowd each other" {
   expect broken_rule(before, "coach", state => open(edit state, 2, at(24, 20), at(30)))
     == "there's time for a break and a trip between days"
 }
+
+fn put_booking(edit state: State, id: Str, student: Str, price_cents: Cents = 5000) {
+  state.bookings.put(id, Private(student, Booking {
+    student_name: student,
+    date: date(1),
+    price_cents,
+  }))
+}
+
+test "a booking is its student's, and is kept as it was made" {
+  var before = State {}
+  put_booking(edit before, "0", "ann")
+  expect broken_rule(before, "bo", state => put_booking(edit state, "1", "bo")) is none
+  expect broken_rule(before, "bo", state => put_booking(edit state, "1", "ann"))
+    == "a booking belongs to the student who made it"
+
+  rule = "a booking is kept as it was made"
+  expect broken_rule(before, "ann", state => put_booking(edit state, "0", "ann", 1)) == rule
+  expect broken_rule(before, "coach", state => state.bookings.remove("0")) == rule
+}
+
+test "a student has at most 10,000 bookings" {
+  var before = State {}
+  for i in 1..10_000 { put_booking(edit before, "{i}", "ann") }
+  expect broken_rule(before, "ann", state => put_booking(edit state, "a", "ann")) is none
+  put_booking(edit before, "a", "ann")
+  expect broken_rule(before, "ann", state => put_booking(edit state, "b", "ann"))
+    == "You have made too many bookings."
+  expect broken_rule(before, "bo", state => put_booking(edit state, "b", "bo")) is none
+}

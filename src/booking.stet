@@ -1,0 +1,37 @@
+// Booking a lesson. Its time goes in its day, and who booked it goes in a private row.
+import error
+import time { Date }
+import server/private_rows { Private }
+import server/saved_state { Tx }
+import ./calendar
+import ./day { Lesson }
+import ./gaps { Slot }
+import ./minutes { minute_of }
+import ./offers { offers }
+import ./state { Booking, State }
+
+// Returns the id of the new lesson, which is also its booking's.
+pub fn book(edit state: State, edit tx: Tx, date: Date, slot: Slot) -> Text {
+  var day = calendar.find_day(state, date)
+  product = calendar.find_product(day, slot.minutes)
+  on_offer = offers(day, slot.minutes, slot.place, minute_of(tx.now))
+  if not on_offer.any(offer => offer.start == slot.start) { fail not_offered() }
+
+  id = tx.new_id()
+  if not day.add(Lesson { id, slot }) { panic("a start that's on offer has room") }
+  state.days.put(date, day)
+
+  student = tx.members.get(tx.user_id) else panic("the caller is a member")
+  booking = Booking { student_name: student.name, date, price_cents: product.price_cents }
+  state.bookings.insert(id, Private(tx.user_id, booking))
+  id
+}
+
+pub fn not_offered() -> error.Error {
+  error.conflict("that start isn't on offer", code: "not_offered")
+}
+
+// The booking's lesson as it stands now.
+pub fn lesson_of(state: State, id: Str, booking: Booking) -> Lesson {
+  state.days.get(booking.date)?.lesson(id) else panic("a booking's lesson is in its day")
+}

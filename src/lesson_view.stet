@@ -1,0 +1,35 @@
+// A lesson as its student and the coach are shown it.
+import json { Json }
+import time { Date }
+import zone { Zone }
+import ./access { Viewer }
+import ./booking { lesson_of }
+import ./gaps { Place }
+import ./local_time { timestamp }
+import ./state { State }
+
+pub data LessonView {
+  id: Text,
+  student: Text,
+  date: Date,
+  start: Text,
+  minutes: Int,
+  place: Place,
+  price_cents: Int,
+}
+
+pub LessonView is Json
+
+pub fn lesson_view(local: Zone, state: State, viewer: Viewer, id: Str) -> LessonView {
+  booking = access.booking(state, viewer, id)
+  lesson = lesson_of(state, id, booking)
+  LessonView {
+    id,
+    student: booking.student_name,
+    date: booking.date,
+    start: timestamp(local, lesson.slot.start),
+    minutes: lesson.slot.minutes,
+    place: lesson.slot.place,
+    price_cents: booking.price_cents,
+  }
+}
