@@ -1,14 +1,16 @@
-// Booking a lesson. Its time goes in its day, and who booked it goes in a private row.
+// Booking and canceling a lesson. Its time goes in its day, and who booked it goes in a private
+// row.
 import error
 import time { Date }
 import server/private_rows { Private }
 import server/saved_state { Tx }
+import ./access
 import ./calendar
 import ./day { Lesson }
 import ./gaps { Slot }
 import ./minutes { minute_of }
 import ./offers { offers }
-import ./state { Booking, State }
+import ./state { Booking, Canceler, Cancellation, State }
 
 // Returns the id of the new lesson, which is also its booking's.
 pub fn book(edit state: State, edit tx: Tx, date: Date, slot: Slot) -> Text {
@@ -31,7 +33,29 @@ pub fn not_offered() -> error.Error {
   error.conflict("that start isn't on offer", code: "not_offered")
 }
 
-// The booking's lesson as it stands now.
+pub fn cancel(edit state: State, tx: Tx, id: Str) {
+  booking = access.booking(state, access.writer_for(tx), id)
+  if booking.cancellation is not none {
+    fail error.conflict("that lesson is already canceled", code: "already_canceled")
+  }
+
+  now = minute_of(tx.now)
+  var day = calendar.find_day(state, booking.date)
+  lesson = day.remove(id) else panic("a booking's lesson is in its day")
+  if now > lesson.slot.start {
+    fail error.conflict("that lesson has begun", code: "too_late")
+  }
+
+  state.days.put(booking.date, day)
+
+  student = state.bookings.get(id)?.owner else panic("the booking was just read")
+  by: Canceler = if student == tx.user_id { :student } else { :coach }
+  cancellation = Cancellation { by, at: tx.now, lesson }
+  state.bookings.put(id, Private(student, Booking { ..booking, cancellation }))
+}
+
+// The booking's lesson as it stands now, or stood when it was canceled.
 pub fn lesson_of(state: State, id: Str, booking: Booking) -> Lesson {
+  if booking.cancellation is some(cancellation) { return cancellation.lesson }
   state.days.get(booking.date)?.lesson(id) else panic("a booking's lesson is in its day")
 }

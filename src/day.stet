@@ -102,6 +102,14 @@ pub fn Day.add(edit self, lesson: Lesson) -> Bool {
   true
 }
 
+// Returns none if the day has no such lesson.
+pub fn Day.remove(edit self, id: Str) -> Lesson? {
+  claim every other in old @lessons { other.id == id or @lessons.has(other) }
+
+  at = try @lessons.find_where(lesson => lesson.id == id)
+  @lessons.remove(at)
+}
+
 pub spec fn has_room(day: Day, slot: Slot) -> Bool {
   is_within(day.opens, day.closes, slot) and every other in day.lessons {
     leaves_time(day.terms, other.slot, slot) or leaves_time(day.terms, slot, other.slot)

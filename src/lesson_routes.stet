@@ -1,4 +1,4 @@
-// Students choose and book their lessons.
+// Students choose, book and cancel their lessons.
 import json { Json }
 import time { Date }
 import server/http { Created, Reply, Request, Response, SignedIn }
@@ -19,6 +19,7 @@ pub fn add_routes(edit router: http.Router<Text>) {
   router.write("POST /days/:date/lessons", create)
   router.read("GET /lessons", list)
   router.read("GET /lessons/:id", show)
+  router.write("POST /lessons/:id/cancel", cancel)
 }
 
 data LessonWanted is http.Query { minutes: Length, place: Place }
@@ -77,4 +78,12 @@ fn list(student: SignedIn<Text>, request: Request, wanted: LessonsWanted) -> Les
 fn show(caller: SignedIn<Text>, request: Request, id: Str) -> LessonView {
   local = coach_zone()
   database.read(request, state => lesson_view(local, state, access.viewer_for(caller), id))
+}
+
+fn cancel(caller: SignedIn<Text>, request: Request, id: Str) -> Response {
+  local = coach_zone()
+  database.write(request, caller, (state, tx) => {
+    booking.cancel(edit state, tx, id)
+    http.json_of(200, lesson_view(local, state, access.writer_for(tx), id))
+  })
 }

@@ -1,6 +1,8 @@
 import tasks
 import server/scenarios { TestClient }
-import ./scenes { book, coach_with_day, hours, on_the_day, sign_up, skip_to, the_day, with_server }
+import ./scenes {
+  book, cancel_lesson, coach_with_day, hours, on_the_day, sign_up, skip_to, the_day, with_server,
+}
 
 with scenarios
 
@@ -88,6 +90,35 @@ test "of three students who want the same start at once, one gets it" {
     statuses =
       simulate(only: [], () => tasks.map_index(3, i => book(students[i], "09:00").status()))
     expect statuses.sorted() == [201, 409, 409]
+    expect coach.get(the_day).int_at("lessons.size") == 1
+  })
+}
+
+test "a lesson is canceled by its student or the coach, and its time is sold again" {
+  with_server(() => {
+    (coach, ann, bo) = (coach_with_day("09:00", "10:00"), sign_up("ann"), sign_up("bo"))
+    first = book(ann, "09:00").text_at("id")
+    expect cancel_lesson(bo, first).status() == 404
+    expect cancel_lesson(ann, first).text_at("canceled.by") == "student"
+
+    second = book(bo, "09:00").text_at("id")
+    expect cancel_lesson(ann, first).text_at("error") == "already_canceled"
+    expect cancel_lesson(coach, second).status() == 200
+
+    // The record outlasts the day.
+    expect coach.delete(the_day).status() == 204
+    expect bo.get("/lessons").text_at("lessons.0.canceled.by") == "coach"
+    expect bo.get("/lessons").text_at("lessons.0.start") == on_the_day("09:00")
+  })
+}
+
+test "a lesson that has begun can't be canceled" {
+  with_server(() => {
+    (coach, ann) = (coach_with_day("09:00", "11:10"), sign_up("ann"))
+    (first, second) = (book(ann, "09:00").text_at("id"), book(ann, "10:10").text_at("id"))
+    skip_to("2027-03-15T10:09:58+01:00")
+    expect cancel_lesson(ann, first).text_at("error") == "too_late"
+    expect cancel_lesson(ann, second).status() == 200
     expect coach.get(the_day).int_at("lessons.size") == 1
   })
 }

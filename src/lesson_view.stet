@@ -5,8 +5,8 @@ import zone { Zone }
 import ./access { Viewer }
 import ./booking { lesson_of }
 import ./gaps { Place }
-import ./local_time { timestamp }
-import ./state { State }
+import ./local_time { timestamp, timestamp_pattern }
+import ./state { Canceler, State }
 
 pub data LessonView {
   id: Text,
@@ -16,9 +16,12 @@ pub data LessonView {
   minutes: Int,
   place: Place,
   price_cents: Int,
+  canceled: CancellationView?,
 }
 
-pub LessonView is Json
+pub LessonView is Json { writes_null = true }
+
+pub data CancellationView { by: Canceler, at: Text }
 
 pub fn lesson_view(local: Zone, state: State, viewer: Viewer, id: Str) -> LessonView {
   booking = access.booking(state, viewer, id)
@@ -31,5 +34,9 @@ pub fn lesson_view(local: Zone, state: State, viewer: Viewer, id: Str) -> Lesson
     minutes: lesson.slot.minutes,
     place: lesson.slot.place,
     price_cents: booking.price_cents,
+    canceled: booking.cancellation.map(cancellation => CancellationView {
+      by: cancellation.by,
+      at: local.format(timestamp_pattern, cancellation.at),
+    }),
   }
 }

@@ -18,7 +18,9 @@ pub fn minute_at(local: Zone, date: Date, clock: TimeOfDay) -> Minute {
   on_step(moment) else fail error.bad_request("use multiples of 5 minutes", code: "bad_hours")
 }
 
-// Formats a time as in 2027-03-15T09:00:00+01:00.
+// As in 2027-03-15T09:00:00+01:00.
+pub const timestamp_pattern = "%FT%T%:z"
+
 pub fn timestamp(local: Zone, minute: Minute) -> Text {
-  local.format("%FT%T%:z", moment_of(minute))
+  local.format(timestamp_pattern, moment_of(minute))
 }

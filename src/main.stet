@@ -19,8 +19,9 @@ import ./lesson_routes
 import ./state { coach_role, database }
 import ./terms_routes
 
-// A booking can be read only by the function that checks who is asking.
-claim never uses private_rows.read_as except [access.read_booking]
+// A booking can be read only by the function that checks who is asking, and by the
+// store's rules, which show it to nobody.
+claim never uses private_rows.read_as except [access.read_booking, state.State.rules]
 
 fn add_routes(edit router: http.Router<Text>) {
   accounts.add_routes(edit router)

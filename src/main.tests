@@ -3,7 +3,7 @@ import json
 import server/access_test { Customer }
 import server/request_search
 import server/scenarios { TestClient }
-import ./scenes { coach_with_terms, hours, log_in, sign_up, with_server }
+import ./scenes { cancel_lesson, coach_with_terms, hours, log_in, sign_up, with_server }
 
 fn book_first_offer(student: TestClient, day: Str, place: Str) -> Text {
   start = student.get("{day}/offers?minutes=60&place={place}").text_at("offers.0.start")
@@ -21,7 +21,7 @@ fn set_up_student(name: Str) -> Customer {
 
   (student, spare) = (sign_up(name), log_in(name))
   _ = book_first_offer(student, day, "home")
-  _ = book_first_offer(student, day, "club")
+  expect cancel_lesson(student, book_first_offer(student, day, "club")).status() == 200
   Customer {
     people: [student],
     staff: [coach],

@@ -70,3 +70,7 @@ pub fn book(student: TestClient, clock: Str, place: Str = "home") -> Reply {
   lesson = json.object().put("start", on_the_day(clock)).put("minutes", 60).put("place", place)
   student.post("{the_day}/lessons", lesson.finish())
 }
+
+pub fn cancel_lesson(caller: TestClient, id: Str) -> Reply {
+  caller.post("/lessons/{id}/cancel", "")
+}

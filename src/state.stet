@@ -3,14 +3,24 @@ import time { Date }
 import server/private_rows { Private }
 import server/saved_state { Tx }
 import server/store
-import ./day { Day }
+import ./day { Day, Lesson }
 import ./terms { Cents, Terms }
 
 // Students have role 0.
 pub const coach_role = 1
 
+pub type Canceler = student | coach
+
+// A canceled lesson leaves its day, and is kept here as it last stood.
+pub data Cancellation { by: Canceler, at: Moment, lesson: Lesson }
+
 // The private part of a lesson, which its student owns. It has the lesson's id.
-pub data Booking { student_name: Text, date: Date, price_cents: Cents }
+pub data Booking {
+  student_name: Text,
+  date: Date,
+  price_cents: Cents,
+  cancellation: Cancellation? = none,
+}
 
 pub data BookingIndexes { student_and_date: store.Index<(Text, Date)> }
 
@@ -67,8 +77,23 @@ pub State is saved_state.Stored {
       bookings.all_new_values(before.bookings, stored => stored.owner, id => id == tx.user_id)
     tx.guard_rule("a booking belongs to the student who made it", are_own)
 
-    are_kept = bookings.all_old_rows(before.bookings, _ => false)
-    tx.guard_rule("a booking is kept as it was made", are_kept)
+    only_canceled = bookings.all_changes(before.bookings, (_, was, now) => {
+      stored = was else return true
+      made = stored.read(private_rows.read_as(stored.owner)) else return false
+      changed = now?.read(private_rows.read_as(stored.owner)) else return false
+      (is_coach or stored.owner == tx.user_id) and made == Booking { ..changed, cancellation: none }
+    })
+
+    tx.guard_rule("a booking can only be canceled, by its student or the coach", only_canceled)
+
+    none_lost = days.all_changes(before.days, (_, was, now) => {
+      (was?.lessons else []).all(lesson => {
+        now?.lesson(lesson.id) is not none
+          or bookings.get(lesson.id) != before.bookings.get(lesson.id)
+      })
+    })
+
+    tx.guard_rule("a lesson leaves its day only as its booking is canceled", none_lost)
 
     within_quota = bookings.all_new_values(
       before.bookings,

@@ -1,6 +1,6 @@
 // These tests break each rule in `State.rules` on purpose. The routes never do, so nothing else
 // would notice if a rule were weakened or removed.
-import ./samples { at, sample_terms }
+import ./samples { at, day_with, sample_terms, slot }
 
 // Returns the name of the rule that this edit breaks, if any.
 fn broken_rule(before: State, user: Str, make_edit: fn(edit State)) -> Text? {
@@ -56,9 +56,35 @@ test "a booking is its student's, and is kept as it was made" {
   expect broken_rule(before, "bo", state => put_booking(edit state, "1", "ann"))
     == "a booking belongs to the student who made it"
 
-  rule = "a booking is kept as it was made"
+  rule = "a booking can only be canceled, by its student or the coach"
   expect broken_rule(before, "ann", state => put_booking(edit state, "0", "ann", 1)) == rule
   expect broken_rule(before, "coach", state => state.bookings.remove("0")) == rule
+}
+
+// Ann has the lesson "0", at noon.
+fn with_lesson() -> State {
+  var state = State {}
+  state.days.put(date(1), day_with([slot(at(12))]))
+  put_booking(edit state, "0", "ann")
+  state
+}
+
+fn cancel(edit state: State) {
+  lesson = day_with([slot(at(12))]).lessons[0]
+  cancellation = Cancellation { by: :student, at: Moment.epoch(), lesson }
+  booking = Booking { student_name: "ann", date: date(1), price_cents: 5000, cancellation }
+  state.bookings.put("0", Private("ann", booking))
+  state.days.put(date(1), day_with([]))
+}
+
+test "only a lesson's student or the coach takes it away, and only by canceling it" {
+  expect broken_rule(with_lesson(), each("ann", "coach"), cancel) is none
+  expect broken_rule(with_lesson(), "bo", cancel)
+    == "a booking can only be canceled, by its student or the coach"
+
+  rule = "a lesson leaves its day only as its booking is canceled"
+  expect broken_rule(with_lesson(), "ann", state => state.days.put(date(1), day_with([]))) == rule
+  expect broken_rule(with_lesson(), "coach", state => state.days.remove(date(1))) == rule
 }
 
 test "a student has at most 10,000 bookings" {
