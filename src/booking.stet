@@ -8,23 +8,41 @@ import ./access
 import ./calendar
 import ./day { Lesson }
 import ./gaps { Slot }
+import ./leeway { discounted, leeway_for }
 import ./minutes { minute_of }
 import ./offers { offers }
 import ./state { Booking, Canceler, Cancellation, State }
+import ./terms { ShiftMinutes }
 
 // Returns the id of the new lesson, which is also its booking's.
-pub fn book(edit state: State, edit tx: Tx, date: Date, slot: Slot) -> Text {
+pub fn book(
+  edit state: State,
+  edit tx: Tx,
+  date: Date,
+  slot: Slot,
+  shift_minutes: ShiftMinutes?,
+) -> Text {
+  now = minute_of(tx.now)
   var day = calendar.find_day(state, date)
-  product = calendar.find_product(day, slot.minutes)
-  on_offer = offers(day, slot.minutes, slot.place, minute_of(tx.now))
+  var price_cents = calendar.find_product(day, slot.minutes).price_cents
+  on_offer = offers(day, slot.minutes, slot.place, now)
   if not on_offer.any(offer => offer.start == slot.start) { fail not_offered() }
 
   id = tx.new_id()
-  if not day.add(Lesson { id, slot }) { panic("a start that's on offer has room") }
+  var lesson = Lesson { id, slot }
+  if shift_minutes is some(minutes) {
+    shift = calendar.find_shift(day, minutes)
+    leeway = leeway_for(slot.start, shift, day.terms.notice_hours, now)
+      else fail error.conflict("it's too late for that lesson to move", code: "past_cutoff")
+    lesson.leeway = leeway
+    price_cents = discounted(price_cents, shift)
+  }
+
+  if not day.add(lesson) { panic("a start that's on offer has room") }
   state.days.put(date, day)
 
   student = tx.members.get(tx.user_id) else panic("the caller is a member")
-  booking = Booking { student_name: student.name, date, price_cents: product.price_cents }
+  booking = Booking { student_name: student.name, date, booked_start: slot.start, price_cents }
   state.bookings.insert(id, Private(tx.user_id, booking))
   id
 }

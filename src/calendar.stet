@@ -4,7 +4,7 @@ import time { Date }
 import ./day { Day }
 import ./minutes { Minute }
 import ./state { State }
-import ./terms { Length, Product }
+import ./terms { Length, Product, Shift, ShiftMinutes }
 
 pub fn find_day(state: State, date: Date) -> Day {
   state.days.get(date) else fail error.not_found("the coach isn't teaching that day")
@@ -13,6 +13,11 @@ pub fn find_day(state: State, date: Date) -> Day {
 pub fn find_product(day: Day, minutes: Length) -> Product {
   day.terms.lessons.first_where(lesson => lesson.minutes == minutes)
     else fail error.bad_request("there are no lessons of that length", code: "no_such_length")
+}
+
+pub fn find_shift(day: Day, minutes: ShiftMinutes) -> Shift {
+  day.terms.shifts.first_where(shift => shift.minutes == minutes)
+    else fail error.bad_request("there's no shift of that size", code: "no_such_shift")
 }
 
 // Opens a day under the current terms, or changes its hours and keeps its lessons.

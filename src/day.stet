@@ -1,11 +1,13 @@
 // One day of the coach's calendar. Only this module can change its lessons.
 import server/store
 import ./gaps { Gap, Slot, time_needed, turnaround }
+import ./leeway { Leeway }
 import ./minutes { Minute }
 import ./terms { Terms, step }
 
-// Every student's offers are worked out from these, so a lesson doesn't say whose it is.
-pub data Lesson { id: Text, slot: Slot }
+// Every student's offers are worked out from these, so a lesson doesn't say whose it is. One that
+// has no leeway never moves.
+pub data Lesson { id: Text, slot: Slot, leeway: Leeway? = none }
 
 // A day has its own terms, since its lessons may not leave room for a break that's lengthened
 // later.

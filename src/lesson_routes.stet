@@ -7,12 +7,13 @@ import ./access
 import ./booking
 import ./calendar
 import ./gaps { Place, Slot }
+import ./leeway { discounted, leeway_for }
 import ./lesson_view { LessonView, lesson_view }
 import ./local_time { coach_zone, timestamp }
 import ./minutes { minute_of, on_step }
 import ./offers { offers }
 import ./state { database }
-import ./terms { Length }
+import ./terms { Length, ShiftMinutes }
 
 pub fn add_routes(edit router: http.Router<Text>) {
   router.read("GET /days/:date/offers", list_offers)
@@ -23,7 +24,15 @@ pub fn add_routes(edit router: http.Router<Text>) {
 }
 
 data LessonWanted is http.Query { minutes: Length, place: Place }
-data OfferView is Json { start: Text, teachable_minutes_left: Int, wasted_minutes: Int }
+
+data OfferView is Json {
+  start: Text,
+  teachable_minutes_left: Int,
+  wasted_minutes: Int,
+  discounts: List<DiscountView>,
+}
+
+data DiscountView is Json { shift_minutes: Int, price_cents: Int }
 data OffersView is Json { price_cents: Int, offers: List<OfferView> }
 
 fn list_offers(
@@ -35,25 +44,37 @@ fn list_offers(
   (local, now) = (coach_zone(), minute_of(Clock.now()))
   database.read(request, state => {
     day = calendar.find_day(state, date)
+    price_cents = calendar.find_product(day, wanted.minutes).price_cents
     OffersView {
-      price_cents: calendar.find_product(day, wanted.minutes).price_cents,
+      price_cents,
       offers: offers(day, wanted.minutes, wanted.place, now).map(offer => OfferView {
         start: timestamp(local, offer.start),
         teachable_minutes_left: offer.teachable_left,
         wasted_minutes: offer.wasted,
+        discounts: day.terms.shifts
+          .filter(shift => leeway_for(offer.start, shift, day.terms.notice_hours, now) is not none)
+          .map(shift => DiscountView {
+            shift_minutes: shift.minutes,
+            price_cents: discounted(price_cents, shift),
+          }),
       }),
     }
   })
 }
 
-data NewLesson is Json { start: Moment, minutes: Length, place: Place }
+data NewLesson is Json {
+  start: Moment,
+  minutes: Length,
+  place: Place,
+  shift_minutes: ShiftMinutes? = none,
+}
 
 fn create(student: SignedIn<Text>, request: Request, date: Date, new: NewLesson) -> Response {
   local = coach_zone()
   start = on_step(new.start) else fail booking.not_offered()
   slot = Slot { start, minutes: new.minutes, place: new.place }
   database.write(request, student, (state, tx) => {
-    id = booking.book(edit state, edit tx, date, slot)
+    id = booking.book(edit state, edit tx, date, slot, new.shift_minutes)
     Created(lesson_view(local, state, access.writer_for(tx), id)).respond()
   })
 }

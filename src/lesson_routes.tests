@@ -122,3 +122,31 @@ test "a lesson that has begun can't be canceled" {
     expect coach.get(the_day).int_at("lessons.size") == 1
   })
 }
+
+test "a student who allows a shift gets its discount, and is told its range and cutoff" {
+  with_server(() => {
+    _ = coach_with_day()
+    ann = sign_up("ann")
+    expect hour_offers(ann).json_at("offers.0.discounts.1")
+      == `{"shift_minutes":30,"price_cents":4500}`
+    expect book(ann, "09:00", shift: 20).text_at("error") == "no_such_shift"
+
+    lesson = book(ann, "09:00", shift: 30)
+    expect lesson.int_at("price_cents") == 4500
+    expect lesson.text_at("shift.earliest") == on_the_day("08:30")
+    expect lesson.text_at("shift.latest") == on_the_day("09:30")
+    expect lesson.text_at("shift.cutoff") == "2027-03-14T20:30:00+01:00"
+  })
+}
+
+test "there's no discount for a shift whose cutoff has passed" {
+  with_server(() => {
+    _ = coach_with_day()
+    ann = sign_up("ann")
+    skip_to("2027-03-14T20:30:01+01:00")
+    expect hour_offers(ann).json_at("offers.0.discounts")
+      == `[{"shift_minutes":15,"price_cents":4750}]`
+    expect book(ann, "09:00", shift: 30).text_at("error") == "past_cutoff"
+    expect book(ann, "09:00", shift: 15).int_at("price_cents") == 4750
+  })
+}

@@ -16,11 +16,13 @@ pub data LessonView {
   minutes: Int,
   place: Place,
   price_cents: Int,
+  shift: ShiftView?,
   canceled: CancellationView?,
 }
 
 pub LessonView is Json { writes_null = true }
 
+pub data ShiftView { booked_start: Text, earliest: Text, latest: Text, cutoff: Text }
 pub data CancellationView { by: Canceler, at: Text }
 
 pub fn lesson_view(local: Zone, state: State, viewer: Viewer, id: Str) -> LessonView {
@@ -34,6 +36,12 @@ pub fn lesson_view(local: Zone, state: State, viewer: Viewer, id: Str) -> Lesson
     minutes: lesson.slot.minutes,
     place: lesson.slot.place,
     price_cents: booking.price_cents,
+    shift: lesson.leeway.map(leeway => ShiftView {
+      booked_start: timestamp(local, booking.booked_start),
+      earliest: timestamp(local, leeway.earliest),
+      latest: timestamp(local, leeway.latest),
+      cutoff: timestamp(local, leeway.cutoff),
+    }),
     canceled: booking.cancellation.map(cancellation => CancellationView {
       by: cancellation.by,
       at: local.format(timestamp_pattern, cancellation.at),

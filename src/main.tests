@@ -7,7 +7,11 @@ import ./scenes { cancel_lesson, coach_with_terms, hours, log_in, sign_up, with_
 
 fn book_first_offer(student: TestClient, day: Str, place: Str) -> Text {
   start = student.get("{day}/offers?minutes=60&place={place}").text_at("offers.0.start")
-  lesson = json.object().put("start", start).put("minutes", 60).put("place", place)
+  lesson = json.object()
+    .put("start", start)
+    .put("minutes", 60)
+    .put("place", place)
+    .put("shift_minutes", 30)
   student.post("{day}/lessons", lesson.finish()).text_at("id")
 }
 

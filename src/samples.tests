@@ -18,6 +18,8 @@ pub const sample_terms = Terms {
     Release { hours_before: 72, extra_waste_minutes: 30 },
     Release { hours_before: 24, extra_waste_minutes: 1440 },
   ],
+  shifts: [],
+  notice_hours: 24,
 }
 
 // Generated tests draw small numbers, and scale them to whole steps.

@@ -32,7 +32,9 @@ pub const usual_terms = """
     "releases": [
       \{"hours_before": 72, "extra_waste_minutes": 30},
       \{"hours_before": 24, "extra_waste_minutes": 1440}
-    ]
+    ],
+    "shifts": [\{"minutes": 15, "discount_percent": 5}, \{"minutes": 30, "discount_percent": 10}],
+    "notice_hours": 12
   }
   """
 
@@ -66,8 +68,9 @@ pub fn skip_to(timestamp: Str) {
 }
 
 // Asks for an hour's lesson on the day.
-pub fn book(student: TestClient, clock: Str, place: Str = "home") -> Reply {
-  lesson = json.object().put("start", on_the_day(clock)).put("minutes", 60).put("place", place)
+pub fn book(student: TestClient, clock: Str, place: Str = "home", shift: Int? = none) -> Reply {
+  var lesson = json.object().put("start", on_the_day(clock)).put("minutes", 60).put("place", place)
+  if shift is some(minutes) { lesson = lesson.put("shift_minutes", minutes) }
   student.post("{the_day}/lessons", lesson.finish())
 }
 

@@ -4,6 +4,7 @@ import server/private_rows { Private }
 import server/saved_state { Tx }
 import server/store
 import ./day { Day, Lesson }
+import ./minutes { Minute }
 import ./terms { Cents, Terms }
 
 // Students have role 0.
@@ -18,6 +19,7 @@ pub data Cancellation { by: Canceler, at: Moment, lesson: Lesson }
 pub data Booking {
   student_name: Text,
   date: Date,
+  booked_start: Minute,
   price_cents: Cents,
   cancellation: Cancellation? = none,
 }

@@ -45,6 +45,7 @@ fn put_booking(edit state: State, id: Str, student: Str, price_cents: Cents = 50
   state.bookings.put(id, Private(student, Booking {
     student_name: student,
     date: date(1),
+    booked_start: at(12),
     price_cents,
   }))
 }
@@ -72,7 +73,14 @@ fn with_lesson() -> State {
 fn cancel(edit state: State) {
   lesson = day_with([slot(at(12))]).lessons[0]
   cancellation = Cancellation { by: :student, at: Moment.epoch(), lesson }
-  booking = Booking { student_name: "ann", date: date(1), price_cents: 5000, cancellation }
+  booking = Booking {
+    student_name: "ann",
+    date: date(1),
+    booked_start: at(12),
+    price_cents: 5000,
+    cancellation,
+  }
+
   state.bookings.put("0", Private("ann", booking))
   state.days.put(date(1), day_with([]))
 }

@@ -24,12 +24,23 @@ pub data Release { hours_before: Hours, extra_waste_minutes: Waste }
 
 type Releases = List<Release> where it.size <= 24
 
+pub type ShiftMinutes = Int where step <= it <= 60 and it % step == 0
+pub type Percent = Int where 1 <= it <= 100
+
+// A student who lets their lesson move this far, earlier or later, gets this discount.
+pub data Shift { minutes: ShiftMinutes, discount_percent: Percent }
+
+type Shifts = List<Shift>
+  where Set.of(it.map(shift => shift.minutes)).size == it.size, "must each be of a different size"
+
 pub data Terms {
   lessons: Products,
   break_minutes: Pause,  // The coach's rest between any two lessons.
   trip_minutes: Pause,   // The time between home and the club, in either direction.
   lead_hours: Hours,     // How long before its start a lesson has to be booked.
   releases: Releases,
+  shifts: Shifts,
+  notice_hours: Hours,  // How much warning a student gets of a move.
 }
 
 pub Terms is Json

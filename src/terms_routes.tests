@@ -27,6 +27,9 @@ test "terms that make no sense are refused" {
       (`"price_cents": 5000`, `"price_cents": -1`),
       (`"break_minutes": 10`, `"break_minutes": -5`),
       (`"trip_minutes": 30`, `"trip_minutes": 31`),
+      (`"minutes": 30`, `"minutes": 15`),
+      (`"minutes": 30`, `"minutes": 65`),
+      (`"discount_percent": 10`, `"discount_percent": 101`),
     ] {
       expect coach.put("/terms", usual_terms.replace(good, bad)).status() == 400
     }
