@@ -70,15 +70,16 @@ pub fn Day.ends_well_before(self, later: Day) -> Bool {
   @closes + needed <= later.opens
 }
 
-// The gaps before, between and after the lessons, however short. They leave out the time that's too
-// near to book.
+// The day's hours as one gap, without its lessons or the time that's too near to book.
+pub fn Day.hours_for_sale(self, now: Minute) -> Gap {
+  Gap { from: max(@opens, (now + @terms.lead_hours * 60).round_up(step)), until: @closes }
+}
+
+// The gaps before, between and after the lessons, however short.
 pub fn Day.gaps_for_sale(self, now: Minute) -> List<Gap> {
-  from = (now + @terms.lead_hours * 60).round_up(step)
-  List.filled_by(@lessons.size + 1, at => Gap {
-    from: max(from, @opens),
-    until: @closes,
-    previous: @lessons.get(at - 1)?.slot,
-    next: @lessons.get(at)?.slot,
+  hours = @hours_for_sale(now)
+  List.filled_by(@lessons.size + 1, at => {
+    Gap { ..hours, previous: @lessons.get(at - 1)?.slot, next: @lessons.get(at)?.slot }
   })
 }
 
