@@ -6,6 +6,7 @@ import server/private_rows { Private }
 import server/saved_state { Tx }
 import ./access
 import ./calendar
+import ./closing { close_gaps }
 import ./day { Lesson }
 import ./gaps { Slot }
 import ./leeway { discounted, leeway_for }
@@ -51,6 +52,7 @@ pub fn not_offered() -> error.Error {
   error.conflict("that start isn't on offer", code: "not_offered")
 }
 
+// The day's other lessons shift in the same change, so nobody can book a gap that's about to close.
 pub fn cancel(edit state: State, tx: Tx, id: Str) {
   booking = access.booking(state, access.writer_for(tx), id)
   if booking.cancellation is not none {
@@ -64,7 +66,7 @@ pub fn cancel(edit state: State, tx: Tx, id: Str) {
     fail error.conflict("that lesson has begun", code: "too_late")
   }
 
-  state.days.put(booking.date, day)
+  state.days.put(booking.date, close_gaps(day, now))
 
   student = state.bookings.get(id)?.owner else panic("the booking was just read")
   by: Canceler = if student == tx.user_id { :student } else { :coach }

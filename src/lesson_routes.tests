@@ -150,3 +150,49 @@ test "there's no discount for a shift whose cutoff has passed" {
     expect book(ann, "09:00", shift: 15).int_at("price_cents") == 4750
   })
 }
+
+// Ann has 09:00, and Bo has 10:10 and allows a shift. Without Ann's hour, the day has room for 90
+// minutes before Bo only if he starts at 10:40. His cutoff is 21:40 the evening before.
+fn bos_start_if_ann_cancels(at: Str, shift: Int?) -> Text {
+  coach = coach_with_day("09:00", "11:40")
+  (ann, bo) = (sign_up("ann"), sign_up("bo"))
+  anns = book(ann, "09:00").text_at("id")
+  bos = book(bo, "10:10", shift: shift)
+
+  skip_to(at)
+  expect cancel_lesson(ann, anns).status() == 200
+  lesson = bo.get("/lessons/{bos.text_at("id")}")
+  expect lesson.int_at("price_cents") == bos.int_at("price_cents")
+  expect lesson.json_at("shift") == bos.json_at("shift")
+  expect coach.get(the_day).json_at("lessons.0") == lesson.body
+  lesson.text_at("start")
+}
+
+test "a cancellation shifts another lesson, if its student allows enough and in time" {
+  (at, shift, start) = each(
+    ("2027-03-14T21:39:58+01:00", some(30), "10:40"),
+    ("2027-03-14T21:40:01+01:00", some(30), "10:10"),
+    ("2027-03-14T12:00:00+01:00", some(15), "10:10"),
+    ("2027-03-14T12:00:00+01:00", none, "10:10"),
+  )
+  with_server(() => {
+    expect bos_start_if_ann_cancels(at, shift) == on_the_day(start)
+  })
+}
+
+test "a booking that races a cancellation can't crowd the lesson that shifts" {
+  with_server(() => {
+    coach = coach_with_day("09:00", "11:40")
+    (ann, bo, cy) = (sign_up("ann"), sign_up("bo"), sign_up("cy"))
+    anns = book(ann, "09:00").text_at("id")
+    expect book(bo, "10:10", shift: 30).status() == 201
+
+    statuses = simulate(only: [], () => tasks.map_index(3, i => {
+      (if i < 2 { cancel_lesson(ann, anns) } else { book(cy, "09:00") }).status()
+    }))
+
+    expect statuses[..2].sorted() == [200, 409] and statuses[2] is 201 | 409
+    expect coach.get(the_day).int_at("lessons.size") == if statuses[2] == 201 { 2 } else { 1 }
+    expect bo.get("/lessons").text_at("lessons.0.start") == on_the_day("10:40")
+  })
+}

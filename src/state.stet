@@ -4,7 +4,8 @@ import server/private_rows { Private }
 import server/saved_state { Tx }
 import server/store
 import ./day { Day, Lesson }
-import ./minutes { Minute }
+import ./gaps { Slot }
+import ./minutes { Minute, moment_of }
 import ./terms { Cents, Terms }
 
 // Students have role 0.
@@ -53,6 +54,16 @@ pub fn State.is_clear_of_other_days(self, date: Date, day: Day) -> Bool {
     and later.all(other => day.ends_well_before(other))
 }
 
+// `close_gaps` is proved to respect this. Testing it at each change covers every other route too.
+fn may_become(was: Lesson, lesson: Lesson, now: Moment) -> Bool {
+  if lesson == was { return true }
+  leeway = was.leeway else return false
+  start = lesson.slot.start
+  lesson == Lesson { ..was, slot: Slot { ..was.slot, start } }
+    and leeway.earliest <= start <= leeway.latest
+    and now <= moment_of(leeway.cutoff)
+}
+
 pub State is saved_state.Stored {
   keeps_members = true
 
@@ -96,6 +107,14 @@ pub State is saved_state.Stored {
     })
 
     tx.guard_rule("a lesson leaves its day only as its booking is canceled", none_lost)
+
+    moved_by_consent = days.all_changes(before.days, (_, was, now) => {
+      (was?.lessons else []).all(
+        lesson => may_become(lesson, now?.lesson(lesson.id) else lesson, tx.now)
+      )
+    })
+
+    tx.guard_rule("a lesson moves only within its range, and by its cutoff", moved_by_consent)
 
     within_quota = bookings.all_new_values(
       before.bookings,

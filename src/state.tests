@@ -1,5 +1,6 @@
 // These tests break each rule in `State.rules` on purpose. The routes never do, so nothing else
 // would notice if a rule were weakened or removed.
+import ./leeway { Leeway }
 import ./samples { at, day_with, sample_terms, slot }
 
 // Returns the name of the rule that this edit breaks, if any.
@@ -103,4 +104,27 @@ test "a student has at most 10,000 bookings" {
   expect broken_rule(before, "ann", state => put_booking(edit state, "b", "ann"))
     == "You have made too many bookings."
   expect broken_rule(before, "bo", state => put_booking(edit state, "b", "bo")) is none
+}
+
+fn put_lesson(edit state: State, take lesson: Lesson) {
+  state.days.put(date(1), Day.of(sample_terms, at(9), at(17), [lesson]) else panic("it fits"))
+}
+
+// The change is made at minute 0, to a lesson at noon.
+fn may_change(leeway: Leeway?, new_slot: Slot, new_leeway: Leeway?) -> Bool {
+  var before = State {}
+  put_lesson(edit before, Lesson { id: "0", slot: slot(at(12)), leeway })
+  changed = Lesson { id: "0", slot: new_slot, leeway: new_leeway }
+  broken_rule(before, "coach", state => put_lesson(edit state, changed)) is none
+}
+
+test "even the coach moves a lesson only within its range, and by its cutoff" {
+  allowed = Leeway { earliest: at(11, 45), latest: at(12, 15), cutoff: 0 }
+  expired = Leeway { ..allowed, cutoff: -1 }
+  expect may_change(allowed, slot(each(at(11, 45), at(12, 15))), allowed)
+  expect not may_change(allowed, slot(each(at(11, 40), at(12, 20))), allowed)
+  expect not may_change(expired, slot(at(12, 5)), expired)
+  expect not may_change(none, slot(at(12, 5)), none)
+  expect not may_change(expired, slot(at(12)), allowed)
+  expect not may_change(allowed, slot(at(12), 60, :club), allowed)
 }
