@@ -4,7 +4,7 @@ import time { Date }
 import ./day { Day }
 import ./minutes { Minute }
 import ./state { State }
-import ./terms { Length, Product, Shift, ShiftMinutes }
+import ./terms { Length, Product, Shift, ShiftMinutes, Terms }
 
 pub fn find_day(state: State, date: Date) -> Day {
   state.days.get(date) else fail error.not_found("the coach isn't teaching that day")
@@ -18,6 +18,23 @@ pub fn find_product(day: Day, minutes: Length) -> Product {
 pub fn find_shift(day: Day, minutes: ShiftMinutes) -> Shift {
   day.terms.shifts.first_where(shift => shift.minutes == minutes)
     else fail error.bad_request("there's no shift of that size", code: "no_such_shift")
+}
+
+// Applies new terms to today and the days after it. Returns the dates that have to keep their old
+// terms, since the new ones would leave too little time between lessons or beside another day.
+pub fn set_terms(edit state: State, terms: Terms, today: Date) -> List<Date> {
+  state.terms = terms
+  var kept = List<Date>()
+  for (date, was) in state.days.all().from(today).to_list() {
+    if Day.of(terms, was.opens, was.closes, was.lessons) is some(day)
+        and state.is_clear_of_other_days(date, day) {
+      state.days.put(date, day)
+    } else {
+      kept.push(date)
+    }
+  }
+
+  kept
 }
 
 // Opens a day under the current terms, or changes its hours and keeps its lessons.

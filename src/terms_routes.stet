@@ -1,7 +1,11 @@
 // The coach sets the terms, and students read them.
 import error
+import json { Json }
+import time { Date }
 import server/http { Request, Response, SignedIn, Staff }
 import server/verbs { Verbs }
+import ./calendar
+import ./local_time { coach_zone }
 import ./state { database }
 import ./terms { Terms }
 
@@ -14,9 +18,12 @@ pub fn add_routes(edit router: http.Router<Text>) {
 
 fn show(_: SignedIn<Text>) -> Terms { error.found(database.state().terms) }
 
+data TermsSet is Json { days_keeping_old_terms: List<Date> }
+
 fn set(coach: Staff<Text>, request: Request, new: Terms) -> Response {
-  database.write(request, coach, (state, _) => {
-    state.terms = new
-    http.json_of(200, new)
+  local = coach_zone()
+  database.write(request, coach, (state, tx) => {
+    kept = calendar.set_terms(edit state, new, local.to_local(tx.now).date)
+    http.json_of(200, TermsSet { days_keeping_old_terms: kept })
   })
 }

@@ -1,5 +1,7 @@
 import server/scenarios { anonymous, kill, start }
-import ./scenes { coach_with_terms, log_in, sign_up, usual_terms, with_server }
+import ./scenes {
+  book, coach_with_day, coach_with_terms, hours, log_in, sign_up, usual_terms, with_server,
+}
 
 with scenarios
 
@@ -33,5 +35,34 @@ test "terms that make no sense are refused" {
     ] {
       expect coach.put("/terms", usual_terms.replace(good, bad)).status() == 400
     }
+  })
+}
+
+test "new terms apply to the open days whose lessons leave room for them" {
+  with_server(() => {
+    (coach, ann) = (coach_with_day("09:00", "11:10"), sign_up("ann"))
+    expect coach.put("/days/2027-03-16", hours("09:00", "17:00")).status() == 200
+    booked = book(ann, "09:00", shift: 15)
+    expect book(ann, "10:10").status() == 201
+
+    longer_break = usual_terms.replace(`"break_minutes": 10`, `"break_minutes": 15`)
+    expect coach.put("/terms", longer_break).json_at("days_keeping_old_terms") == `["2027-03-15"]`
+    expect ann.get("/days").int_at("days.0.terms.break_minutes") == 10
+    expect ann.get("/days").int_at("days.1.terms.break_minutes") == 15
+
+    // What Ann agreed to stays as it was.
+    dearer = usual_terms.replace("5000", "9000").replace(`"notice_hours": 12`, `"notice_hours": 1`)
+    expect coach.put("/terms", dearer).int_at("days_keeping_old_terms.size") == 0
+    expect ann.get("/days").int_at("days.0.terms.lessons.0.price_cents") == 9000
+    expect ann.get("/lessons").json_at("lessons.0") == booked.body
+  })
+}
+
+test "a longer trip isn't applied to days that are too close for it" {
+  with_server(() => {
+    coach = coach_with_day("09:00", "23:30")
+    expect coach.put("/days/2027-03-16", hours("00:10", "03:00")).status() == 200
+    longer_trip = usual_terms.replace(`"trip_minutes": 30`, `"trip_minutes": 35`)
+    expect coach.put("/terms", longer_trip).int_at("days_keeping_old_terms.size") == 2
   })
 }
