@@ -1,14 +1,18 @@
-// Tests of the whole server, which find each route by themselves.
+// Tests of the whole server.
 import json
+import tasks
 import server/access_test { Customer }
 import server/request_search
 import server/scenarios { TestClient }
-import ./scenes { cancel_lesson, coach_with_terms, hours, log_in, sign_up, with_server }
+import ./scenes {
+  book, cancel_lesson, coach_with_day, coach_with_terms, hours, log_in, on_the_day, sign_up,
+  the_day, with_server,
+}
 
 fn book_first_offer(student: TestClient, day: Str, place: Str) -> Text {
-  start = student.get("{day}/offers?minutes=60&place={place}").text_at("offers.0.start")
+  offered = student.get("{day}/offers?minutes=60&place={place}").text_at("offers.0.start")
   lesson = json.object()
-    .put("start", start)
+    .put("start", offered)
     .put("minutes", 60)
     .put("place", place)
     .put("shift_minutes", 30)
@@ -49,4 +53,39 @@ test "each route keeps students apart" with scenarios {
 
 test "no sequence of requests breaks a rule" (seed: request_search.Seed) with scenarios {
   request_search.run(with_server, seed, set_up_student)
+}
+
+test "whatever fails, a cancellation and its shifts are saved together, and once" with scenarios {
+  with_server(() => {
+    coach = coach_with_day("09:00", "11:40")
+    (ann, bo) = (sign_up("ann"), sign_up("bo"))
+    anns = book(ann, "09:00").text_at("id")
+    expect book(bo, "10:10", shift: 30).status() == 201
+
+    retrying = ann.with_header("idempotency-key", "cancel")
+    reply = simulate(() => cancel_lesson(retrying, anns))
+    is_canceled = ann.get("/lessons/{anns}").json_at("canceled") != "null"
+    if reply.end is :status(200) { expect is_canceled }
+    expect coach.get(the_day).int_at("lessons.size") == if is_canceled { 1 } else { 2 }
+    expect bo.get("/lessons").text_at("lessons.0.start")
+      == on_the_day(if is_canceled { "10:40" } else { "10:10" })
+    expect cancel_lesson(retrying, anns).status() == 200
+  })
+}
+
+test "whatever fails, an acknowledged booking is kept and a retry doesn't repeat it"
+    with scenarios {
+  with_server(() => {
+    coach = coach_with_day("09:00", "11:10")
+    ann = sign_up("ann")
+    clocks = ["09:00", "10:10"]
+    clients = clocks.map(clock => ann.with_header("idempotency-key", clock))
+    replies = simulate(() => tasks.map_index(2, i => book(clients[i], clocks[i])))
+    for reply in replies {
+      if reply.end is :status(201) { expect coach.get(the_day).contains(reply.text_at("id")) }
+    }
+
+    for i in 0..2 { expect book(clients[i], clocks[i]).status() == 201 }
+    expect ann.get("/lessons").int_at("lessons.size") == 2
+  })
 }
