@@ -13,3 +13,15 @@
 4. The count of lessons that still fit in a gap is exact: that many fit, and one more doesn't.
 5. I can book only a start that is on offer. The least wasteful starts are always on offer, and more are released as the day nears.
 6. Only I and the coach can see or cancel my lesson, and its price never changes.
+
+## Other rules that a user would notice
+- A date has one stretch of hours, which ends by 23:55. The coach can be at either place when it opens and closes, so there's no trip before the first lesson or after the last.
+- A start's waste is the teachable time that the day loses, beyond the lesson's own minutes. It's compared with the best start for the same length and place on the same day, so a lesson that fits always has an offer.
+- Gaps are closed only after a cancellation, and only if that wins teachable time. Lessons keep their order. Among equally good plans, the fewest lessons move, and then by the least.
+- A lesson may move several times before its cutoff, or at the cutoff exactly. Its range stays the one that was booked.
+- The discount is earned by allowing a shift, whether or not the lesson moves. It isn't offered once the cutoff has passed. Discounted prices round down.
+- A lesson can be canceled until it starts, and its record is kept. Its time goes back on sale even if the coach canceled it, so a coach who's away has to shorten or close the day too.
+- New terms apply from today, except to a day where they'd leave too little time between booked lessons or beside another day. That day keeps all of its old terms until the coach sets the terms or its hours again and they fit.
+- New terms never change a booked lesson's price, range or cutoff.
+- An opening or closing time that the clocks skip is refused, and one that they repeat means the first.
+- A student can make 10,000 bookings, counting canceled ones. Accounts can't be deleted.
