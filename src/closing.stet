@@ -44,6 +44,8 @@ pub fn close_gaps(day: Day, now: Minute) -> Day {
   }
 
   best = best_before(plans, hours, day, packings) else panic("moving nobody is always a plan")
+
+  // This shows that the plan keeps every break and trip, so the test in `Day.of` can't fail.
   prove is_workable(day.terms, day.opens, day.closes, best.lessons)
   Day.of(day.terms, day.opens, day.closes, best.lessons) else panic("the plan is proved workable")
 }

@@ -49,8 +49,6 @@ pub fn Day.of(terms: Terms, opens: Minute, closes: Minute, lessons: [Lesson]) ->
 
   if opens >= closes { return none }
   for at, lesson in lessons {
-    invariant is_workable(terms, opens, closes, lessons[..at])
-
     if lesson.slot.start < opens or lesson.slot.end() > closes { return none }
     if not lessons[..at].all(earlier => can_follow(terms, earlier.slot, lesson.slot)) {
       return none
