@@ -86,6 +86,7 @@ pub fn Day.lesson(self, id: Str) -> Lesson? { @lessons.first_where(lesson => les
 // Returns false, and changes nothing, if there's no room for the lesson.
 pub fn Day.add(edit self, lesson: Lesson) -> Bool {
   claim result == has_room(old self, lesson.slot)
+  claim @has_hours_and_terms_of(old self)
   claim if result {
     @lessons.has(lesson) and @lessons.size == (old @lessons).size + 1
   } else {
@@ -93,6 +94,11 @@ pub fn Day.add(edit self, lesson: Lesson) -> Bool {
   }
 
   claim every other in old @lessons { @lessons.has(other) }
+  claim if result {
+    any at in 0..=(old @lessons).size {
+      @lessons == (old @lessons)[..at] + [lesson] + (old @lessons)[at..]
+    }
+  }
 
   slot = lesson.slot
   if slot.start < @opens or slot.end() > @closes { return false }
@@ -105,10 +111,19 @@ pub fn Day.add(edit self, lesson: Lesson) -> Bool {
 
 // Returns none if the day has no such lesson.
 pub fn Day.remove(edit self, id: Str) -> Lesson? {
+  claim result == (old self).lesson(id)
+  claim @has_hours_and_terms_of(old self)
+  claim @lessons == (old @lessons).filter(other => other.id != id)
   claim every other in old @lessons { other.id == id or @lessons.has(other) }
+  claim @lesson(id) is none
 
-  at = try @lessons.find_where(lesson => lesson.id == id)
-  @lessons.remove(at)
+  removed = try @lesson(id)
+  @lessons.retain(other => other.id != id)
+  removed
+}
+
+pub spec fn Day.has_hours_and_terms_of(self, other: Day) -> Bool {
+  @terms == other.terms and @opens == other.opens and @closes == other.closes
 }
 
 pub spec fn has_room(day: Day, slot: Slot) -> Bool {

@@ -35,3 +35,10 @@ test "a day has a gap on each side of every lesson" {
   expect gaps.map(gap => gap.count_fitting(sample_terms, 60, :home)) == [1, 1, 0]
   expect gaps.map(gap => gap.count_fitting(sample_terms, 60, :club)) == [0, 1, 1]
 }
+
+test "a removed lesson is gone, and the others stay" {
+  var day = day_with([slot(at(10)), slot(at(12)), slot(at(14))])
+  expect day.remove("1")?.slot == slot(at(12))
+  expect day.remove("1") is none
+  expect day.lessons.map(lesson => lesson.slot) == [slot(at(10)), slot(at(14))]
+}

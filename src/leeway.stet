@@ -9,9 +9,10 @@ pub data Leeway { earliest: Minute, latest: Minute, cutoff: Minute }
 // Returns none if the cutoff has passed, since the discount would then buy nothing.
 pub fn leeway_for(start: Minute, shift: Shift, notice_hours: Hours, now: Minute) -> Leeway? {
   claim (result is none) == (start - shift.minutes - now < notice_hours * 60)
-  claim if result is some(leeway) {
-    leeway.earliest == start - shift.minutes and leeway.latest == start + shift.minutes
-  }
+  claim if result is some(leeway) { is_agreed(leeway, start, shift, notice_hours) }
+
+  // The coach never gives a discount for a lesson that can't be moved.
+  claim if result is some(leeway) { now <= leeway.cutoff }
 
   // Wherever the lesson ends up, its student has had the full notice.
   claim if result is some(leeway) {
@@ -22,6 +23,13 @@ pub fn leeway_for(start: Minute, shift: Shift, notice_hours: Hours, now: Minute)
   cutoff = earliest - notice_hours * 60
   if now > cutoff { return none }
   Leeway { earliest, latest: start + shift.minutes, cutoff }
+}
+
+// The range is the shift either side of the booked start, and the cutoff is the notice before it.
+pub spec fn is_agreed(leeway: Leeway, start: Int, shift: Shift, notice_hours: Int) -> Bool {
+  leeway.earliest == start - shift.minutes
+    and leeway.latest == start + shift.minutes
+    and leeway.cutoff == start - shift.minutes - notice_hours * 60
 }
 
 // The price is rounded down to a whole cent.
