@@ -1,5 +1,5 @@
 // Closing gaps: shifting lessons, as far as their students allow, to win back teachable time.
-import ./day { Day, Lesson, can_follow, is_workable }
+import ./day { Day, Lesson, can_follow, is_in_hours, is_workable }
 import ./gaps { Gap, Slot }
 import ./minutes { Minute }
 import ./teachable { Packings }
@@ -28,7 +28,7 @@ pub fn close_gaps(day: Day, now: Minute) -> Day {
     for placed in placements(lesson, now) {
       invariant every plan in longer { is_allowed(day, plan.lessons, done + 1, now) }
 
-      if placed.slot.start < day.opens or placed.slot.end() > day.closes { continue }
+      if not is_in_hours(day.opens, day.closes, placed.slot) { continue }
       gap = Gap { ..hours, next: placed.slot }
       best = best_before(plans, gap, day, packings) else continue
       distance = (placed.slot.start - lesson.slot.start).abs()

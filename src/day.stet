@@ -23,9 +23,11 @@ pub type Day {
 pub Day is store.Row
 pub Day is Equal
 
-// The lessons are in order and within the hours, and every break and trip has its time.
+// The lessons are in order and within the hours, and every break and trip has its time. The day and
+// its lessons begin on a step, so whatever fits between them can begin on one too.
 pub spec fn is_workable(terms: Terms, opens: Int, closes: Int, lessons: [Lesson]) -> Bool {
   opens < closes
+    and opens % step == 0
     and (every lesson in lessons { is_within(opens, closes, lesson.slot) })
     and every j in 0..lessons.size {
       every i in 0..j { leaves_time(terms, lessons[i].slot, lessons[j].slot) }
@@ -33,7 +35,7 @@ pub spec fn is_workable(terms: Terms, opens: Int, closes: Int, lessons: [Lesson]
 }
 
 pub spec fn is_within(opens: Int, closes: Int, slot: Slot) -> Bool {
-  opens <= slot.start and slot.start + slot.minutes <= closes
+  slot.start % step == 0 and opens <= slot.start and slot.start + slot.minutes <= closes
 }
 
 pub spec fn leaves_time(terms: Terms, earlier: Slot, later: Slot) -> Bool {
@@ -47,15 +49,19 @@ pub fn Day.of(terms: Terms, opens: Minute, closes: Minute, lessons: [Lesson]) ->
     day.terms == terms and day.opens == opens and day.closes == closes and day.lessons == lessons
   }
 
-  if opens >= closes { return none }
+  if opens >= closes or opens % step != 0 { return none }
   for at, lesson in lessons {
-    if lesson.slot.start < opens or lesson.slot.end() > closes { return none }
+    if not is_in_hours(opens, closes, lesson.slot) { return none }
     if not lessons[..at].all(earlier => can_follow(terms, earlier.slot, lesson.slot)) {
       return none
     }
   }
 
   Day { terms, opens, closes, lessons }
+}
+
+pub fn is_in_hours(opens: Minute, closes: Minute, slot: Slot) -> Bool {
+  slot.start % step == 0 and opens <= slot.start and slot.end() <= closes
 }
 
 pub fn can_follow(terms: Terms, earlier: Slot, later: Slot) -> Bool {
@@ -101,7 +107,7 @@ pub fn Day.add(edit self, lesson: Lesson) -> Bool {
   }
 
   slot = lesson.slot
-  if slot.start < @opens or slot.end() > @closes { return false }
+  if not is_in_hours(@opens, @closes, slot) { return false }
   at = @lessons.find_where(other => other.slot.start > slot.start) else @lessons.size
   if at > 0 and not can_follow(@terms, @lessons[at - 1].slot, slot) { return false }
   if at < @lessons.size and not can_follow(@terms, slot, @lessons[at].slot) { return false }

@@ -8,6 +8,7 @@ fn can_add(new: Slot) -> Bool {
 test can_add {
   slot(at(8, 55))             => false
   slot(at(9))                 => true
+  slot(at(9, 1))              => false
   slot(at(10, 50))            => true
   slot(at(10, 55))            => false
   slot(at(10, 20), 60, :club) => true
@@ -28,6 +29,7 @@ test "new hours and terms have to leave room for the lessons" {
   expect Day.of(sample_terms, at(9), at(12, 5), lessons) is none
   expect Day.of(Terms { ..sample_terms, break_minutes: 15 }, at(9), at(17), lessons) is none
   expect Day.of(sample_terms, at(9), at(9), []) is none
+  expect Day.of(sample_terms, at(9, 1), at(17), lessons) is none
 }
 
 test "a day has a gap on each side of every lesson" {

@@ -14,6 +14,9 @@ pub fn minute_of(time: Moment) -> Minute {
 
 // Returns none unless the time is exactly on a step, such as 9:00 or 9:05.
 pub fn on_step(time: Moment) -> Minute? {
+  claim (result is not none) == (time.ms() % (step * 60_000) == 0)
+  claim if result is some(minute) { minute * 60_000 == time.ms() and minute % step == 0 }
+
   if time.ms() % (step * 60_000) == 0 { minute_of(time) } else { none }
 }
 
