@@ -1,9 +1,11 @@
 // One day of the coach's calendar. Only this module can change its lessons.
+part proofs/day
+
 import server/store
-import ./gaps { Gap, Slot, time_needed, turnaround }
+import ./gaps { Gap, Place, Slot, all_fit, fits_on_step, time_needed, turnaround }
 import ./leeway { Leeway }
 import ./minutes { Minute }
-import ./terms { Terms, step }
+import ./terms { Length, Terms, step }
 
 // Every student's offers are worked out from these, so a lesson doesn't say whose it is. One that
 // has no leeway never moves.
@@ -74,17 +76,45 @@ pub fn Day.ends_well_before(self, later: Day) -> Bool {
   @closes + needed <= later.opens
 }
 
-// The day's hours as one gap, without its lessons or the time that's too near to book.
+// The day's hours as one gap, without its lessons or the time that's too near to book. It's
+// empty once the day is over.
 pub fn Day.hours_for_sale(self, now: Minute) -> Gap {
-  Gap { from: max(@opens, (now + @terms.lead_hours * 60).round_up(step)), until: @closes }
+  from = max(@opens, (now + @terms.lead_hours * 60).round_up(step))
+  Gap { from: min(from, @closes), until: @closes }
 }
 
 // The gaps before, between and after the lessons, however short.
 pub fn Day.gaps_for_sale(self, now: Minute) -> List<Gap> {
+  claim result.size == @lessons.size + 1
+  claim every at, gap in result { gap == gap_at(@hours_for_sale(now), @lessons, at) }
+
+  // A lesson fits in a gap just if the day can sell it, and it comes between that gap's lessons.
+  claim every at, gap in result {
+    every slot: Slot {
+      fits_on_step(gap, @terms, slot)
+        == (is_for_sale(self, slot, now) and is_at(@lessons, at, slot))
+    }
+  }
+
+  // No time that the day can sell is left out.
+  claim every slot: Slot {
+    if is_for_sale(self, slot, now) {
+      any gap in result { fits_on_step(gap, @terms, slot) }
+    }
+  }
+
   hours = @hours_for_sale(now)
-  List.filled_by(@lessons.size + 1, at => {
+  gaps = List.filled_by(@lessons.size + 1, at => {
     Gap { ..hours, previous: @lessons.get(at - 1)?.slot, next: @lessons.get(at)?.slot }
   })
+
+  prove every slot: Slot {
+    if is_for_sale(self, slot, now) {
+      fits_on_step(gaps[position_of(@lessons, slot)], @terms, slot)
+    }
+  }
+
+  gaps
 }
 
 pub fn Day.lesson(self, id: Str) -> Lesson? { @lessons.first_where(lesson => lesson.id == id) }
@@ -135,5 +165,40 @@ pub spec fn Day.has_hours_and_terms_of(self, other: Day) -> Bool {
 pub spec fn has_room(day: Day, slot: Slot) -> Bool {
   is_within(day.opens, day.closes, slot) and every other in day.lessons {
     leaves_time(day.terms, other.slot, slot) or leaves_time(day.terms, slot, other.slot)
+  }
+}
+
+// `Day.add` would take the lesson, and it isn't too near to book.
+pub spec fn is_for_sale(day: Day, slot: Slot, now: Int) -> Bool {
+  has_room(day, slot) and slot.start - now >= day.terms.lead_hours * 60
+}
+
+// The slot comes after the first `at` lessons, and before the rest.
+pub spec fn is_at(lessons: [Lesson], at: Int, slot: Slot) -> Bool {
+  every i, lesson in lessons { (lesson.slot.start < slot.start) == (i < at) }
+}
+
+// How many of the lessons come before the slot.
+pub spec fn position_of(lessons: [Lesson], slot: Slot) -> Int {
+  lessons.find_where(lesson => lesson.slot.start >= slot.start) else lessons.size
+}
+
+// The gap that follows the first `at` lessons.
+pub spec fn gap_at(hours: Gap, lessons: [Lesson], at: Int) -> Gap {
+  Gap {
+    ..hours,
+    previous: if 0 < at <= lessons.size { lessons[at - 1].slot } else { hours.previous },
+    next: if 0 <= at < lessons.size { lessons[at].slot } else { hours.next },
+  }
+}
+
+// The day can sell all of these together, and they're in order.
+pub spec fn can_sell(day: Day, slots: [Slot], now: Int) -> Bool {
+  (every slot in slots { is_for_sale(day, slot, now) }) and are_apart(day.terms, slots)
+}
+
+pub spec fn are_apart(terms: Terms, slots: [Slot]) -> Bool {
+  every j in 0..slots.size {
+    every i in 0..j { leaves_time(terms, slots[i], slots[j]) }
   }
 }

@@ -1,6 +1,6 @@
 // The free time between lessons, and how many more lessons fit in it.
 import ./minutes { Minute }
-import ./terms { Length, Terms }
+import ./terms { Length, Terms, step }
 
 pub type Place = home | club
 
@@ -18,7 +18,7 @@ pub fn turnaround(terms: Terms, from: Place, to: Place) -> Int {
 pub data Gap { from: Minute, until: Minute, previous: Slot? = none, next: Slot? = none }
 
 // The gap's own ends, which include any breaks and trips. It's empty once it has passed.
-pub fn Gap.start(self) -> Minute {
+pub fn Gap.start(self) -> Int {
   if @previous is some(previous) { max(@from, previous.end()) } else { @from }
 }
 
@@ -54,6 +54,18 @@ pub fn Gap.count_fitting(self, terms: Terms, minutes: Length, place: Place) -> I
     if all_fit(self, terms, starts, minutes, place) { starts.size <= result }
   }
 
+  // They fit at times that a student can book.
+  claim if @is_on_steps() {
+    any starts: [Int] {
+      starts.size == result
+        and all_fit(self, terms, starts, minutes, place)
+        and every start in starts { start % step == 0 }
+    }
+  }
+
+  // So a gap that's left out for being empty had room for none.
+  claim if @start() >= @end() { result == 0 }
+
   span = @span(terms, place)
 
   // Each lesson after the first needs a break too.
@@ -62,6 +74,10 @@ pub fn Gap.count_fitting(self, terms: Terms, minutes: Length, place: Place) -> I
 
   spec packed = range_list(0, count).map(i => span.start + i * stride)
   prove packed.size == count and all_fit(self, terms, packed, minutes, place)
+  prove if @is_on_steps() {
+    every start in packed { start % step == 0 }
+  }
+
   prove every starts: [Int] {
     if all_fit(self, terms, starts, minutes, place) { starts.size <= count }
   } by {
@@ -78,6 +94,10 @@ pub spec fn time_needed(terms: Terms, one: Place, other: Place) -> Int {
   terms.break_minutes + (if one != other { terms.trip_minutes } else { 0 })
 }
 
+pub spec fn Gap.is_on_steps(self) -> Bool {
+  @from % step == 0 and if @previous is some(previous) { previous.start % step == 0 }
+}
+
 pub spec fn fits(gap: Gap, terms: Terms, start: Int, minutes: Int, place: Place) -> Bool {
   gap.from <= start
     and start + minutes <= gap.until
@@ -89,7 +109,11 @@ pub spec fn fits(gap: Gap, terms: Terms, start: Int, minutes: Int, place: Place)
     })
 }
 
-spec fn all_fit(gap: Gap, terms: Terms, starts: [Int], minutes: Int, place: Place) -> Bool {
+pub spec fn fits_on_step(gap: Gap, terms: Terms, slot: Slot) -> Bool {
+  slot.start % step == 0 and fits(gap, terms, slot.start, slot.minutes, slot.place)
+}
+
+pub spec fn all_fit(gap: Gap, terms: Terms, starts: [Int], minutes: Int, place: Place) -> Bool {
   (every start in starts { fits(gap, terms, start, minutes, place) })
     and every i in 1..starts.size { starts[i] - (starts[i - 1] + minutes) >= terms.break_minutes }
 }
