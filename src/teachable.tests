@@ -1,12 +1,12 @@
 import ./model
 import ./samples { DrawnTerms, Steps, at, sample_terms, slot }
 
-fn teachable_in(minutes: Int) -> Int {
+fn teachable_within(minutes: Int) -> Int {
   Packings(sample_terms, at(8)).teachable(Gap { from: 0, until: minutes })
 }
 
 // The lessons take 60 or 90 minutes, and a break takes 10.
-test teachable_in {
+test teachable_within {
   55  => 0
   60  => 60
   125 => 90
