@@ -79,8 +79,8 @@ pub fn Day.ends_well_before(self, later: Day) -> Bool {
 // The day's hours as one gap, without its lessons or the time that's too near to book. It's
 // empty once the day is over.
 pub fn Day.hours_for_sale(self, now: Minute) -> Gap {
-  from = max(@opens, (now + @terms.lead_hours * 60).round_up(step))
-  Gap { from: min(from, @closes), until: @closes }
+  from = (now + @terms.lead_hours * 60).clamp(@opens, @closes)
+  Gap { from: from.round_up(step), until: @closes }
 }
 
 // The gaps before, between and after the lessons, however short.

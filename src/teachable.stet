@@ -1,7 +1,10 @@
 // Teachable time: the most minutes of lessons that could still be sold in a gap.
 part proofs/teachable
 
-import ./day { are_apart, leaves_time }
+import ./day {
+  Day, Lesson, are_apart, can_sell, gap_agrees_with_day, gap_at, is_at, is_for_sale, leaves_time,
+  position_of,
+}
 import ./gaps { Gap, Place, Slot, fits_on_step }
 import ./minutes { Minute }
 import ./terms { Terms, step }
@@ -50,7 +53,19 @@ fn Packings.teachable_at(self, gap: Gap, place: Place) -> Int {
   if room > 0 { @most[room] } else { 0 }
 }
 
-// What follows is for claims. `gap_is_exact` shows that it's the teachable time of the spec.
+// What follows is for claims. `gap_is_exact` and `day_is_exact` show that it's the teachable time
+// of the spec.
+
+// The teachable time of all the gaps that these lessons leave in the hours.
+pub spec fn teachable_around(terms: Terms, hours: Gap, lessons: [Lesson]) -> Int {
+  teachable_in_first(terms, hours, lessons, lessons.size + 1)
+}
+
+pub spec fn teachable_in_first(terms: Terms, hours: Gap, lessons: [Lesson], gaps: Int) -> Int {
+  if gaps <= 0 { return 0 }
+  teachable_in_first(terms, hours, lessons, gaps - 1)
+    + teachable_in(terms, gap_at(hours, lessons, gaps - 1))
+}
 
 pub spec fn teachable_in(terms: Terms, gap: Gap) -> Int {
   opaque
