@@ -130,11 +130,7 @@ pub fn Day.add(edit self, lesson: Lesson) -> Bool {
   }
 
   claim every other in old @lessons { @lessons.has(other) }
-  claim if result {
-    any at in 0..=(old @lessons).size {
-      @lessons == (old @lessons)[..at] + [lesson] + (old @lessons)[at..]
-    }
-  }
+  claim if result { @lessons == with_lesson(old @lessons, lesson) }
 
   slot = lesson.slot
   if not is_in_hours(@opens, @closes, slot) { return false }
@@ -181,6 +177,11 @@ pub spec fn is_at(lessons: [Lesson], at: Int, slot: Slot) -> Bool {
 // How many of the lessons come before the slot.
 pub spec fn position_of(lessons: [Lesson], slot: Slot) -> Int {
   lessons.find_where(lesson => lesson.slot.start >= slot.start) else lessons.size
+}
+
+pub spec fn with_lesson(lessons: [Lesson], new: Lesson) -> [Lesson] {
+  at = position_of(lessons, new.slot)
+  lessons[..at] + [new] + lessons[at..]
 }
 
 // The gap that follows the first `at` lessons.

@@ -215,3 +215,19 @@ proof fn are_few(terms: Terms, slots: [Slot]) {
 
   if slots.size > 1 { are_few(terms, slots[..slots.size - 1]) }
 }
+
+// The first few gaps depend only on the slots of the lessons beside them.
+pub proof fn only_slots_matter(
+  terms: Terms,
+  hours: Gap,
+  these: [Lesson],
+  those: [Lesson],
+  gaps: Int,
+) {
+  require these.size == those.size or gaps <= min(these.size, those.size)
+  require every i in 0..min(gaps, these.size) { these[i].slot == those[i].slot }
+  claim teachable_in_first(terms, hours, these, gaps)
+    == teachable_in_first(terms, hours, those, gaps)
+
+  if gaps > 0 { only_slots_matter(terms, hours, these, those, gaps - 1) }
+}
