@@ -1,9 +1,13 @@
 // Closing gaps: shifting lessons, as far as their students allow, to win back teachable time.
-import ./day { Day, Lesson, can_follow, is_in_hours, is_workable }
+part proofs/closing
+
+import ./day { Day, Lesson, can_follow, gap_at, is_in_hours, is_workable, leaves_time }
 import ./gaps { Gap, Slot }
 import ./minutes { Minute }
-import ./teachable { Packings }
-import ./terms { step }
+import ./teachable {
+  Packings, only_slots_matter, teachable_around, teachable_in, teachable_in_first,
+}
+import ./terms { Terms, step }
 
 // Where the day's first few lessons might go. `teachable` is for the gaps before the last of them.
 data Plan { lessons: List<Lesson> = [], teachable: Int = 0, moves: Int = 0, minutes_moved: Int = 0 }
@@ -17,55 +21,167 @@ pub fn close_gaps(day: Day, now: Minute) -> Day {
   claim result.terms == day.terms and result.opens == day.opens and result.closes == day.closes
   claim result.lessons.size == day.lessons.size
   claim every i in 0..day.lessons.size { is_consented(day.lessons[i], result.lessons[i], now) }
+  claim every other: [Lesson] {
+    if is_allowed(day, other, day.lessons.size, now) {
+      score(day, other, now) <= score(day, result.lessons, now)
+    }
+  }
+
+  // The coach never loses by it, and no student is moved unless the coach gains.
+  claim result.lessons == day.lessons
+    or teachable_around(day.terms, day.hours_for_sale(now), result.lessons)
+      > teachable_around(day.terms, day.hours_for_sale(now), day.lessons)
 
   packings = Packings(day.terms, day.closes - day.opens)
-  hours = day.hours_for_sale(now)
   var plans: List<Plan> = [Plan {}]
   for done, lesson in day.lessons {
     invariant every plan in plans { is_allowed(day, plan.lessons, done, now) }
+    invariant every plan in plans { is_scored(day, plan, now) }
+    invariant every other: [Lesson] {
+      if is_allowed(day, other, done, now) { has_match(day, plans, other, now) }
+    }
 
     var longer = List<Plan>()
-    for placed in placements(lesson, now) {
+    possible = placements(lesson, now)
+    for tried, placed in possible {
       invariant every plan in longer { is_allowed(day, plan.lessons, done + 1, now) }
+      invariant every plan in longer { is_scored(day, plan, now) }
+      invariant every other: [Lesson] {
+        if is_allowed(day, other, done + 1, now) and possible[..tried].has(other[done]) {
+          has_match(day, longer, other, now)
+        }
+      }
 
-      if not is_in_hours(day.opens, day.closes, placed.slot) { continue }
-      gap = Gap { ..hours, next: placed.slot }
-      best = best_before(plans, gap, day, packings) else continue
-      distance = (placed.slot.start - lesson.slot.start).abs()
-      longer.push(Plan {
-        lessons: best.lessons + [placed],
-        teachable: best.teachable_with(gap, packings),
-        moves: best.moves + (if distance > 0 { 1 } else { 0 }),
-        minutes_moved: best.minutes_moved + distance,
-      })
+      if best_ending_with(placed, done, plans, day, now, packings) is some(plan) {
+        longer.push(plan)
+      }
     }
 
     plans = longer
   }
 
-  best = best_before(plans, hours, day, packings) else panic("moving nobody is always a plan")
+  // Moving nobody is always a plan, so the panic below can't happen.
+  prove is_allowed(day, day.lessons, day.lessons.size, now) and not plans.is_empty()
+  best = best_before(plans, day.hours_for_sale(now), day, packings)
+    else panic("moving nobody is always a plan")
+  prove every other: [Lesson] {
+    if is_allowed(day, other, day.lessons.size, now) {
+      score(day, other, now) <= score(day, best.lessons, now)
+    }
+  } by {
+    prove every plan in plans {
+      if is_match(day, plan, other, now) { score(day, other, now) <= score(day, best.lessons, now) }
+    } by {
+      last_gap(day, other, now)
+      last_gap(day, plan.lessons, now)
+      last_gap(day, best.lessons, now)
+    }
+  }
+
+  proof stays_if_unmoved(day, best.lessons, now)
 
   // This shows that the plan keeps every break and trip, so the test in `Day.of` can't fail.
   prove is_workable(day.terms, day.opens, day.closes, best.lessons)
   Day.of(day.terms, day.opens, day.closes, best.lessons) else panic("the plan is proved workable")
 }
 
+// The best of the plans for the first `done` lessons, with `placed` after them. Returns none if it
+// has no room there.
+fn best_ending_with(
+  placed: Lesson,
+  done: Size,
+  plans: [Plan],
+  day: Day,
+  now: Minute,
+  packings: Packings,
+) -> Plan? {
+  proved require packings.terms == day.terms
+  proved require done < day.lessons.size and is_consented(day.lessons[done], placed, now)
+  proved require every plan in plans {
+    is_allowed(day, plan.lessons, done, now) and is_scored(day, plan, now)
+  }
+
+  claim if result is some(plan) {
+    is_allowed(day, plan.lessons, done + 1, now) and is_scored(day, plan, now)
+  }
+
+  claim every other: [Lesson] {
+    if is_allowed(day, other, done + 1, now)
+        and other[done] == placed
+        and has_match(day, plans, other[..done], now) {
+      result is some(plan) and is_match(day, plan, other, now)
+    }
+  }
+
+  if not is_in_hours(day.opens, day.closes, placed.slot) { return none }
+  gap = Gap { ..day.hours_for_sale(now), next: placed.slot }
+  best = try best_before(plans, gap, day, packings)
+  distance = (placed.slot.start - day.lessons[done].slot.start).abs()
+  longer = Plan {
+    lessons: best.lessons + [placed],
+    teachable: best.teachable_with(gap, packings),
+    moves: best.moves + (if distance > 0 { 1 } else { 0 }),
+    minutes_moved: best.minutes_moved + distance,
+  }
+
+  proof one_more(day, longer.lessons, now)
+  prove longer.lessons[..done] == best.lessons
+  prove every other: [Lesson] {
+    if is_allowed(day, other, done + 1, now)
+        and other[done] == placed
+        and has_match(day, plans, other[..done], now) {
+      is_match(day, longer, other, now)
+    }
+  } by {
+    one_more(day, other, now)
+    prove every plan in plans {
+      if is_match(day, plan, other[..done], now) { is_match(day, longer, other, now) }
+    } by {
+      prove plan.leaves_room_for(gap, day)
+    }
+  }
+
+  longer
+}
+
 // The lesson at each start that it may have.
 fn placements(lesson: Lesson, now: Minute) -> List<Lesson> {
   claim every placed in result { is_consented(lesson, placed, now) }
+  claim every placed: Lesson {
+    if is_consented(lesson, placed, now) and placed.slot.start % step == 0 { result.has(placed) }
+  }
 
   leeway = lesson.leeway else return [lesson]
   if now > leeway.cutoff { return [lesson] }
   var found = List<Lesson>()
-  for start in leeway.earliest..=leeway.latest by step {
+  for start in leeway.earliest.round_up(step)..leeway.latest + 1 by step {
+    invariant every placed: Lesson {
+      if is_consented(lesson, placed, now)
+          and placed.slot.start % step == 0
+          and leeway.earliest <= placed.slot.start < start
+          and placed.slot.start <= leeway.latest {
+        found.has(placed)
+      }
+    }
+
     found.push(Lesson { ..lesson, slot: Slot { ..lesson.slot, start } })
   }
 
+  // It may always stay where it is.
+  found.push_unique(lesson)
   found
 }
 
 // The best plan to come before the gap, or none if they all leave too little time for its `next`.
 fn best_before(plans: [Plan], gap: Gap, day: Day, packings: Packings) -> read Plan? {
+  claim if result is some(best) { plans.has(best) and best.leaves_room_for(gap, day) }
+  claim every plan in plans {
+    if plan.leaves_room_for(gap, day) {
+      result is some(best)
+        and plan.score_with(gap, packings.terms) <= best.score_with(gap, packings.terms)
+    }
+  }
+
   at = try plans.find_max_by(
     plan => (
       plan.leaves_room_for(gap, day),
@@ -105,4 +221,32 @@ spec fn is_allowed(day: Day, placed: [Lesson], count: Int, now: Int) -> Bool {
     and count <= day.lessons.size
     and is_workable(day.terms, day.opens, day.closes, placed)
     and every i in 0..count { is_consented(day.lessons[i], placed[i], now) }
+}
+
+// Higher is better: the most teachable time, then the fewest moves, then the shortest.
+spec fn score(day: Day, placed: [Lesson], now: Minute) -> (Int, Int, Int) {
+  (
+    teachable_around(day.terms, day.hours_for_sale(now), placed),
+    -moves(day, placed),
+    -minutes_moved(day, placed),
+  )
+}
+
+spec fn moves(day: Day, placed: [Lesson]) -> Int {
+  claim result >= 0
+
+  if placed.is_empty() { return 0 }
+  moves(day, placed[..placed.size - 1]) + (if last_move(day, placed) > 0 { 1 } else { 0 })
+}
+
+spec fn minutes_moved(day: Day, placed: [Lesson]) -> Int {
+  if placed.is_empty() { return 0 }
+  minutes_moved(day, placed[..placed.size - 1]) + last_move(day, placed)
+}
+
+// How far the last of these lessons is from where the day has it.
+spec fn last_move(day: Day, placed: [Lesson]) -> Int {
+  lesson = placed.last() else return 0
+  was = day.lessons.get(placed.size - 1) else return 0
+  max(lesson.slot.start - was.slot.start, was.slot.start - lesson.slot.start)
 }

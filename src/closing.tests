@@ -41,6 +41,12 @@ test "neighbors move together, and keep the break between them" {
   expect starts_after_closing(morning, [0, 30]) == [at(9, 15), at(10, 25)]
 }
 
+test "a lesson whose range is off the steps, or misses its start, may still stay" {
+  (earliest, latest) = each((at(11, 58), at(12, 2)), (at(13), at(12)))
+  lesson = Lesson { id: "0", slot: slot(at(12)), leeway: Leeway { earliest, latest, cutoff } }
+  expect placements(lesson, cutoff) == [lesson]
+}
+
 test "an empty day has nothing to close" {
   expect close_gaps(day_with([]), cutoff).lessons.is_empty()
 }
