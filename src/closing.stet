@@ -1,7 +1,9 @@
 // Closing gaps: shifting lessons, as far as their students allow, to win back teachable time.
 part proofs/closing
 
-import ./day { Day, Lesson, can_follow, gap_at, is_in_hours, is_workable, leaves_time }
+import ./day {
+  Day, Lesson, can_follow, gap_at, have_different_ids, is_in_hours, is_workable, leaves_time,
+}
 import ./gaps { Gap, Slot }
 import ./minutes { Minute }
 import ./teachable {
@@ -82,6 +84,7 @@ pub fn close_gaps(day: Day, now: Minute) -> Day {
 
   // This shows that the plan keeps every break and trip, so the test in `Day.of` can't fail.
   prove is_workable(day.terms, day.opens, day.closes, best.lessons)
+    and have_different_ids(best.lessons)
   Day.of(day.terms, day.opens, day.closes, best.lessons) else panic("the plan is proved workable")
 }
 

@@ -21,6 +21,8 @@ pub type Day {
 }
   // allow(slow-guard): a day has room for only about 100 lessons.
   claim is_workable(@terms, @opens, @closes, @lessons)
+  // allow(slow-guard): as above.
+  claim have_different_ids(@lessons)
 
 pub Day is store.Row
 pub Day is Equal
@@ -36,6 +38,12 @@ pub spec fn is_workable(terms: Terms, opens: Int, closes: Int, lessons: [Lesson]
     }
 }
 
+pub spec fn have_different_ids(lessons: [Lesson]) -> Bool {
+  every j in 0..lessons.size {
+    every i in 0..j { lessons[i].id != lessons[j].id }
+  }
+}
+
 pub spec fn is_within(opens: Int, closes: Int, slot: Slot) -> Bool {
   slot.start % step == 0 and opens <= slot.start and slot.start + slot.minutes <= closes
 }
@@ -44,9 +52,10 @@ pub spec fn leaves_time(terms: Terms, earlier: Slot, later: Slot) -> Bool {
   later.start - (earlier.start + earlier.minutes) >= time_needed(terms, earlier.place, later.place)
 }
 
-// Returns none if the lessons don't fit these hours and terms.
+// Returns none if the lessons don't fit these hours and terms, or two have the same id.
 pub fn Day.of(terms: Terms, opens: Minute, closes: Minute, lessons: [Lesson]) -> Day? {
-  claim (result is not none) == is_workable(terms, opens, closes, lessons)
+  claim (result is not none)
+    == (is_workable(terms, opens, closes, lessons) and have_different_ids(lessons))
   claim if result is some(day) {
     day.terms == terms and day.opens == opens and day.closes == closes and day.lessons == lessons
   }
@@ -57,6 +66,8 @@ pub fn Day.of(terms: Terms, opens: Minute, closes: Minute, lessons: [Lesson]) ->
     if not lessons[..at].all(earlier => can_follow(terms, earlier.slot, lesson.slot)) {
       return none
     }
+
+    if lessons[..at].any(earlier => earlier.id == lesson.id) { return none }
   }
 
   Day { terms, opens, closes, lessons }
@@ -117,10 +128,18 @@ pub fn Day.gaps_for_sale(self, now: Minute) -> List<Gap> {
   gaps
 }
 
-pub fn Day.lesson(self, id: Str) -> Lesson? { @lessons.first_where(lesson => lesson.id == id) }
+pub fn Day.lesson(self, id: Str) -> Lesson? {
+  claim if result is some(found) { found.id == id and @lessons.has(found) }
+  claim every lesson in @lessons {
+    if lesson.id == id { result == lesson }
+  }
+
+  @lessons.first_where(lesson => lesson.id == id)
+}
 
 // Returns false, and changes nothing, if there's no room for the lesson.
 pub fn Day.add(edit self, lesson: Lesson) -> Bool {
+  require @lesson(lesson.id) is none
   claim result == has_room(old self, lesson.slot)
   claim @has_hours_and_terms_of(old self)
   claim if result {

@@ -32,6 +32,11 @@ test "new hours and terms have to leave room for the lessons" {
   expect Day.of(sample_terms, at(9, 1), at(17), lessons) is none
 }
 
+test "two lessons can't have the same id" {
+  lessons = [at(10), at(12)].map(start => Lesson { id: "same", slot: slot(start) })
+  expect Day.of(sample_terms, at(9), at(17), lessons) is none
+}
+
 test "a day has a gap on each side of every lesson" {
   gaps = day_with([slot(at(11)), slot(at(14), 90, :club)]).gaps_for_sale(at(8, 30))
   expect gaps.map(gap => gap.count_fitting(sample_terms, 60, :home)) == [1, 1, 0]
