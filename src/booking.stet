@@ -7,13 +7,13 @@ import server/saved_state { Tx }
 import ./access
 import ./calendar
 import ./closing { close_gaps }
-import ./day { Lesson }
+import ./day { Day, Lesson, with_lesson }
 import ./gaps { Slot }
-import ./leeway { discounted, leeway_for }
-import ./minutes { minute_of }
-import ./offers { offers }
-import ./state { Booking, Canceler, Cancellation, State }
-import ./terms { ShiftMinutes }
+import ./leeway { Leeway, discounted, is_agreed, leeway_for }
+import ./minutes { Minute, minute_of }
+import ./offers { is_on_offer, offers }
+import ./state { Booking, Canceler, Cancellation, State, coach_role }
+import ./terms { Cents, ShiftMinutes, Terms }
 
 // Returns the id of the new lesson, which is also its booking's.
 pub fn book(
@@ -23,22 +23,36 @@ pub fn book(
   slot: Slot,
   shift_minutes: ShiftMinutes?,
 ) -> Text {
-  now = minute_of(tx.now)
-  var day = calendar.find_day(state, date)
-  var price_cents = calendar.find_product(day, slot.minutes).price_cents
-  on_offer = offers(day, slot.minutes, slot.place, now)
-  if not on_offer.any(offer => offer.start == slot.start) { fail not_offered() }
+  claim succeeds
+    == ((old state).days.row(date) is some(day)
+      and can_book(day, slot, shift_minutes, minute_of((old tx).now)))
 
-  id = tx.new_id()
-  var lesson = Lesson { id, slot }
-  if shift_minutes is some(minutes) {
-    shift = calendar.find_shift(day, minutes)
-    leeway = leeway_for(slot.start, shift, day.terms.notice_hours, now)
-      else fail error.conflict("it's too late for that lesson to move", code: "past_cutoff")
-    lesson.leeway = leeway
-    price_cents = discounted(price_cents, shift)
+  // The day gains just this lesson, and it's the caller's, on the terms that they chose.
+  claim if succeeds {
+    (old state).days.row(date) is some(was)
+      and state.days.row(date) is some(day)
+      and day.lesson(result) is some(lesson)
+      and state.booking_at(result) is some(booking)
+      and state.bookings.row(result)?.owner == (old tx).user_id
+      and day.has_hours_and_terms_of(was)
+      and day.lessons == with_lesson(was.lessons, lesson)
+      and lesson.slot == slot
+      and booking.date == date
+      and booking.booked_start == slot.start
+      and booking.cancellation is none
+      and is_as_chosen(was.terms, slot, shift_minutes, lesson.leeway, booking.price_cents)
   }
 
+  claim if succeeds {
+    (old state).bookings.row(result) is none
+      and state.bookings.differs_only_at((old state).bookings, result)
+      and state.days.differs_only_at((old state).days, date)
+  }
+
+  var day = calendar.find_day(state, date)
+  Quote { leeway, price_cents } = quote(day, slot, shift_minutes, minute_of(tx.now))
+  id = tx.new_id()
+  lesson = Lesson { id, slot, leeway }
   if not day.add(lesson) { panic("a start that's on offer has room") }
   state.days.put(date, day)
 
@@ -48,12 +62,57 @@ pub fn book(
   id
 }
 
+data Quote { leeway: Leeway?, price_cents: Cents }
+
+// Fails unless the lesson can be booked with this shift.
+fn quote(day: Day, slot: Slot, shift_minutes: ShiftMinutes?, now: Minute) -> Quote {
+  claim succeeds == can_book(day, slot, shift_minutes, now)
+  claim if succeeds {
+    is_as_chosen(day.terms, slot, shift_minutes, result.leeway, result.price_cents)
+  }
+
+  price_cents = calendar.find_product(day, slot.minutes).price_cents
+  on_offer = offers(day, slot.minutes, slot.place, now)
+  if not on_offer.any(offer => offer.start == slot.start) { fail not_offered() }
+
+  minutes = shift_minutes else return Quote { leeway: none, price_cents }
+  shift = calendar.find_shift(day, minutes)
+  leeway = leeway_for(slot.start, shift, day.terms.notice_hours, now)
+    else fail error.conflict("it's too late for that lesson to move", code: "past_cutoff")
+  Quote { leeway, price_cents: discounted(price_cents, shift) }
+}
+
 pub fn not_offered() -> error.Error {
   error.conflict("that start isn't on offer", code: "not_offered")
 }
 
 // The day's other lessons shift in the same change, so nobody can book a gap that's about to close.
 pub fn cancel(edit state: State, tx: Tx, id: Str) {
+  claim succeeds == can_cancel(old state, tx, id)
+
+  // The lesson leaves its day, whose gaps are then closed. Its booking keeps it as it last stood.
+  claim if succeeds {
+    (old state).booking_at(id) is some(made)
+      and (old state).days.row(made.date) is some(was)
+      and state.days.row(made.date) is some(day)
+      and state.booking_at(id) is some(booking)
+      and booking.cancellation is some(cancellation)
+      and was.lesson(id) == cancellation.lesson
+      and day.lesson(id) is none
+      and day.has_hours_and_terms_of(was)
+      and any rest: Day {
+        rest.has_hours_and_terms_of(was)
+          and rest.lessons == was.lessons.filter(other => other.id != id)
+          and day == close_gaps(rest, minute_of(tx.now))
+      }
+  }
+
+  claim if succeeds {
+    (old state).booking_at(id) is some(made)
+      and state.bookings.differs_only_at((old state).bookings, id)
+      and state.days.differs_only_at((old state).days, made.date)
+  }
+
   booking = access.booking(state, access.writer_for(tx), id)
   if booking.cancellation is not none {
     fail error.conflict("that lesson is already canceled", code: "already_canceled")
@@ -78,4 +137,47 @@ pub fn cancel(edit state: State, tx: Tx, id: Str) {
 pub fn lesson_of(state: State, id: Str, booking: Booking) -> Lesson {
   if booking.cancellation is some(cancellation) { return cancellation.lesson }
   state.days.get(booking.date)?.lesson(id) else panic("a booking's lesson is in its day")
+}
+
+// What follows says what a student may expect. It's kept apart from the code above, which it
+// judges.
+
+spec fn can_book(day: Day, slot: Slot, shift_minutes: ShiftMinutes?, now: Minute) -> Bool {
+  (any product in day.terms.lessons { product.minutes == slot.minutes })
+    and is_on_offer(day, slot, now)
+    and if shift_minutes is some(minutes) {
+      (any shift in day.terms.shifts { shift.minutes == minutes })
+        and slot.start - minutes - now >= day.terms.notice_hours * 60
+    }
+}
+
+// The lesson has the range, cutoff and price of this shift. With none, it's fixed, at full price.
+spec fn is_as_chosen(
+  terms: Terms,
+  slot: Slot,
+  shift_minutes: ShiftMinutes?,
+  leeway: Leeway?,
+  price: Int,
+) -> Bool {
+  any product in terms.lessons {
+    product.minutes == slot.minutes
+      and if shift_minutes is some(minutes) {
+        leeway is some(allowed) and any shift in terms.shifts {
+          shift.minutes == minutes
+            and is_agreed(allowed, slot.start, shift, terms.notice_hours)
+            and price == product.price_cents * (100 - shift.discount_percent) / 100
+        }
+      } else {
+        leeway is none and price == product.price_cents
+      }
+  }
+}
+
+// The caller is the lesson's student or the coach, and it hasn't been canceled or begun.
+spec fn can_cancel(state: State, tx: Tx, id: Str) -> Bool {
+  state.booking_at(id) is some(booking)
+    and (tx.role >= coach_role or state.bookings.row(id)?.owner == tx.user_id)
+    and booking.cancellation is none
+    and state.days.row(booking.date)?.lesson(id) is some(lesson)
+    and tx.now.ms() <= lesson.slot.start * 60_000
 }

@@ -54,6 +54,12 @@ pub fn State.is_clear_of_other_days(self, date: Date, day: Day) -> Bool {
     and later.all(other => day.ends_well_before(other))
 }
 
+// The booking with this id, whoever owns it.
+pub spec fn State.booking_at(self, id: Str) -> Booking? {
+  stored = @bookings.row(id) else return none
+  stored.read(private_rows.read_as(stored.owner))
+}
+
 // `close_gaps` is proved to respect this. Testing it at each change covers every other route too.
 fn may_become(was: Lesson, lesson: Lesson, now: Moment) -> Bool {
   if lesson == was { return true }
