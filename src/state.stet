@@ -70,6 +70,26 @@ fn may_become(was: Lesson, lesson: Lesson, now: Moment) -> Bool {
     and now <= moment_of(leeway.cutoff)
 }
 
+// The rules can't see the request, so it's `book` that's proved to use the shift that was chosen.
+fn is_sold_under(terms: Terms, lesson: Lesson, booking: Booking, now: Moment) -> Bool {
+  start = lesson.slot.start
+  product = terms.lessons.first_where(sold => sold.minutes == lesson.slot.minutes) else return false
+  if booking.booked_start != start { return false }
+  leeway = lesson.leeway else return booking.price_cents == product.price_cents
+  now <= moment_of(leeway.cutoff) and terms.shifts.any(shift => {
+    leeway.earliest == start - shift.minutes
+      and leeway.latest == start + shift.minutes
+      and leeway.cutoff == leeway.earliest - terms.notice_hours * 60
+      and booking.price_cents == product.price_cents * (100 - shift.discount_percent) / 100
+  })
+}
+
+// For the rules, which read every student's bookings.
+fn opened(row: Private<Booking>?) -> Booking? {
+  stored = try row
+  stored.read(private_rows.read_as(stored.owner))
+}
+
 pub State is saved_state.Stored {
   keeps_members = true
 
@@ -121,6 +141,39 @@ pub State is saved_state.Stored {
     })
 
     tx.guard_rule("a lesson moves only within its range, and by its cutoff", moved_by_consent)
+
+    are_booked = days.all_changes(before.days, (date, was, now) => {
+      (now?.lessons else []).all(lesson => {
+        was?.lesson(lesson.id) is not none
+          or (not before.bookings.has(lesson.id) and opened(bookings.get(lesson.id))?.date == date)
+      })
+    })
+
+    tx.guard_rule("a lesson enters a day only as it's booked for that day", are_booked)
+
+    are_in_step = bookings.all_changes(before.bookings, (id, was, now) => {
+      booking = opened(now) else return false
+      lesson = days.get(booking.date)?.lesson(id)
+      cancellation = booking.cancellation else return lesson is not none and was is none
+      lesson is none and before.days.get(booking.date)?.lesson(id) == cancellation.lesson
+    })
+
+    tx.guard_rule(
+      "a booking's lesson is in its day until it's canceled, and no longer",
+      are_in_step,
+    )
+
+    are_as_sold = bookings.all_changes(before.bookings, (id, was, now) => {
+      if was is not none { return true }
+      booking = opened(now) else return true
+      day = days.get(booking.date) else return false
+      day.lesson(id) is some(lesson) and is_sold_under(day.terms, lesson, booking, tx.now)
+    })
+
+    tx.guard_rule(
+      "a new lesson has the range, cutoff and price that its day's terms give",
+      are_as_sold,
+    )
 
     within_quota = bookings.all_new_values(
       before.bookings,

@@ -1,6 +1,7 @@
 // These tests break each rule in `State.rules` on purpose. The routes never do, so nothing else
 // would notice if a rule were weakened or removed.
 import ./leeway { Leeway }
+import ./terms { Shift }
 import ./samples { at, day_with, sample_terms, slot }
 
 // Returns the name of the rule that this edit breaks, if any.
@@ -51,11 +52,23 @@ fn put_booking(edit state: State, id: Str, student: Str, price_cents: Cents = 50
   }))
 }
 
+// Books an hour at noon, in a day that's open and has no other lesson.
+fn book(edit state: State, id: Str, student: Str) {
+  put_lesson(edit state, Lesson { id, slot: slot(at(12)) })
+  put_booking(edit state, id, student)
+}
+
+fn with_empty_day() -> State {
+  var state = State {}
+  open(edit state, 1, at(9), at(17))
+  state
+}
+
 test "a booking is its student's, and is kept as it was made" {
-  var before = State {}
+  var before = with_empty_day()
   put_booking(edit before, "0", "ann")
-  expect broken_rule(before, "bo", state => put_booking(edit state, "1", "bo")) is none
-  expect broken_rule(before, "bo", state => put_booking(edit state, "1", "ann"))
+  expect broken_rule(before, "bo", state => book(edit state, "1", "bo")) is none
+  expect broken_rule(before, "bo", state => book(edit state, "1", "ann"))
     == "a booking belongs to the student who made it"
 
   rule = "a booking can only be canceled, by its student or the coach"
@@ -71,8 +84,8 @@ fn with_lesson() -> State {
   state
 }
 
-fn cancel(edit state: State) {
-  lesson = day_with([slot(at(12))]).lessons[0]
+fn mark_canceled(edit state: State, start: Minute = at(12)) {
+  lesson = day_with([slot(start)]).lessons[0]
   cancellation = Cancellation { by: :student, at: Moment.epoch(), lesson }
   booking = Booking {
     student_name: "ann",
@@ -83,6 +96,10 @@ fn cancel(edit state: State) {
   }
 
   state.bookings.put("0", Private("ann", booking))
+}
+
+fn cancel(edit state: State) {
+  mark_canceled(edit state)
   state.days.put(date(1), day_with([]))
 }
 
@@ -96,14 +113,85 @@ test "only a lesson's student or the coach takes it away, and only by canceling 
   expect broken_rule(with_lesson(), "coach", state => state.days.remove(date(1))) == rule
 }
 
+test "a lesson can't enter a day without a new booking for that day" {
+  rule = "a lesson enters a day only as it's booked for that day"
+  lesson = Lesson { id: "0", slot: slot(at(12)) }
+  expect broken_rule(with_empty_day(), "coach", state => put_lesson(edit state, lesson)) == rule
+
+  var canceled = with_lesson()
+  cancel(edit canceled)
+  expect broken_rule(canceled, "ann", state => put_lesson(edit state, lesson)) == rule
+
+  next_day = Day.of(sample_terms, at(33), at(41), [Lesson { id: "0", slot: slot(at(36)) }])
+    else panic("it fits")
+  expect broken_rule(with_lesson(), "coach", state => state.days.put(date(2), next_day)) == rule
+  expect rule == broken_rule(with_empty_day(), "coach", state => {
+    book(edit state, "0", "coach")
+    state.days.put(date(2), next_day)
+  })
+}
+
+test "a booking can't be made without its lesson, or canceled and keep it" {
+  rule = "a booking's lesson is in its day until it's canceled, and no longer"
+  expect broken_rule(with_empty_day(), "ann", state => put_booking(edit state, "0", "ann")) == rule
+  expect broken_rule(with_lesson(), "ann", state => mark_canceled(edit state)) == rule
+
+  // Nor can it be made already canceled, or record another start than the lesson had.
+  expect broken_rule(with_empty_day(), "ann", cancel) == rule
+  expect rule == broken_rule(with_lesson(), "ann", state => {
+    cancel(edit state)
+    mark_canceled(edit state, at(13))
+  })
+}
+
+// Ann books noon at minute 0. The day's shifts are 15 minutes for 5% off, and 30 for 10%.
+fn may_sell(new_slot: Slot, leeway: Leeway?, price_cents: Cents, notice_hours: Int = 2) -> Bool {
+  shifts: List<Shift> = [
+    Shift { minutes: 15, discount_percent: 5 },
+    Shift { minutes: 30, discount_percent: 10 },
+  ]
+  var day = day_with([], Terms { ..sample_terms, shifts, notice_hours }), before = State {}
+  before.days.put(date(1), day)
+  expect day.add(Lesson { id: "0", slot: new_slot, leeway })
+  broken = broken_rule(before, "ann", state => {
+    state.days.put(date(1), day)
+    put_booking(edit state, "0", "ann", price_cents)
+  })
+
+  expect broken is none
+    or broken == "a new lesson has the range, cutoff and price that its day's terms give"
+  broken is none
+}
+
+test "a new lesson is sold only as its day's terms say" {
+  noon = slot(at(12))
+  expect may_sell(noon, none, 5000) and may_sell(slot(at(12), 90), none, 6999)
+  expect not may_sell(noon, none, each(4500, 6999))
+  expect not may_sell(each(slot(at(12), 45), slot(at(12, 5))), none, 5000)
+
+  agreed = Leeway { earliest: at(11, 30), latest: at(12, 30), cutoff: at(9, 30) }
+  expect may_sell(noon, agreed, 4500) and may_sell(slot(at(12), 90), agreed, 6299)
+  for price in [5000, 4750, 4499] { expect not may_sell(noon, agreed, price) }
+  for leeway in [
+    Leeway { ..agreed, earliest: at(11, 25), cutoff: at(9, 25) },
+    Leeway { ..agreed, latest: at(12, 35) },
+    Leeway { ..agreed, cutoff: at(9, 29) },
+    Leeway { ..agreed, cutoff: at(9, 31) },
+  ] {
+    expect not may_sell(noon, leeway, 4500)
+  }
+
+  expect not may_sell(noon, Leeway { ..agreed, cutoff: -30 }, 4500, notice_hours: 12)
+}
+
 test "a student has at most 10,000 bookings" {
-  var before = State {}
+  var before = with_empty_day()
   for i in 1..10_000 { put_booking(edit before, "{i}", "ann") }
-  expect broken_rule(before, "ann", state => put_booking(edit state, "a", "ann")) is none
+  expect broken_rule(before, "ann", state => book(edit state, "a", "ann")) is none
   put_booking(edit before, "a", "ann")
-  expect broken_rule(before, "ann", state => put_booking(edit state, "b", "ann"))
+  expect broken_rule(before, "ann", state => book(edit state, "b", "ann"))
     == "You have made too many bookings."
-  expect broken_rule(before, "bo", state => put_booking(edit state, "b", "bo")) is none
+  expect broken_rule(before, "bo", state => book(edit state, "b", "bo")) is none
 }
 
 fn put_lesson(edit state: State, take lesson: Lesson) {
