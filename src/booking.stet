@@ -179,5 +179,5 @@ spec fn can_cancel(state: State, tx: Tx, id: Str) -> Bool {
     and (tx.role >= coach_role or state.bookings.row(id)?.owner == tx.user_id)
     and booking.cancellation is none
     and state.days.row(booking.date)?.lesson(id) is some(lesson)
-    and tx.now.ms() <= lesson.slot.start * 60_000
+    and tx.now.micros() <= lesson.slot.start * 60_000_000
 }
