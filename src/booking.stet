@@ -6,7 +6,7 @@ import server/private_rows { Private }
 import server/saved_state { Tx }
 import ./access
 import ./calendar
-import ./closing { close_gaps }
+import ./closing { close_gaps, is_consented }
 import ./day { Day, Lesson, with_lesson }
 import ./gaps { Slot }
 import ./leeway { Leeway, discounted, is_agreed, leeway_for }
@@ -97,7 +97,14 @@ pub fn cancel(edit state: State, tx: Tx, id: Str) {
       and state.days.row(made.date) is some(day)
       and state.booking_at(id) is some(booking)
       and booking.cancellation is some(cancellation)
+      and booking == Booking { ..made, cancellation }
+      and state.bookings.row(id)?.owner == (old state).bookings.row(id)?.owner
       and was.lesson(id) == cancellation.lesson
+      and (every lesson in was.lessons {
+        lesson.id == id
+          or (day.lesson(lesson.id) is some(placed)
+            and is_consented(lesson, placed, minute_of(tx.now)))
+      })
       and day.lesson(id) is none
       and day.has_hours_and_terms_of(was)
       and any rest: Day {

@@ -23,9 +23,14 @@ pub fn find_shift(day: Day, minutes: ShiftMinutes) -> Shift {
 // Applies new terms to today and the days after it. Returns the dates that have to keep their old
 // terms, since the new ones would leave too little time between lessons or beside another day.
 pub fn set_terms(edit state: State, terms: Terms, today: Date) -> List<Date> {
+  claim state.terms == terms and identical(state.bookings, (old state).bookings)
+  claim every date: Date { has_same_lessons(state, old state, date) }
+
   state.terms = terms
   var kept = List<Date>()
   for (date, was) in state.days.all().from(today).to_list() {
+    invariant every other: Date { has_same_lessons(state, old state, other) }
+
     if Day.of(terms, was.opens, was.closes, was.lessons) is some(day)
         and state.is_clear_of_other_days(date, day) {
       state.days.put(date, day)
@@ -64,4 +69,8 @@ pub fn close_day(edit state: State, date: Date) {
   }
 
   state.days.remove(date)
+}
+
+spec fn has_same_lessons(state: State, before: State, date: Date) -> Bool {
+  state.days.row(date)?.lessons == before.days.row(date)?.lessons
 }

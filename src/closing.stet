@@ -208,7 +208,7 @@ fn Plan.teachable_with(self, gap: Gap, packings: Packings) -> Int {
 }
 
 // The lesson is as it was, or else only its start has changed, within its range and by its cutoff.
-spec fn is_consented(was: Lesson, placed: Lesson, now: Int) -> Bool {
+pub spec fn is_consented(was: Lesson, placed: Lesson, now: Int) -> Bool {
   placed.id == was.id
     and placed.leeway == was.leeway
     and placed.slot.minutes == was.slot.minutes

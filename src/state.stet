@@ -5,7 +5,8 @@ import server/saved_state { Tx }
 import server/store
 import ./day { Day, Lesson }
 import ./gaps { Slot }
-import ./minutes { Minute, moment_of }
+import ./minutes { Minute, minute_of, moment_of }
+import ./offers { is_on_offer }
 import ./terms { Cents, Terms }
 
 // Students have role 0.
@@ -60,7 +61,16 @@ pub spec fn State.booking_at(self, id: Str) -> Booking? {
   stored.read(private_rows.read_as(stored.owner))
 }
 
-// `close_gaps` is proved to respect this. Testing it at each change covers every other route too.
+// If this booking is new, its start was on offer.
+spec fn is_old_or_offered(before: State, after: State, id: Str, now: Minute) -> Bool {
+  if before.bookings.row(id) is none and after.booking_at(id) is some(booking) {
+    before.days.row(booking.date) is some(day)
+      and after.days.row(booking.date)?.lesson(id) is some(lesson)
+      and is_on_offer(day, lesson.slot, now)
+  }
+}
+
+// `close_gaps` is proved to respect this. The rule that uses it covers every other route too.
 fn may_become(was: Lesson, lesson: Lesson, now: Moment) -> Bool {
   if lesson == was { return true }
   leeway = was.leeway else return false
@@ -73,14 +83,15 @@ fn may_become(was: Lesson, lesson: Lesson, now: Moment) -> Bool {
 // The rules can't see the request, so it's `book` that's proved to use the shift that was chosen.
 fn is_sold_under(terms: Terms, lesson: Lesson, booking: Booking, now: Moment) -> Bool {
   start = lesson.slot.start
-  product = terms.lessons.first_where(sold => sold.minutes == lesson.slot.minutes) else return false
-  if booking.booked_start != start { return false }
-  leeway = lesson.leeway else return booking.price_cents == product.price_cents
-  now <= moment_of(leeway.cutoff) and terms.shifts.any(shift => {
-    leeway.earliest == start - shift.minutes
-      and leeway.latest == start + shift.minutes
-      and leeway.cutoff == leeway.earliest - terms.notice_hours * 60
-      and booking.price_cents == product.price_cents * (100 - shift.discount_percent) / 100
+  booking.booked_start == start and terms.lessons.any(product => {
+    if product.minutes != lesson.slot.minutes { return false }
+    leeway = lesson.leeway else return booking.price_cents == product.price_cents
+    now <= moment_of(leeway.cutoff) and terms.shifts.any(shift => {
+      leeway.earliest == start - shift.minutes
+        and leeway.latest == start + shift.minutes
+        and leeway.cutoff == leeway.earliest - terms.notice_hours * 60
+        and booking.price_cents == product.price_cents * (100 - shift.discount_percent) / 100
+    })
   })
 }
 
@@ -98,13 +109,16 @@ pub State is saved_state.Stored {
     State { terms, days, bookings } = after
 
     is_coach = tx.role >= coach_role
-    tx.guard_rule("only the coach sets the terms", is_coach or terms == before.terms)
+    kept_terms = tx.keeps_rule("only the coach sets the terms", is_coach or terms == before.terms)
+    proved require kept_terms
 
     same_hours = days.all_changes(before.days, (_, was, now) => {
       was?.opens == now?.opens and was?.closes == now?.closes and was?.terms == now?.terms
     })
 
-    tx.guard_rule("only the coach sets a day's hours and terms", is_coach or same_hours)
+    kept_hours =
+      tx.keeps_rule("only the coach sets a day's hours and terms", is_coach or same_hours)
+    proved require kept_hours
 
     are_apart = days.all_changes(before.days, (date, _, changed) => {
       if changed is some(day) { after.is_clear_of_other_days(date, day) } else { true }
@@ -114,7 +128,8 @@ pub State is saved_state.Stored {
 
     are_own =
       bookings.all_new_values(before.bookings, stored => stored.owner, id => id == tx.user_id)
-    tx.guard_rule("a booking belongs to the student who made it", are_own)
+    kept_are_own = tx.keeps_rule("a booking belongs to the student who made it", are_own)
+    proved require kept_are_own
 
     only_canceled = bookings.all_changes(before.bookings, (_, was, now) => {
       stored = was else return true
@@ -123,7 +138,9 @@ pub State is saved_state.Stored {
       (is_coach or stored.owner == tx.user_id) and made == Booking { ..changed, cancellation: none }
     })
 
-    tx.guard_rule("a booking can only be canceled, by its student or the coach", only_canceled)
+    kept_only_canceled =
+      tx.keeps_rule("a booking can only be canceled, by its student or the coach", only_canceled)
+    proved require kept_only_canceled
 
     none_lost = days.all_changes(before.days, (_, was, now) => {
       (was?.lessons else []).all(lesson => {
@@ -132,7 +149,9 @@ pub State is saved_state.Stored {
       })
     })
 
-    tx.guard_rule("a lesson leaves its day only as its booking is canceled", none_lost)
+    kept_none_lost =
+      tx.keeps_rule("a lesson leaves its day only as its booking is canceled", none_lost)
+    proved require kept_none_lost
 
     moved_by_consent = days.all_changes(before.days, (_, was, now) => {
       (was?.lessons else []).all(
@@ -140,7 +159,9 @@ pub State is saved_state.Stored {
       )
     })
 
-    tx.guard_rule("a lesson moves only within its range, and by its cutoff", moved_by_consent)
+    kept_moved_by_consent =
+      tx.keeps_rule("a lesson moves only within its range, and by its cutoff", moved_by_consent)
+    proved require kept_moved_by_consent
 
     are_booked = days.all_changes(before.days, (date, was, now) => {
       (now?.lessons else []).all(lesson => {
@@ -149,7 +170,9 @@ pub State is saved_state.Stored {
       })
     })
 
-    tx.guard_rule("a lesson enters a day only as it's booked for that day", are_booked)
+    kept_are_booked =
+      tx.keeps_rule("a lesson enters a day only as it's booked for that day", are_booked)
+    proved require kept_are_booked
 
     are_in_step = bookings.all_changes(before.bookings, (id, was, now) => {
       booking = opened(now) else return false
@@ -158,10 +181,11 @@ pub State is saved_state.Stored {
       lesson is none and before.days.get(booking.date)?.lesson(id) == cancellation.lesson
     })
 
-    tx.guard_rule(
+    kept_are_in_step = tx.keeps_rule(
       "a booking's lesson is in its day until it's canceled, and no longer",
       are_in_step,
     )
+    proved require kept_are_in_step
 
     are_as_sold = bookings.all_changes(before.bookings, (id, was, now) => {
       if was is not none { return true }
@@ -170,10 +194,11 @@ pub State is saved_state.Stored {
       day.lesson(id) is some(lesson) and is_sold_under(day.terms, lesson, booking, tx.now)
     })
 
-    tx.guard_rule(
+    kept_are_as_sold = tx.keeps_rule(
       "a new lesson has the range, cutoff and price that its day's terms give",
       are_as_sold,
     )
+    proved require kept_are_as_sold
 
     within_quota = bookings.all_new_values(
       before.bookings,
@@ -187,5 +212,10 @@ pub State is saved_state.Stored {
       within_quota,
       message: "You have made too many bookings.",
     )
+
+    // This is proved for every route, and not tested again, which would double a booking's work.
+    if not tx.skips_proof {
+      proved require every id: Text { is_old_or_offered(before, after, id, minute_of(tx.now)) }
+    }
   }
 }
