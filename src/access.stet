@@ -6,7 +6,7 @@ import server/saved_state { Tx }
 import ./state { Booking, State, coach_role }
 
 // Who is asking.
-pub check Viewer { pub readonly id: Text, is_coach: Bool }
+pub check Viewer { pub readonly id: Text, pub readonly is_coach: Bool }
 
 pub fn viewer_for(caller: http.SignedIn<Text>) -> Viewer {
   claim result.id == caller.id and result.is_coach == (caller.role >= coach_role)

@@ -16,6 +16,7 @@ import ./access
 import ./accounts
 import ./day_routes
 import ./lesson_routes
+import ./privacy
 import ./state { coach_role, database }
 import ./terms_routes
 
