@@ -98,7 +98,12 @@ fn Play.apply_newest_terms(edit self) {
 
 fn Play.first_for_sale(self) -> Int { max(@opens, @now + @terms.lead_hours * 60) }
 
-data Offer is Json { start: Moment, teachable_minutes_left: Int, discounts: List<Discount> }
+data Offer is Json {
+  start: Moment,
+  teachable_minutes_left: Int,
+  wasted_minutes: Int,
+  discounts: List<Discount>,
+}
 
 data Discount is Json { shift_minutes: Int, price_cents: Int }
 
@@ -113,6 +118,9 @@ fn Play.book(edit self) {
   slot = Slot { start: minute(offer.start), minutes, place }
   expect offer.teachable_minutes_left
     == model.teachable(@terms, @slots() + [slot], @first_for_sale(), @closes)
+
+  expect offer.teachable_minutes_left + minutes + offer.wasted_minutes
+    == model.teachable(@terms, @slots(), @first_for_sale(), @closes)
 
   chosen = @terms.shifts.get(@rng.below(5) / 2)
   shift = chosen?.minutes else 0

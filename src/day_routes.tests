@@ -69,3 +69,11 @@ test "the hour that the clocks skip can't be taught" {
     expect coach.get("/days/2027-03-28").int_at("teachable_minutes") == 90
   })
 }
+
+test "a time that the clocks repeat means the first" {
+  with_server(() => {
+    day = coach_with_terms().put("/days/2027-10-31", hours("02:30", "04:00"))
+    expect day.text_at("opens") == "2027-10-31T02:30:00+02:00"
+    expect day.text_at("closes") == "2027-10-31T04:00:00+01:00"
+  })
+}

@@ -58,6 +58,19 @@ test "a student books an offered start, and only they and the coach see it" {
   })
 }
 
+test "a student's list begins with today, unless they ask for earlier" {
+  with_server(() => {
+    _ = coach_with_day()
+    ann = sign_up("ann")
+    expect book(ann, "09:00").status() == 201
+    skip_to(on_the_day("23:59"))
+    expect ann.get("/lessons").int_at("lessons.size") == 1
+    skip_to("2027-03-16T00:00:01+01:00")
+    expect ann.get("/lessons").int_at("lessons.size") == 0
+    expect ann.get("/lessons?from=2027-03-15").int_at("lessons.size") == 1
+  })
+}
+
 test "a start that isn't on offer can't be booked" {
   with_server(() => {
     _ = coach_with_day("09:00", "11:40")

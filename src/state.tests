@@ -31,6 +31,9 @@ test "only the coach opens, changes or closes a day" {
   rule = "only the coach sets a day's hours and terms"
   expect broken_rule(before, "coach", state => open(edit state, 1, at(9), at(18))) is none
   expect broken_rule(before, "ann", state => open(edit state, 1, at(9), at(18))) == rule
+  expect broken_rule(before, "ann", state => open(edit state, 1, at(8), at(17))) == rule
+  no_break = day_with([], Terms { ..sample_terms, break_minutes: 0 })
+  expect broken_rule(before, "ann", state => state.days.put(date(1), no_break)) == rule
   expect broken_rule(before, "ann", state => open(edit state, 2, at(33), at(41))) == rule
   expect broken_rule(before, "ann", state => state.days.remove(date(1))) == rule
 }
@@ -41,6 +44,18 @@ test "days can't crowd each other" {
   expect broken_rule(before, "coach", state => open(edit state, 2, at(24, 25), at(30))) is none
   expect broken_rule(before, "coach", state => open(edit state, 2, at(24, 20), at(30)))
     == "there's time for a break and a trip between days"
+}
+
+test "a day is compared with the nearest on each side" {
+  var before = State {}
+  for day in [1, 2, 4, 5] {
+    open(edit before, day, at(24 * (day - 1)), at(24 * day, -45))
+  }
+
+  rule = "there's time for a break and a trip between days"
+  expect broken_rule(before, "coach", state => open(edit state, 3, at(48), at(71, 20))) is none
+  expect broken_rule(before, "coach", state => open(edit state, 3, at(48), at(71, 25))) == rule
+  expect broken_rule(before, "coach", state => open(edit state, 3, at(47, 50), at(60))) == rule
 }
 
 fn put_booking(edit state: State, id: Str, student: Str, price_cents: Cents = 5000) {
@@ -215,4 +230,6 @@ test "even the coach moves a lesson only within its range, and by its cutoff" {
   expect not may_change(none, slot(at(12, 5)), none)
   expect not may_change(expired, slot(at(12)), allowed)
   expect not may_change(allowed, slot(at(12), 60, :club), allowed)
+  expect not may_change(allowed, slot(at(12), 90), allowed)
+  expect not may_change(allowed, slot(at(12)), Leeway { ..allowed, latest: at(13) })
 }

@@ -1,6 +1,7 @@
 import server/scenarios { anonymous, kill, start }
 import ./scenes {
-  book, coach_with_day, coach_with_terms, hours, log_in, sign_up, usual_terms, with_server,
+  book, coach_with_day, coach_with_terms, hours, log_in, sign_up, skip_to, the_day, usual_terms,
+  with_server,
 }
 
 with scenarios
@@ -64,5 +65,14 @@ test "a longer trip isn't applied to days that are too close for it" {
     expect coach.put("/days/2027-03-16", hours("00:10", "03:00")).status() == 200
     longer_trip = usual_terms.replace(`"trip_minutes": 30`, `"trip_minutes": 35`)
     expect coach.put("/terms", longer_trip).int_at("days_keeping_old_terms.size") == 2
+  })
+}
+
+test "new terms leave past days as they were" {
+  with_server(() => {
+    coach = coach_with_day()
+    skip_to("2027-03-16T00:00:01+01:00")
+    expect coach.put("/terms", usual_terms.replace("5000", "9000")).status() == 200
+    expect coach.get(the_day).int_at("day.terms.lessons.0.price_cents") == 5000
   })
 }
