@@ -7,7 +7,7 @@ import server/saved_state { Tx }
 import ./access
 import ./calendar
 import ./closing { close_gaps, is_consented }
-import ./day { Day, Lesson, with_lesson }
+import ./day { Day, Lesson, has_room, with_lesson }
 import ./gaps { Slot }
 import ./leeway { Leeway, discounted, is_agreed, leeway_for }
 import ./minutes { Minute, minute_of }
@@ -53,6 +53,11 @@ pub fn book(
   Quote { leeway, price_cents } = quote(day, slot, shift_minutes, minute_of(tx.now))
   id = tx.new_id()
   lesson = Lesson { id, slot, leeway }
+
+  // So the panic below can't happen.
+  prove has_room(day, slot)
+
+  // allow(slow-guard): `add` tests that the id is new, among about 100 lessons at most.
   if not day.add(lesson) { panic("a start that's on offer has room") }
   state.days.put(date, day)
 

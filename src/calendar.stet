@@ -29,8 +29,6 @@ pub fn set_terms(edit state: State, terms: Terms, today: Date) -> List<Date> {
   state.terms = terms
   var kept = List<Date>()
   for (date, was) in state.days.all().from(today).to_list() {
-    invariant every other: Date { has_same_lessons(state, old state, other) }
-
     if Day.of(terms, was.opens, was.closes, was.lessons) is some(day)
         and state.is_clear_of_other_days(date, day) {
       state.days.put(date, day)

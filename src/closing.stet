@@ -1,14 +1,10 @@
 // Closing gaps: shifting lessons, as far as their students allow, to win back teachable time.
 part proofs/closing
 
-import ./day {
-  Day, Lesson, can_follow, gap_at, have_different_ids, is_in_hours, is_workable, leaves_time,
-}
+import ./day { Day, Lesson, can_follow, have_different_ids, is_in_hours, is_workable }
 import ./gaps { Gap, Slot }
 import ./minutes { Minute }
-import ./teachable {
-  Packings, only_slots_matter, teachable_around, teachable_in, teachable_in_first,
-}
+import ./teachable { Packings, teachable_around, teachable_in, teachable_in_first }
 import ./terms { Terms, step }
 
 // Where the day's first few lessons might go. `teachable` is for the gaps before the last of them.
@@ -38,7 +34,8 @@ pub fn close_gaps(day: Day, now: Minute) -> Day {
   var plans: List<Plan> = [Plan {}]
   for done, lesson in day.lessons {
     invariant every plan in plans { is_allowed(day, plan.lessons, done, now) }
-    invariant every plan in plans { is_scored(day, plan, now) }
+
+    // Whatever else could be done with these lessons, a plan does as well and ends the same way.
     invariant every other: [Lesson] {
       if is_allowed(day, other, done, now) { has_match(day, plans, other, now) }
     }
@@ -46,8 +43,6 @@ pub fn close_gaps(day: Day, now: Minute) -> Day {
     var longer = List<Plan>()
     possible = placements(lesson, now)
     for tried, placed in possible {
-      invariant every plan in longer { is_allowed(day, plan.lessons, done + 1, now) }
-      invariant every plan in longer { is_scored(day, plan, now) }
       invariant every other: [Lesson] {
         if is_allowed(day, other, done + 1, now) and possible[..tried].has(other[done]) {
           has_match(day, longer, other, now)
@@ -69,14 +64,6 @@ pub fn close_gaps(day: Day, now: Minute) -> Day {
   prove every other: [Lesson] {
     if is_allowed(day, other, day.lessons.size, now) {
       score(day, other, now) <= score(day, best.lessons, now)
-    }
-  } by {
-    prove every plan in plans {
-      if is_match(day, plan, other, now) { score(day, other, now) <= score(day, best.lessons, now) }
-    } by {
-      last_gap(day, other, now)
-      last_gap(day, plan.lessons, now)
-      last_gap(day, best.lessons, now)
     }
   }
 

@@ -1,14 +1,10 @@
 // Which starts a student may book: the least wasteful at first, and more as the day nears.
 part proofs/offers
 
-import ./day {
-  Day, Lesson, gap_agrees_with_day, gap_at, is_at, is_for_sale, position_of, with_lesson,
-}
+import ./day { Day, Lesson, gap_agrees_with_day, gap_at, is_for_sale, with_lesson }
 import ./gaps { Gap, Place, Slot, fits_on_step }
 import ./minutes { Minute }
-import ./teachable {
-  Packings, only_slots_matter, teachable_around, teachable_in, teachable_in_first,
-}
+import ./teachable { Packings, teachable_around, teachable_in, teachable_in_first }
 import ./terms { Length, Terms, step }
 
 // `teachable_left` is what the day would still have to sell after a lesson at `start`. `wasted` is

@@ -43,15 +43,6 @@ proof fn one_more(day: Day, placed: [Lesson], now: Minute) {
 
   claim teachable_before_last(day, placed, now)
     == teachable_before_last(day, earlier, now) + teachable_in(day.terms, gap)
-
-  only_slots_matter(day.terms, day.hours_for_sale(now), placed, earlier, earlier.size)
-}
-
-proof fn last_gap(day: Day, placed: [Lesson], now: Minute) {
-  spec hours = day.hours_for_sale(now)
-  claim teachable_around(day.terms, hours, placed)
-    == teachable_before_last(day, placed, now)
-      + teachable_in(day.terms, Gap { ..hours, previous: placed.last()?.slot })
 }
 
 proof fn stays_if_unmoved(day: Day, placed: [Lesson], now: Minute) {

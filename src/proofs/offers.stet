@@ -6,9 +6,6 @@ pub proof fn booking_leaves_what_was_said(day: Day, lesson: Lesson, booked: Day,
   require booked.has_hours_and_terms_of(day), booked.lessons == with_lesson(day.lessons, lesson)
   claim teachable_around(booked.terms, booked.hours_for_sale(now), booked.lessons)
     == teachable_after(day, lesson.slot, now)
-
-  spec unnamed = with_lesson(day.lessons, Lesson { id: "", slot: lesson.slot })
-  only_slots_matter(day.terms, day.hours_for_sale(now), booked.lessons, unnamed, unnamed.size + 1)
 }
 
 proof fn gaps_add_up(terms: Terms, hours: Gap, lessons: [Lesson], gaps: [Gap]) {
@@ -30,7 +27,6 @@ proof fn splits_one_gap(day: Day, now: Minute, at: Int, slot: Slot) {
     == teachable_around(day.terms, hours, day.lessons) + change(day.terms, gap, slot)
 
   gap_agrees_with_day(day, now, at)
-  prove position_of(day.lessons, slot) == at
   others_stay(day.terms, hours, day.lessons, at, Lesson { id: "", slot }, day.lessons.size + 1)
 }
 
@@ -53,16 +49,5 @@ proof fn others_stay(terms: Terms, hours: Gap, lessons: [Lesson], at: Int, new: 
       == before + change(terms, gap_at(hours, lessons, at), new.slot)
   }
 
-  if gaps > 0 {
-    others_stay(terms, hours, lessons, at, new, gaps - 1)
-    spec gap = gap_at(hours, lessons, gaps - 1)
-    if gaps <= at {
-      prove gap_at(hours, longer, gaps - 1) == gap
-    } else if gaps == at + 1 {
-      prove gap_at(hours, longer, at) == Gap { ..gap, next: new.slot }
-      prove gap_at(hours, longer, at + 1) == Gap { ..gap, previous: new.slot }
-    } else {
-      prove gap_at(hours, longer, gaps) == gap
-    }
-  }
+  if gaps > 0 { others_stay(terms, hours, lessons, at, new, gaps - 1) }
 }

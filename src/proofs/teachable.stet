@@ -75,7 +75,6 @@ proof fn none_is_longer(terms: Terms, slots: [Slot], room: Int) {
 
   spec rest = room - last.minutes - terms.break_minutes
   if slots.size > 1 { none_is_longer(terms, slots[..slots.size - 1], rest) }
-  prove last.minutes <= room
   tries_every_length(terms, room, terms.lessons.size)
 }
 
@@ -203,8 +202,6 @@ proof fn mixes_are_best(day: Day, now: Minute, gaps: Int) {
     prove every one in earlier {
       every other in later { leaves_time(day.terms, one, other) }
     }
-
-    prove are_apart(day.terms, earlier + later)
   }
 }
 
@@ -214,20 +211,4 @@ proof fn are_few(terms: Terms, slots: [Slot]) {
   claim slots.size - 1 <= slots[slots.size - 1].start - slots[0].start
 
   if slots.size > 1 { are_few(terms, slots[..slots.size - 1]) }
-}
-
-// The first few gaps depend only on the slots of the lessons beside them.
-pub proof fn only_slots_matter(
-  terms: Terms,
-  hours: Gap,
-  these: [Lesson],
-  those: [Lesson],
-  gaps: Int,
-) {
-  require these.size == those.size or gaps <= min(these.size, those.size)
-  require every i in 0..min(gaps, these.size) { these[i].slot == those[i].slot }
-  claim teachable_in_first(terms, hours, these, gaps)
-    == teachable_in_first(terms, hours, those, gaps)
-
-  if gaps > 0 { only_slots_matter(terms, hours, these, those, gaps - 1) }
 }
