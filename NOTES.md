@@ -13,6 +13,8 @@
 4. The count of lessons that still fit in a gap is exact: that many fit, and one more doesn't.
 5. I can book only a start that is on offer. The least wasteful starts are always on offer, and more are released as the day nears.
 6. Only I and the coach can see or cancel my lesson, and its price never changes.
+7. My lesson's range, cutoff and price are those of the shift that I chose, under its day's terms when I booked.
+8. A lesson is in the calendar for just as long as its booking isn't canceled.
 
 ## Other rules that a user would notice
 - A date has one stretch of hours, which ends by 23:55. The coach can be at either place when it opens and closes, so there's no trip before the first lesson or after the last.

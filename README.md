@@ -81,19 +81,38 @@ The two lists come in pages of 100: pass a reply's `next` as `?cursor=`. A refus
 
 ## What's proved, and what isn't
 
-Proved for all inputs:
+Proved of the planning, for all inputs:
 - A day's lessons are always within its hours, with the break, and any trip, between them. That covers booking, canceling, closing gaps and new terms.
-- Closing gaps keeps every lesson, and changes only the starts of those whose cutoff hasn't passed, within their ranges.
-- A lesson's range is its booked start plus or minus the shift, and its cutoff leaves the full notice before every start in that range. The discounted price is right to the cent. Passing the student's choice to those calculations is only tested.
-- The count of lessons of one length and place that fit in a gap is exact: that many fit, and no layout fits more. Splitting a day into its gaps is only tested.
-- Given each start's waste, the offers are exactly those within the released allowance of the best, least wasteful first. The allowance never shrinks as the day nears. Working out how near the day is, and each waste, is only tested.
-- A stored booking is opened only for its student or the coach. This trusts sign-in.
+- A day's gaps hold exactly the starts that have room and aren't too near to book. The count of lessons of one length and place in a gap is exact: the day has room for that many there, and for no more.
+- Teachable time is exact, for a gap and for a day. Some mix of the lengths that are sold, in either place, fills that many minutes, and none fills more.
+- The offers are exactly the starts with room whose waste is within the released allowance of the best, least wasteful first. What each says it leaves and wastes is right, and a lesson that fits always has an offer. A day that isn't changed loses no offer until its opening time is too near to book.
+- Closing gaps keeps every lesson, and changes only the starts of those whose cutoff hasn't passed, within their ranges. No such arrangement in the same order has more teachable time, or as much with fewer or shorter moves. Nobody is moved unless that wins time.
 
-Checked at every change, which is refused if it fails:
-- Whichever route acts, a lesson moves only within its range and by its cutoff.
-- Only the coach sets terms and hours, and days leave time for a break and a trip between them.
-- A booking's price never changes, and only its student or the coach cancels it.
+Proved of booking and canceling:
+- A booking is refused just if its day isn't open, its length or shift isn't sold, its start isn't on offer, or its shift's cutoff has passed. The store may still refuse to save it, as for the quota.
+- The new lesson is the caller's, and has exactly the range, cutoff and price of the shift that was asked for. Without a shift, it's fixed and at full price.
+- A cancellation is accepted just from the lesson's student or the coach, once, and until the lesson starts. It takes the lesson out of its day, and closes that day's gaps.
+- Asking for a lesson by its id gives a student the same lesson or refusal, whatever bookings other people have.
+
+Proved for every route, and all but the last also checked at every change:
+- A lesson moves only within its range and by its cutoff, and nothing else about it changes.
+- A lesson enters a day only with a new booking, and stays there until that booking is canceled, and no longer.
+- A new lesson's range, cutoff and price are ones that its day's terms give.
+- A booking belongs to the student who made it, its price never changes, and only they or the coach cancel it.
+- Only the coach sets terms and hours.
+- A new lesson's start was on offer.
+
+Where the proofs stop:
+- They trust sign-in, the machine's clock and the store. The rules for every route are about changes, so they don't go back over rows that were saved earlier.
+- They cover the calls that return. A panic fails its request and saves nothing, and isn't ruled out.
+- They begin after a request has been read, and end before its reply is written.
+
+Only checked at every change, which is refused if it fails:
+- Days leave time for a break and a trip between them.
+- A student makes at most 10,000 bookings.
 
 Only tested:
-- Teachable time, each start's waste, and that closing gaps finds the best arrangement. These are compared with a slow, exhaustive model.
-- That only offered starts can be booked, time zones, the JSON replies, and behavior under races, crashes and disk faults.
+- That each route passes on what was asked, and shows what was worked out. Generated plays compare the replies with a slow, plain model, while the terms and hours change.
+- Which days take new terms, which hours are refused, and time zones.
+- That lists, offers and refused bookings don't show who has a lesson, or what they allowed and paid. Students can tell that a time is taken, and that a lesson has moved.
+- Behavior under races, crashes and disk faults.
