@@ -92,7 +92,7 @@ Proved of booking and canceling:
 - A booking is refused just if its day isn't open, its length or shift isn't sold, its start isn't on offer, or its shift's cutoff has passed. The store may still refuse to save it, as for the quota.
 - The new lesson is the caller's, and has exactly the range, cutoff and price of the shift that was asked for. Without a shift, it's fixed and at full price.
 - A cancellation is accepted just from the lesson's student or the coach, once, and until the lesson starts. It takes the lesson out of its day, and closes that day's gaps.
-- Asking for a lesson by its id gives a student the same lesson or refusal, whatever bookings other people have.
+- What a student gets by asking for a lesson's id, even a refusal, doesn't depend on anyone else's booking record.
 
 Proved for every route, and all but the last also checked at every change:
 - A lesson moves only within its range and by its cutoff, and nothing else about it changes.
