@@ -1,7 +1,7 @@
 import server/scenarios { anonymous, kill, start }
 import ./scenes {
-  book, coach_with_day, coach_with_terms, hours, log_in, sign_up, skip_to, the_day, usual_terms,
-  with_server,
+  book, cancel_lesson, coach_with_day, coach_with_terms, hours, log_in, on_the_day, sign_up,
+  skip_to, the_day, usual_terms, with_server,
 }
 
 with scenarios
@@ -74,5 +74,42 @@ test "new terms leave past days as they were" {
     skip_to("2027-03-16T00:00:01+01:00")
     expect coach.put("/terms", usual_terms.replace("5000", "9000")).status() == 200
     expect coach.get(the_day).int_at("day.terms.lessons.0.price_cents") == 5000
+  })
+}
+
+// Ann has 09:00, and Bo has 10:30 and allows a shift. Cy's 11:40 leaves only the old break, so the
+// day keeps its old terms. Without Cy, it has room for 90 minutes if Bo starts by 10:20.
+test "closing gaps keeps a break that the coach has lengthened" {
+  (required, start) = each((20, "10:20"), (25, "10:30"), (30, "10:30"), (35, "10:30"))
+  with_server(() => {
+    coach = coach_with_day("09:00", "13:00")
+    (ann, bo, cy) = (sign_up("ann"), sign_up("bo"), sign_up("cy"))
+    skip_to("2027-03-14T12:00:00+01:00")
+    expect book(ann, "09:00").status() == 201
+    expect book(bo, "10:30", shift: 30).status() == 201
+    cys = book(cy, "11:40").text_at("id")
+
+    longer_break = usual_terms.replace(`"break_minutes": 10`, "\"break_minutes\": {required}")
+    expect coach.put("/terms", longer_break).json_at("days_keeping_old_terms") == `["2027-03-15"]`
+    expect cancel_lesson(cy, cys).status() == 200
+    expect bo.get("/lessons").text_at("lessons.0.start") == on_the_day(start)
+  })
+}
+
+// Without Ann, the day has room for 90 minutes if Bo ends at 23:30, 40 minutes before the club.
+test "closing gaps keeps a trip that the coach has lengthened, around midnight too" {
+  (trip, start) = each((30, "22:30"), (35, "22:00"))
+  with_server(() => {
+    (coach, ann, bo) = (coach_with_day("20:50", "23:30"), sign_up("ann"), sign_up("bo"))
+    expect coach.put("/days/2027-03-16", hours("00:10", "01:10")).status() == 200
+    at_club = `{"start": "2027-03-16T00:10:00+01:00", "minutes": 60, "place": "club"}`
+    expect ann.post("/days/2027-03-16/lessons", at_club).status() == 201
+    anns = book(ann, "20:50").text_at("id")
+    expect book(bo, "22:00", shift: 30).status() == 201
+
+    new_terms = usual_terms.replace(`"trip_minutes": 30`, "\"trip_minutes\": {trip}")
+    expect coach.put("/terms", new_terms).status() == 200
+    expect cancel_lesson(ann, anns).status() == 200
+    expect bo.get("/lessons").text_at("lessons.0.start") == on_the_day(start)
   })
 }
