@@ -3,7 +3,7 @@ import time { Date }
 import server/private_rows { Private }
 import server/saved_state { Tx }
 import server/store
-import ./day { Day, Lesson }
+import ./day { Day, Lesson, can_follow }
 import ./gaps { Slot }
 import ./minutes { Minute, minute_of, moment_of }
 import ./offers { is_on_offer }
@@ -78,6 +78,21 @@ fn may_become(was: Lesson, lesson: Lesson, now: Moment) -> Bool {
   lesson == Lesson { ..was, slot: Slot { ..was.slot, start } }
     and leeway.earliest <= start <= leeway.latest
     and now <= moment_of(leeway.cutoff)
+}
+
+// Two lessons in a row have the break and trip that the terms require, or haven't come any closer.
+fn keeps_breaks(terms: Terms, was: Day, day: Day) -> Bool {
+  for at in 1..day.lessons.size {
+    (earlier, later) = (day.lessons[at - 1], day.lessons[at])
+    if was.lesson(earlier.id) is some(first)
+        and was.lesson(later.id) is some(second)
+        and later.slot.start - earlier.slot.start < second.slot.start - first.slot.start
+        and not can_follow(terms, earlier.slot, later.slot) {
+      return false
+    }
+  }
+
+  true
 }
 
 // The rules can't see the request, so it's `book` that's proved to use the shift that was chosen.
@@ -162,6 +177,15 @@ pub State is saved_state.Stored {
     kept_moved_by_consent =
       tx.keeps_rule("a lesson moves only within its range, and by its cutoff", moved_by_consent)
     proved require kept_moved_by_consent
+
+    // This goes by the coach's current terms, since a day may have kept older ones.
+    breaks_kept = days.all_changes(before.days, (_, was, now) => {
+      keeps_breaks(terms else return true, was else return true, now else return true)
+    })
+
+    kept_breaks =
+      tx.keeps_rule("a move takes nothing from the break that the coach requires", breaks_kept)
+    proved require kept_breaks
 
     are_booked = days.all_changes(before.days, (date, was, now) => {
       (now?.lessons else []).all(lesson => {

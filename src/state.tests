@@ -1,5 +1,6 @@
 // These tests break each rule in `State.rules` on purpose. The routes never do, so nothing else
 // would notice if a rule were weakened or removed.
+import ./gaps { Place }
 import ./leeway { Leeway }
 import ./terms { Shift }
 import ./samples { at, day_with, sample_terms, slot }
@@ -232,4 +233,30 @@ test "even the coach moves a lesson only within its range, and by its cutoff" {
   expect not may_change(allowed, slot(at(12), 60, :club), allowed)
   expect not may_change(allowed, slot(at(12), 90), allowed)
   expect not may_change(allowed, slot(at(12)), Leeway { ..allowed, latest: at(13) })
+}
+
+// The day's own break is 10 minutes. Its first lesson ends at noon, and the second may move.
+fn may_move_up(required: Terms, from: Minute, to: Minute, place: Place = :home) -> Bool {
+  first = Lesson { id: "0", slot: slot(at(11)) }
+  leeway = Leeway { earliest: at(12), latest: at(14), cutoff: 0 }
+  days = [from, to].map(start => {
+    second = Lesson { id: "1", slot: slot(start, 60, place), leeway }
+    Day.of(sample_terms, at(9), at(17), [first, second]) else panic("they fit")
+  })
+
+  var before = State { terms: required }
+  before.days.put(date(1), days[0])
+  broken = broken_rule(before, "coach", state => state.days.put(date(1), days[1]))
+  expect broken is none or broken == "a move takes nothing from the break that the coach requires"
+  broken is none
+}
+
+test "a move keeps the break and trip of the current terms, or what it had of them" {
+  required = Terms { ..sample_terms, break_minutes: 30, trip_minutes: 20 }
+  expect may_move_up(required, at(13), at(12, 30))
+  expect not may_move_up(required, at(13), at(12, 25))
+  expect may_move_up(required, at(13), at(12, 50), :club)
+  expect not may_move_up(required, at(13), at(12, 45), :club)
+  expect may_move_up(required, at(12, 20), each(at(12, 20), at(12, 25)))
+  expect not may_move_up(required, at(12, 20), at(12, 15))
 }
