@@ -86,16 +86,17 @@ Proved of the planning, for all inputs:
 - A day's gaps hold exactly the starts that have room and aren't too near to book. The count of lessons of one length and place in a gap is exact: the day has room for that many there, and for no more.
 - Teachable time is exact, for a gap and for a day. Some mix of the lengths that are sold, in either place, fills that many minutes, and none fills more.
 - The offers are exactly the starts with room whose waste is within the released allowance of the best, least wasteful first. What each says it leaves and wastes is right, and a lesson that fits always has an offer. A day that isn't changed loses no offer until its opening time is too near to book.
-- Closing gaps keeps every lesson, and changes only the starts of those whose cutoff hasn't passed, within their ranges. No such arrangement in the same order has more teachable time, or as much with fewer or shorter moves. Nobody is moved unless that wins time.
+- Closing gaps keeps every lesson, and changes only the starts of those whose cutoff hasn't passed, within their ranges. It never brings two lessons in a row closer than the current terms allow, even on a day that kept older ones. No such arrangement in the same order has more teachable time, or as much with fewer or shorter moves. Nobody is moved unless that wins time.
 
 Proved of booking and canceling:
 - A booking is refused just if its day isn't open, its length or shift isn't sold, its start isn't on offer, or its shift's cutoff has passed. The store may still refuse to save it, as for the quota.
 - The new lesson is the caller's, and has exactly the range, cutoff and price of the shift that was asked for. Without a shift, it's fixed and at full price.
-- A cancellation is accepted just from the lesson's student or the coach, once, and until the lesson starts. It takes the lesson out of its day, and closes that day's gaps.
+- A cancellation is accepted just from the lesson's student or the coach, once, and until the lesson starts. It takes the lesson out of its day, and closes that day's gaps, unless the day is too near another for the current break and trip.
 - What a student gets by asking for a lesson's id, even a refusal, doesn't depend on anyone else's booking record.
 
 Proved for every route, and all but the last also checked at every change:
 - A lesson moves only within its range and by its cutoff, and nothing else about it changes.
+- A move takes nothing from the break and trip that the current terms require between a day's lessons.
 - A lesson enters a day only with a new booking, and stays there until that booking is canceled, and no longer.
 - A new lesson's range, cutoff and price are ones that its day's terms give.
 - A booking belongs to the student who made it, its price never changes, and only they or the coach cancel it.
@@ -113,6 +114,6 @@ Only checked at every change, which is refused if it fails:
 
 Only tested:
 - That each route passes on what was asked, and shows what was worked out. Generated plays compare the replies with a slow, plain model, while the terms and hours change.
-- Which days take new terms, which hours are refused, and time zones.
+- Which days take new terms, which hours are refused, which days are too near another to close gaps, and time zones.
 - That lists, offers and refused bookings don't show who has a lesson, or what they allowed and paid. Students can tell that a time is taken, and that a lesson has moved.
 - Behavior under races, crashes and disk faults.

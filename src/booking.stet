@@ -12,7 +12,7 @@ import ./gaps { Slot }
 import ./leeway { Leeway, discounted, is_agreed, leeway_for }
 import ./minutes { Minute, minute_of }
 import ./offers { is_on_offer, offers }
-import ./state { Booking, Canceler, Cancellation, State, coach_role }
+import ./state { Booking, Canceler, Cancellation, State, coach_role, keeps_break }
 import ./terms { Cents, ShiftMinutes, Terms }
 
 // Returns the id of the new lesson, which is also its booking's.
@@ -112,10 +112,19 @@ pub fn cancel(edit state: State, tx: Tx, id: Str) {
       })
       and day.lesson(id) is none
       and day.has_hours_and_terms_of(was)
+      and (old state).terms is some(required)
+      and (every at in 1..day.lessons.size {
+        keeps_break(required, was, day.lessons[at - 1], day.lessons[at])
+      })
       and any rest: Day {
         rest.has_hours_and_terms_of(was)
           and rest.lessons == was.lessons.filter(other => other.id != id)
-          and day == close_gaps(rest, minute_of(tx.now))
+          and day
+            == if (old state).has_time_around(made.date, rest, required) {
+              close_gaps(rest, required, minute_of(tx.now))
+            } else {
+              rest
+            }
       }
   }
 
@@ -137,7 +146,9 @@ pub fn cancel(edit state: State, tx: Tx, id: Str) {
     fail error.conflict("that lesson has begun", code: "too_late")
   }
 
-  state.days.put(booking.date, close_gaps(day, now))
+  required = state.terms else panic("the terms are set before a day is opened")
+  may_shift = state.has_time_around(booking.date, day, required)
+  state.days.put(booking.date, if may_shift { close_gaps(day, required, now) } else { day })
 
   student = state.bookings.get(id)?.owner else panic("the booking was just read")
   by: Canceler = if student == tx.user_id { :student } else { :coach }

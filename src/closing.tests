@@ -1,6 +1,6 @@
 import ./leeway { Leeway }
 import ./model
-import ./samples { DrawnLesson, DrawnTerms, Steps, at, day_with, drawn_day, slot }
+import ./samples { DrawnLesson, DrawnTerms, Steps, at, day_with, drawn_day, sample_terms, slot }
 
 const cutoff = at(6)
 
@@ -20,7 +20,7 @@ fn allowing(day: Day, shifts: [Int]) -> Day {
 // Only the morning has room, since fixed lessons fill the day from 12:30.
 fn starts_after_closing(morning: [Slot], shifts: [Int], now: Minute = cutoff) -> List<Int> {
   day = day_with(morning + [slot(at(12, 30), 90), slot(at(14, 10), 90), slot(at(15, 50))])
-  closed = close_gaps(allowing(day, shifts), now)
+  closed = close_gaps(allowing(day, shifts), day.terms, now)
   closed.lessons[..morning.size].map(lesson => lesson.slot.start)
 }
 
@@ -48,7 +48,7 @@ test "a lesson whose range is off the steps, or misses its start, may still stay
 }
 
 test "an empty day has nothing to close" {
-  expect close_gaps(day_with([]), cutoff).lessons.is_empty()
+  expect close_gaps(day_with([]), sample_terms, cutoff).lessons.is_empty()
 }
 
 // Higher is better: the most teachable time, then the fewest moves, then the shortest.
@@ -60,7 +60,8 @@ fn score(day: Day, slots: [Slot]) -> (Int, Int, Int) {
 
 type Few = List<(DrawnLesson, Steps)> where it.size <= 4
 
-test "no other arrangement is better" (drawn: DrawnTerms, few: Few) {
+test "no other arrangement is better" (drawn: DrawnTerms, newer: DrawnTerms?, few: Few) {
+  required = (newer else drawn).terms()
   shifts = few.map(((_, steps)) => steps % 3 * 5)
   day = allowing(drawn_day(drawn.terms(), few.map(((lesson, _)) => lesson), at(13)), shifts)
 
@@ -71,14 +72,17 @@ test "no other arrangement is better" (drawn: DrawnTerms, few: Few) {
       for shift in -shifts[i]..=shifts[i] by 5 {
         new = Slot { ..lesson.slot, start: lesson.slot.start + shift }
         is_in_hours = new.start >= day.opens and new.start + new.minutes <= day.closes
-        if is_in_hours and model.is_free(day.terms, earlier, new) { longer.push(earlier + [new]) }
+        if not is_in_hours or not model.is_free(day.terms, earlier, new) { continue }
+        is_closer = i > 0 and shift < earlier[i - 1].start - day.lessons[i - 1].slot.start
+        if is_closer and not model.is_free(required, earlier[i - 1..], new) { continue }
+        longer.push(earlier + [new])
       }
     }
 
     arrangements = longer
   }
 
-  closed = close_gaps(day, cutoff).lessons.map(lesson => lesson.slot)
+  closed = close_gaps(day, required, cutoff).lessons.map(lesson => lesson.slot)
   expect arrangements.has(closed)
   best = score(day, closed)
   expect arrangements.all(other => score(day, other) <= best)

@@ -55,6 +55,13 @@ pub fn State.is_clear_of_other_days(self, date: Date, day: Day) -> Bool {
     and later.all(other => day.ends_well_before(other))
 }
 
+// Whether a lesson could be anywhere in the day's hours, and leave the break and trip of these
+// terms beside the other days. That's false only of a day that kept older terms.
+pub fn State.has_time_around(self, date: Date, day: Day, terms: Terms) -> Bool {
+  hours = Day.of(terms, day.opens, day.closes, []) else panic("any terms fit an empty day")
+  @is_clear_of_other_days(date, hours)
+}
+
 // The booking with this id, whoever owns it.
 pub spec fn State.booking_at(self, id: Str) -> Booking? {
   stored = @bookings.row(id) else return none
@@ -80,16 +87,20 @@ fn may_become(was: Lesson, lesson: Lesson, now: Moment) -> Bool {
     and now <= moment_of(leeway.cutoff)
 }
 
-// Two lessons in a row have the break and trip that the terms require, or haven't come any closer.
-fn keeps_breaks(terms: Terms, was: Day, day: Day) -> Bool {
-  for at in 1..day.lessons.size {
-    (earlier, later) = (day.lessons[at - 1], day.lessons[at])
-    if was.lesson(earlier.id) is some(first)
-        and was.lesson(later.id) is some(second)
-        and later.slot.start - earlier.slot.start < second.slot.start - first.slot.start
-        and not can_follow(terms, earlier.slot, later.slot) {
-      return false
-    }
+// The two lessons have the break and trip that the terms require, or haven't come any closer.
+pub fn keeps_break(terms: Terms, was: Day, earlier: Lesson, later: Lesson) -> Bool {
+  first = was.lesson(earlier.id) else return true
+  second = was.lesson(later.id) else return true
+  can_follow(terms, earlier.slot, later.slot)
+    or later.slot.start - earlier.slot.start >= second.slot.start - first.slot.start
+}
+
+fn keeps_breaks(terms: Terms, was: Day, lessons: [Lesson]) -> Bool {
+  claim result
+    == every at in 1..lessons.size { keeps_break(terms, was, lessons[at - 1], lessons[at]) }
+
+  for at in 1..lessons.size {
+    if not keeps_break(terms, was, lessons[at - 1], lessons[at]) { return false }
   }
 
   true
@@ -180,7 +191,7 @@ pub State is saved_state.Stored {
 
     // This goes by the coach's current terms, since a day may have kept older ones.
     breaks_kept = days.all_changes(before.days, (_, was, now) => {
-      keeps_breaks(terms else return true, was else return true, now else return true)
+      keeps_breaks(terms else return true, was else return true, now?.lessons else [])
     })
 
     kept_breaks =
