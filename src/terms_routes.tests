@@ -113,3 +113,32 @@ test "closing gaps keeps a trip that the coach has lengthened, around midnight t
     expect bo.get("/lessons").text_at("lessons.0.start") == on_the_day(start)
   })
 }
+
+test "a day that kept its old terms can be shortened, but not lengthened" {
+  with_server(() => {
+    (coach, ann) = (coach_with_day(), sign_up("ann"))
+    for clock in ["09:00", "10:10"] { expect book(ann, clock).status() == 201 }
+    longer_break = usual_terms.replace(`"break_minutes": 10`, `"break_minutes": 15`)
+    expect coach.put("/terms", longer_break).json_at("days_keeping_old_terms") == `["2027-03-15"]`
+
+    shortened = coach.put(the_day, hours("09:00", "11:10"))
+    expect shortened.status() == 200 and shortened.int_at("terms.break_minutes") == 10
+    expect ann.get("{the_day}/offers?minutes=60&place=home").int_at("offers.size") == 0
+    for (opens, closes) in [("09:00", "11:05"), ("09:00", "11:15"), ("08:55", "11:10")] {
+      expect coach.put(the_day, hours(opens, closes)).text_at("error") == "has_lessons"
+    }
+  })
+}
+
+test "so can a day that kept them for being too close to the next" {
+  with_server(() => {
+    coach = coach_with_day("09:00", "23:30")
+    expect coach.put("/days/2027-03-16", hours("00:10", "03:00")).status() == 200
+    longer_trip = usual_terms.replace(`"trip_minutes": 30`, `"trip_minutes": 35`)
+    expect coach.put("/terms", longer_trip).status() == 200
+
+    expect coach.put(the_day, hours("20:00", "23:30")).int_at("terms.trip_minutes") == 30
+    expect coach.put(the_day, hours("19:00", "23:30")).text_at("error") == "too_close"
+    expect coach.put(the_day, hours("19:00", "23:25")).int_at("terms.trip_minutes") == 35
+  })
+}
