@@ -1,7 +1,7 @@
 // Changes to the coach's calendar.
 import error
 import time { Date }
-import ./day { Day }
+import ./day { Day, is_workable }
 import ./minutes { Minute }
 import ./state { State }
 import ./terms { Length, Product, Shift, ShiftMinutes, Terms }
@@ -42,6 +42,15 @@ pub fn set_terms(edit state: State, terms: Terms, today: Date) -> List<Date> {
 
 // Opens a day under the current terms, or changes its hours and keeps its lessons.
 pub fn set_hours(edit state: State, date: Date, opens: Minute, closes: Minute, now: Minute) {
+  // The coach can always take time off sale at either end of a day, if no lesson is in it.
+  claim if (old state).terms is not none
+      and (old state).days.row(date) is some(was)
+      and was.opens <= opens
+      and now <= closes <= was.closes
+      and is_workable(was.terms, opens, closes, was.lessons) {
+    succeeds
+  }
+
   terms = state.terms else fail error.conflict("set the terms first", code: "no_terms")
   error.check(opens < closes, "a day has to open before it closes", code: "bad_hours")
   if closes < now {
