@@ -23,7 +23,7 @@
 - A lesson may move several times before its cutoff, or at the cutoff exactly. Its range stays the one that was booked.
 - The discount is earned by allowing a shift, whether or not the lesson moves. It isn't offered once the cutoff has passed. Discounted prices round down.
 - A lesson can be canceled until it starts, and its record is kept. Its time goes back on sale even if the coach canceled it, so a coach who's away has to shorten or close the day too.
-- New terms apply from today, except to a day where they'd leave too little time between booked lessons or beside another day. That day keeps all of its old terms until the coach sets the terms or its hours again and they fit.
+- New terms apply from today, except to a day where they'd leave too little time between booked lessons or beside another day. That day keeps all of its old terms until the coach sets the terms or its hours again and they fit. Until then it can be shortened, but not lengthened.
 - On a day that kept its old terms, closing gaps still respects the new break and trip: it moves two lessons closer only if that leaves them. If the day's hours are too near another day's for them, it moves nobody.
 - New terms never change a booked lesson's price, range or cutoff.
 - An opening or closing time that the clocks skip is refused, and one that they repeat means the first.

@@ -94,6 +94,9 @@ Proved of booking and canceling:
 - A cancellation is accepted just from the lesson's student or the coach, once, and until the lesson starts. It takes the lesson out of its day, and closes that day's gaps, unless the day is too near another for the current break and trip.
 - What a student gets by asking for a lesson's id, even a refusal, doesn't depend on anyone else's booking record.
 
+Proved of setting hours:
+- The coach can shorten a day to any hours that hold its lessons and aren't over, whatever the terms have become.
+
 Proved for every route, and all but the last also checked at every change:
 - A lesson moves only within its range and by its cutoff, and nothing else about it changes.
 - A move takes nothing from the break and trip that the current terms require between a day's lessons.
@@ -114,6 +117,6 @@ Only checked at every change, which is refused if it fails:
 
 Only tested:
 - That each route passes on what was asked, and shows what was worked out. Generated plays compare the replies with a slow, plain model, while the terms and hours change.
-- Which days take new terms, which hours are refused, which days are too near another to close gaps, and time zones.
+- Which days take new terms, which other hours are refused, which days are too near another to close gaps, and time zones.
 - That lists, offers and refused bookings don't show who has a lesson, or what they allowed and paid. Students can tell that a time is taken, and that a lesson has moved.
 - Behavior under races, crashes and disk faults.

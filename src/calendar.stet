@@ -40,7 +40,8 @@ pub fn set_terms(edit state: State, terms: Terms, today: Date) -> List<Date> {
   kept
 }
 
-// Opens a day under the current terms, or changes its hours and keeps its lessons.
+// Opens a day under the current terms, or changes its hours and keeps its lessons. A day that
+// the current terms don't fit keeps its own, and can only be shortened.
 pub fn set_hours(edit state: State, date: Date, opens: Minute, closes: Minute, now: Minute) {
   // The coach can always take time off sale at either end of a day, if no lesson is in it.
   claim if (old state).terms is not none
@@ -57,17 +58,27 @@ pub fn set_hours(edit state: State, date: Date, opens: Minute, closes: Minute, n
     fail error.conflict("those hours are over", code: "too_late")
   }
 
-  lessons = state.days.get(date)?.lessons else []
-  day = Day.of(terms, opens, closes, lessons) else fail error.conflict(
-    "the booked lessons don't fit those hours and the current terms",
-    code: "has_lessons",
-  )
-
-  if not state.is_clear_of_other_days(date, day) {
+  was = state.days.get(date)
+  renewed = Day.of(terms, opens, closes, was?.lessons else [])
+  if renewed is some(day) and state.is_clear_of_other_days(date, day) {
+    state.days.put(date, day)
+  } else if shortened(was, opens, closes) is some(day) {
+    state.days.put(date, day)
+  } else if renewed is none {
+    fail error.conflict(
+      "the booked lessons don't fit those hours and the current terms",
+      code: "has_lessons",
+    )
+  } else {
     fail error.conflict("leave time for a break and a trip between days", code: "too_close")
   }
+}
 
-  state.days.put(date, day)
+// The day under its own terms. Returns none if the hours would add time, or cut into a lesson.
+fn shortened(was: Day?, opens: Minute, closes: Minute) -> Day? {
+  day = try was
+  if opens < day.opens or closes > day.closes { return none }
+  Day.of(day.terms, opens, closes, day.lessons)
 }
 
 pub fn close_day(edit state: State, date: Date) {

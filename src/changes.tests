@@ -37,7 +37,13 @@ data Play {
 }
 
 // What a play has to reach, if it's to test much.
-type Event = moved_after_change | old_terms_kept | hours_refused | cutoff_passed | lesson_begun
+type Event =
+  | moved_after_change
+  | old_terms_kept
+  | shortened_on_old_terms
+  | hours_refused
+  | cutoff_passed
+  | lesson_begun
 
 fn any_terms(edit rng: Rng) -> Terms {
   shortest = 20 + rng.below(5) * 5
@@ -77,7 +83,12 @@ fn Play.change_terms(edit self) {
 }
 
 fn Play.change_hours(edit self) {
-  (opens, closes) = (at(8, 30) + @rng.below(9) * 5, at(12, 30) + @rng.below(13) * 5)
+  (opens, closes) = if @rng.below(2) == 0 {
+    (at(8, 30) + @rng.below(9) * 5, at(12, 30) + @rng.below(13) * 5)
+  } else {
+    (@opens + @rng.below(2) * 5, @closes - @rng.below(2) * 5)
+  }
+
   reply = @coach.put(the_day, hours(clock(opens), clock(closes)))
   if closes < @now {
     expect reply.text_at("error") == "too_late"
@@ -85,6 +96,10 @@ fn Play.change_hours(edit self) {
     expect reply.status() == 200
     (@opens, @closes) = (opens, closes)
     @apply_newest_terms()
+  } else if @opens <= opens and closes <= @closes and @fit(@terms, opens, closes) {
+    expect reply.status() == 200
+    (@opens, @closes) = (opens, closes)
+    @seen.add(:shortened_on_old_terms)
   } else {
     expect reply.text_at("error") == "has_lessons"
     @seen.add(:hours_refused)
