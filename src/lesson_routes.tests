@@ -209,3 +209,23 @@ test "a booking that races a cancellation can't crowd the lesson that shifts" {
     expect bo.get("/lessons").text_at("lessons.0.start") == on_the_day("10:40")
   })
 }
+
+// Fills one page and starts another, with canceled lessons on the day. Returns their ids.
+fn book_101(student: TestClient) -> List<Text> {
+  List.filled_by(
+    101,
+    _ => cancel_lesson(student, book(student, "09:00").text_at("id")).text_at("id"),
+  )
+}
+
+test "the cursor alone leads to the rest of a student's past lessons" {
+  set_time_limit(120s)
+  with_server(() => {
+    _ = coach_with_day()
+    ann = sign_up("ann")
+    ids = book_101(ann)
+    skip_to("2027-03-17T12:00:00+01:00")
+    next = ann.get("/lessons?from=2027-03-01").text_at("next")
+    expect ann.get("/lessons?cursor={next}").text_at("lessons.0.id") == ids[100]
+  })
+}
