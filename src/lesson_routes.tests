@@ -1,4 +1,5 @@
 import tasks
+import time { Date }
 import server/scenarios { TestClient }
 import ./scenes {
   book, cancel_lesson, coach_with_day, hours, on_the_day, sign_up, skip_to, the_day, with_server,
@@ -228,4 +229,39 @@ test "the cursor alone leads to the rest of a student's past lessons" {
     next = ann.get("/lessons?from=2027-03-01").text_at("next")
     expect ann.get("/lessons?cursor={next}").text_at("lessons.0.id") == ids[100]
   })
+}
+
+test "a list's pages hold each row once, however they're asked for, and even past midnight" {
+  set_time_limit(120s)
+  with_server(() => {
+    (coach, ann) = (coach_with_day(), sign_up("ann"))
+    ids = book_101(ann)
+    first_date = Date.of(2027, 3, 15) else panic("that's a date")
+    dates = List.filled_by(101, i => "{first_date.plus_days(i) else panic("so is that")}")
+    for date in dates {
+      expect coach.put("/days/{date}", hours("09:00", "17:00")).status() == 200
+    }
+
+    skip_to(on_the_day("23:58"))
+    lists = [
+      ("lessons", "id", "", ids),
+      ("lessons", "id", "from=2027-03-01", ids),
+      ("days", "date", "", dates),
+    ]
+    firsts = lists.map(((name, _, query, _)) => ann.get("/{name}?{query}"))
+    for now in [on_the_day("23:59"), "2027-03-16T00:01:00+01:00"] {
+      skip_to(now)
+      for i, (name, key, query, rows) in lists {
+        next = firsts[i].text_at("next")
+        for last in [ann.get("/{name}?cursor={next}"), ann.get("/{name}?cursor={next}&{query}")] {
+          expect keys_in(firsts[i], name, key) + keys_in(last, name, key) == rows
+          expect last.json_at("next") == "null"
+        }
+      }
+    }
+  })
+}
+
+fn keys_in(page: scenarios.Reply, list: Str, key: Str) -> List<Text> {
+  List.filled_by(page.int_at("{list}.size"), i => page.text_at("{list}.{i}.{key}"))
 }
