@@ -87,10 +87,14 @@ LessonsPage is Json { writes_null = true }
 // The caller's own lessons by date, from today unless they ask for another.
 fn list(student: SignedIn<Text>, request: Request, wanted: LessonsWanted) -> LessonsPage {
   local = coach_zone()
-  from = wanted.from else local.to_local(Clock.now()).date
+
+  // A cursor says where to go on from, which may be before today.
+  today = local.to_local(Clock.now()).date
+  from: Date? = if wanted.cursor.is_empty() { wanted.from else today } else { wanted.from }
   database.read(request, state => {
     viewer = access.viewer_for(student)
-    own = state.bookings.all_by(it => it.student_and_date).under(viewer.id).from((viewer.id, from))
+    var own = state.bookings.all_by(it => it.student_and_date).under(viewer.id)
+    if from is some(date) { own = own.from((viewer.id, date)) }
     page = own.page(wanted.cursor, 100, (id, _) => lesson_view(local, state, viewer, id))
     LessonsPage { lessons: page.items, next: page.next }
   })
