@@ -52,6 +52,10 @@ pub fn set_hours(edit state: State, date: Date, opens: Minute, closes: Minute, n
     succeeds
   }
 
+  claim if succeeds {
+    state.days.row(date) is some(day) and day.opens == opens and day.closes == closes
+  }
+
   terms = state.terms else fail error.conflict("set the terms first", code: "no_terms")
   error.check(opens < closes, "a day has to open before it closes", code: "bad_hours")
   if closes < now {
