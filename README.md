@@ -77,16 +77,17 @@ Lengths, breaks, trips, shifts and opening hours are multiples of 5 minutes.
 | `POST /lessons/:id/cancel` | its student, coach | Cancels it, and closes the day's gaps |
 | `GET /healthz` | anyone | Whether the service is up |
 
-The two lists come in pages of 100: pass a reply's `next` as `?cursor=`. A refusal looks like `{"error": "not_offered", "message": "…"}`. A booking or a cancellation that's sent again with the same `Idempotency-Key` header gets its first reply.
+The two lists come in pages of 100: pass a reply's `next` as `?cursor=`. A refusal looks like `{"error": "not_offered", "message": "…"}`. A booking or a cancellation that's sent again with the same `Idempotency-Key` header gets its first reply, for up to a day.
 
 ## What's proved, and what isn't
 
 Proved of the planning, for all inputs:
-- A day's lessons are always within its hours, with the break, and any trip, between them. That covers booking, canceling, closing gaps and new terms.
+- A day's lessons are always within its hours, with the break, and any trip, between them. That covers booking, canceling, closing gaps and new terms. A day that kept its old terms goes by those.
 - A day's gaps hold exactly the starts that have room and aren't too near to book. The count of lessons of one length and place in a gap is exact: the day has room for that many there, and for no more.
 - Teachable time is exact, for a gap and for a day. Some mix of the lengths that are sold, in either place, fills that many minutes, and none fills more.
 - The offers are exactly the starts with room whose waste is within the released allowance of the best, least wasteful first. What each says it leaves and wastes is right, and a lesson that fits always has an offer. A day that isn't changed loses no offer until its opening time is too near to book.
-- Closing gaps keeps every lesson, and changes only the starts of those whose cutoff hasn't passed, within their ranges. It never brings two lessons in a row closer than the current terms allow, even on a day that kept older ones. No such arrangement in the same order has more teachable time, or as much with fewer or shorter moves. Nobody is moved unless that wins time.
+- Closing gaps keeps every lesson, and changes only the starts of those whose cutoff hasn't passed, within their ranges. It brings two lessons closer only if that leaves the break and trip of the current terms, even on a day that kept older ones.
+- No other such arrangement, with the lessons in the same order, has more teachable time, or as much with fewer or shorter moves. Nobody is moved unless that wins time.
 
 Proved of booking and canceling:
 - A booking is refused just if its day isn't open, its length or shift isn't sold, its start isn't on offer, or its shift's cutoff has passed. The store may still refuse to save it, as for the quota.
