@@ -211,6 +211,24 @@ test "a booking that races a cancellation can't crowd the lesson that shifts" {
   })
 }
 
+// Ann has 90 minutes at 09:00, and Bob has 10:40 and allows a shift. Without Ann, closing gaps
+// would move him to 10:10. Returns the id of her lesson.
+fn book_ann_and_bob(ann: TestClient, bob: TestClient) -> Text {
+  anns = book(ann, "09:00", minutes: 90).text_at("id")
+  expect book(bob, "10:40", shift: 30).status() == 201
+  anns
+}
+
+test "the coach's cancellation moves nobody, so its time can be taken off sale" {
+  with_server(() => {
+    (coach, ann, bob) = (coach_with_day("09:00", "12:20"), sign_up("ann"), sign_up("bob"))
+    expect cancel_lesson(coach, book_ann_and_bob(ann, bob)).status() == 200
+    expect bob.get("/lessons").text_at("lessons.0.start") == on_the_day("10:40")
+    expect coach.get(the_day).int_at("teachable_minutes") == 90
+    expect coach.put(the_day, hours("10:30", "12:20")).status() == 200
+  })
+}
+
 // Fills one page and starts another, with canceled lessons on the day. Returns their ids.
 fn book_101(student: TestClient) -> List<Text> {
   List.filled_by(

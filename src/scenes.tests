@@ -67,10 +67,17 @@ pub fn skip_to(timestamp: Str) {
   scenarios.move_clock(target - Moment.from_ms(scenarios.checkpoint().at))
 }
 
-// Asks for an hour's lesson on the day.
-pub fn book(student: TestClient, clock: Str, place: Str = "home", shift: Int? = none) -> Reply {
-  var lesson = json.object().put("start", on_the_day(clock)).put("minutes", 60).put("place", place)
-  if shift is some(minutes) { lesson = lesson.put("shift_minutes", minutes) }
+// Asks for a lesson on the day.
+pub fn book(
+  student: TestClient,
+  clock: Str,
+  place: Str = "home",
+  shift: Int? = none,
+  minutes: Int = 60,
+) -> Reply {
+  var lesson =
+    json.object().put("start", on_the_day(clock)).put("minutes", minutes).put("place", place)
+  if shift is some(allowed) { lesson = lesson.put("shift_minutes", allowed) }
   student.post("{the_day}/lessons", lesson.finish())
 }
 
