@@ -95,6 +95,9 @@ pub fn not_offered() -> error.Error {
 pub fn cancel(edit state: State, tx: Tx, id: Str) {
   claim succeeds == can_cancel(old state, tx, id)
 
+  // The coach may be canceling because they're away, so nobody is moved into that time.
+  claim if tx.role >= coach_role { leaves_others_alone(old state, state, id) }
+
   // The lesson leaves its day, whose gaps are then closed. Its booking keeps it as it last stood.
   claim if succeeds {
     (old state).booking_at(id) is some(made)
@@ -203,4 +206,14 @@ spec fn can_cancel(state: State, tx: Tx, id: Str) -> Bool {
     and booking.cancellation is none
     and state.days.row(booking.date)?.lesson(id) is some(lesson)
     and tx.now.micros() <= lesson.slot.start * 60_000_000
+}
+
+// Every other lesson, on every day, is just as it was.
+spec fn leaves_others_alone(before: State, after: State, id: Str) -> Bool {
+  every date: Date {
+    if before.days.row(date) is some(was) {
+      after.days.row(date) is some(day)
+        and every lesson in was.lessons { lesson.id == id or day.lesson(lesson.id) == lesson }
+    }
+  }
 }

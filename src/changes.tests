@@ -168,7 +168,8 @@ fn Play.cancel(edit self) {
   id = @rng.choice(ids) else return
   promise = @promises.get(id) else panic("that's one of its keys")
   expect cancel_lesson(@students[1 - promise.student], id).status() == 404
-  reply = cancel_lesson(if @rng.below(3) == 0 { @coach } else { @students[promise.student] }, id)
+  is_by_coach = @rng.below(3) == 0
+  reply = cancel_lesson(if is_by_coach { @coach } else { @students[promise.student] }, id)
   if @now > promise.slot.start {
     expect reply.text_at("error") == "too_late"
     @seen.add(:lesson_begun)
@@ -177,7 +178,7 @@ fn Play.cancel(edit self) {
 
   expect reply.status() == 200
   _ = @promises.swap_remove(id)
-  @note_moves()
+  if not is_by_coach { @note_moves() }
 }
 
 data Shown is Json {
@@ -193,7 +194,7 @@ data Range is Json { booked_start: Moment, earliest: Moment, latest: Moment, cut
 
 fn lessons_in(day: Reply) -> List<Shown> { json.decode<List<Shown>>(day.json_at("lessons")) }
 
-// Lessons may move only here, after a cancellation, and only if that wins teachable time.
+// Lessons may move only here, after a student cancels, and only if that wins teachable time.
 fn Play.note_moves(edit self) {
   before = @slots()
   for lesson in lessons_in(@coach.get(the_day)) {
