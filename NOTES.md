@@ -1,7 +1,7 @@
 # Notes
 
 ## Open questions
-- **Should the coach's own cancellation close gaps?** It does, so another lesson can shift into the time when the coach is away, and the day then can't be shortened past it. The alternative is to move nobody when the coach cancels.
+None.
 
 ## Rules that must always hold
 1. My lesson moves only within the range that I allowed.
@@ -14,6 +14,7 @@
 8. A lesson is in the calendar for just as long as its booking isn't canceled.
 9. If I say what I expect to pay, I'm booked at exactly that price, or not at all.
 10. While a join code is set, nobody gets an account without it.
+11. When I, the coach, cancel a lesson without asking to close gaps, no other lesson moves.
 
 ## Other rules that a user would notice
 - A date has one stretch of hours, which ends by 23:55. The coach can be at either place when it opens and closes, so there's no trip before the first lesson or after the last.
@@ -23,7 +24,8 @@
 - A lesson may move several times before its cutoff, or at the cutoff exactly. Its range stays the one that was booked.
 - The service sends no messages. Students read their lessons, whose starts are final once their cutoffs have passed.
 - The discount is earned by allowing a shift, whether or not the lesson moves. It isn't offered once the cutoff has passed. Discounted prices round down.
-- A lesson can be canceled until it starts, and its record is kept. Its time goes back on sale even if the coach canceled it, so a coach who's away has to shorten or close the day too.
+- A lesson can be canceled until it starts, and its record is kept. Its time goes back on sale even if the coach canceled it, so a coach who's away has to shorten or close the day too. Until then it can be booked, and a later cancellation can shift a lesson into it.
+- The coach's cancellation closes gaps only if they ask, even for a lesson that they booked themselves.
 - There's no fee for a cancellation, and no limit on them. So a student can reach an unreleased start by booking the best one, booking the one after it and canceling the first, and that's tolerated.
 - New terms apply from today, except to a day where they'd leave too little time between booked lessons or beside another day. That day keeps all of its old terms until the coach sets the terms or its hours again and they fit. Until then it stays on sale at its old prices, break and trip, and can be shortened, but not lengthened.
 - On a day that kept its old terms, closing gaps still respects the new break and trip: it moves two lessons closer only if that leaves them. If the day's hours are too near another day's for them, it moves nobody.

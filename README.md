@@ -2,7 +2,7 @@
 
 A JSON service that books one chess coach's lessons so that the rest of each day stays sellable.
 
-For every start that has room, it works out how many minutes of lessons the day could still hold, allowing for breaks and for trips between home and the club. Students are offered the least wasteful starts, and more as the day nears. A student may allow a small shift in return for a discount. After a cancellation, the service uses those shifts to win back as much teachable time as it can.
+For every start that has room, it works out how many minutes of lessons the day could still hold, allowing for breaks and for trips between home and the club. Students are offered the least wasteful starts, and more as the day nears. A student may allow a small shift in return for a discount. After a student cancels, the service uses those shifts to win back as much teachable time as it can.
 
 ## Running it
 
@@ -74,7 +74,7 @@ Lengths, breaks, trips, shifts and opening hours are multiples of 5 minutes.
 | `POST /days/:date/lessons` | signed in | Books `start`, `minutes` and `place`, with an optional `shift_minutes` |
 | `GET /lessons` | signed in | The caller's lessons by date, from today or from `?from=DATE` |
 | `GET /lessons/:id` | its student, coach | The lesson as it stands now |
-| `POST /lessons/:id/cancel` | its student, coach | Cancels it, and closes the day's gaps |
+| `POST /lessons/:id/cancel` | its student, coach | Cancels it. A student's cancellation closes the day's gaps, and the coach's does only with `?close_gaps=true`. Any value but `true` or `false` gets 400 |
 | `GET /healthz` | anyone | Whether the service is up |
 
 The two lists come in pages of 100: pass a reply's `next` as `?cursor=`. A refusal looks like `{"error": "not_offered", "message": "…"}`. A booking or a cancellation that's sent again with the same `Idempotency-Key` header gets its first reply, for up to a day.
@@ -92,7 +92,8 @@ Proved of the planning, for all inputs:
 Proved of booking and canceling:
 - A booking is refused just if its day isn't open, its length or shift isn't sold, its start isn't on offer, or its shift's cutoff has passed. The store may still refuse to save it, as for the quota.
 - The new lesson is the caller's, and has exactly the range, cutoff and price of the shift that was asked for. Without a shift, it's fixed and at full price.
-- A cancellation is accepted just from the lesson's student or the coach, once, and until the lesson starts. It takes the lesson out of its day, and closes that day's gaps, unless the day is too near another for the current break and trip.
+- A cancellation is accepted just from the lesson's student or the coach, once, and until the lesson starts. It takes the lesson out of its day.
+- When the coach cancels without asking to close gaps, every other lesson stays as it was. Any other cancellation closes that day's gaps, unless the day is too near another for the current break and trip.
 - What a student gets by asking for a lesson's id, even a refusal, doesn't depend on anyone else's booking record.
 
 Proved of setting hours:

@@ -91,14 +91,17 @@ pub fn not_offered() -> error.Error {
   error.conflict("that start isn't on offer", code: "not_offered")
 }
 
-// The day's other lessons shift in the same change, so nobody can book a gap that's about to close.
-pub fn cancel(edit state: State, tx: Tx, id: Str) {
+// A student's cancellation closes the day's gaps, and the coach's does only if they ask. The other
+// lessons shift in the same change, so nobody can book a gap that's about to close.
+pub fn cancel(edit state: State, tx: Tx, id: Str, asks_to_close_gaps: Bool) {
   claim succeeds == can_cancel(old state, tx, id)
 
   // The coach may be canceling because they're away, so nobody is moved into that time.
-  claim if tx.role >= coach_role { leaves_others_alone(old state, state, id) }
+  claim if tx.role >= coach_role and not asks_to_close_gaps {
+    leaves_others_alone(old state, state, id)
+  }
 
-  // The lesson leaves its day, whose gaps are then closed. Its booking keeps it as it last stood.
+  // The lesson leaves its day, whose gaps may then close. Its booking keeps it as it last stood.
   claim if succeeds {
     (old state).booking_at(id) is some(made)
       and (old state).days.row(made.date) is some(was)
@@ -123,11 +126,12 @@ pub fn cancel(edit state: State, tx: Tx, id: Str) {
         rest.has_hours_and_terms_of(was)
           and rest.lessons == was.lessons.filter(other => other.id != id)
           and day
-            == if (old state).has_time_around(made.date, rest, required) {
-              close_gaps(rest, required, minute_of(tx.now))
-            } else {
-              rest
-            }
+            == if (tx.role < coach_role or asks_to_close_gaps)
+                and (old state).has_time_around(made.date, rest, required) {
+                  close_gaps(rest, required, minute_of(tx.now))
+                } else {
+                  rest
+                }
       }
   }
 
@@ -137,7 +141,8 @@ pub fn cancel(edit state: State, tx: Tx, id: Str) {
       and state.days.differs_only_at((old state).days, made.date)
   }
 
-  booking = access.booking(state, access.writer_for(tx), id)
+  caller = access.writer_for(tx)
+  booking = access.booking(state, caller, id)
   if booking.cancellation is not none {
     fail error.conflict("that lesson is already canceled", code: "already_canceled")
   }
@@ -150,7 +155,8 @@ pub fn cancel(edit state: State, tx: Tx, id: Str) {
   }
 
   required = state.terms else panic("the terms are set before a day is opened")
-  may_shift = state.has_time_around(booking.date, day, required)
+  may_shift = (asks_to_close_gaps or not caller.is_coach)
+    and state.has_time_around(booking.date, day, required)
   state.days.put(booking.date, if may_shift { close_gaps(day, required, now) } else { day })
 
   student = state.bookings.get(id)?.owner else panic("the booking was just read")

@@ -169,7 +169,8 @@ fn Play.cancel(edit self) {
   promise = @promises.get(id) else panic("that's one of its keys")
   expect cancel_lesson(@students[1 - promise.student], id).status() == 404
   is_by_coach = @rng.below(3) == 0
-  reply = cancel_lesson(if is_by_coach { @coach } else { @students[promise.student] }, id)
+  query = ["", "?close_gaps=false", "?close_gaps=true"][@rng.below(3)]
+  reply = cancel_lesson(if is_by_coach { @coach } else { @students[promise.student] }, id, query)
   if @now > promise.slot.start {
     expect reply.text_at("error") == "too_late"
     @seen.add(:lesson_begun)
@@ -178,7 +179,7 @@ fn Play.cancel(edit self) {
 
   expect reply.status() == 200
   _ = @promises.swap_remove(id)
-  if not is_by_coach { @note_moves() }
+  if not is_by_coach or query == "?close_gaps=true" { @note_moves() }
 }
 
 data Shown is Json {
@@ -194,7 +195,7 @@ data Range is Json { booked_start: Moment, earliest: Moment, latest: Moment, cut
 
 fn lessons_in(day: Reply) -> List<Shown> { json.decode<List<Shown>>(day.json_at("lessons")) }
 
-// Lessons may move only here, after a student cancels, and only if that wins teachable time.
+// Lessons may move only here, as gaps are closed, and only if that wins teachable time.
 fn Play.note_moves(edit self) {
   before = @slots()
   for lesson in lessons_in(@coach.get(the_day)) {

@@ -105,10 +105,15 @@ fn show(caller: SignedIn<Text>, request: Request, id: Str) -> LessonView {
   database.read(request, state => lesson_view(local, state, access.viewer_for(caller), id))
 }
 
-fn cancel(caller: SignedIn<Text>, request: Request, id: Str) -> Response {
+// A query's Bool would take other spellings too, such as 1.
+type TrueOrFalse = Text where it == "true" or it == "false", "must be true or false"
+
+data CancelOptions is http.Query { close_gaps: TrueOrFalse = "false" }
+
+fn cancel(caller: SignedIn<Text>, request: Request, id: Str, options: CancelOptions) -> Response {
   local = coach_zone()
   database.write(request, caller, (state, tx) => {
-    booking.cancel(edit state, tx, id)
+    booking.cancel(edit state, tx, id, options.close_gaps == "true")
     http.json_of(200, lesson_view(local, state, access.writer_for(tx), id))
   })
 }

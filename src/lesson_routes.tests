@@ -2,7 +2,8 @@ import tasks
 import time { Date }
 import server/scenarios { TestClient }
 import ./scenes {
-  book, cancel_lesson, coach_with_day, hours, on_the_day, sign_up, skip_to, the_day, with_server,
+  book, cancel_lesson, coach_with_day, hours, log_in, on_the_day, sign_up, skip_to, the_day,
+  with_server,
 }
 
 with scenarios
@@ -220,12 +221,54 @@ fn book_ann_and_bob(ann: TestClient, bob: TestClient) -> Text {
 }
 
 test "the coach's cancellation moves nobody, so its time can be taken off sale" {
+  query = each("", "?close_gaps=false")
   with_server(() => {
     (coach, ann, bob) = (coach_with_day("09:00", "12:20"), sign_up("ann"), sign_up("bob"))
-    expect cancel_lesson(coach, book_ann_and_bob(ann, bob)).status() == 200
+    expect cancel_lesson(coach, book_ann_and_bob(ann, bob), query).status() == 200
     expect bob.get("/lessons").text_at("lessons.0.start") == on_the_day("10:40")
     expect coach.get(the_day).int_at("teachable_minutes") == 90
     expect coach.put(the_day, hours("10:30", "12:20")).status() == 200
+  })
+}
+
+test "nor does it move anyone if the coach booked that lesson too" {
+  with_server(() => {
+    (coach, bob) = (coach_with_day("09:00", "12:20"), sign_up("bob"))
+    expect cancel_lesson(coach, book_ann_and_bob(coach, bob)).status() == 200
+    expect bob.get("/lessons").text_at("lessons.0.start") == on_the_day("10:40")
+  })
+}
+
+test "the coach may ask to close gaps, and a student's cancellation always does" {
+  (caller, query) = each(
+    ("coach", "?close_gaps=true"),
+    ("ann", "?close_gaps=true"),
+    ("ann", "?close_gaps=false"),
+    ("ann", ""),
+  )
+  with_server(() => {
+    (coach, ann, bob) = (coach_with_day("09:00", "12:20"), sign_up("ann"), sign_up("bob"))
+    expect cancel_lesson(log_in(caller), book_ann_and_bob(ann, bob), query).status() == 200
+    expect bob.get("/lessons").text_at("lessons.0.start") == on_the_day("10:10")
+    expect coach.get(the_day).int_at("teachable_minutes") == 120
+  })
+}
+
+test "any other value of close_gaps is refused, and cancels nothing" {
+  with_server(() => {
+    (coach, ann, bob) = (coach_with_day("09:00", "12:20"), sign_up("ann"), sign_up("bob"))
+    anns = book_ann_and_bob(ann, bob)
+    before = coach.get(the_day)
+    for value in [
+      "=maybe", "=", "", "=1", "=0", "=on", "=off", "=yes", "=TRUE", "=true%20", "=null",
+      "=true&close_gaps=false",
+    ] {
+      for caller in [coach, ann] {
+        expect cancel_lesson(caller, anns, "?close_gaps{value}").status() == 400
+      }
+    }
+
+    expect coach.get(the_day).body == before.body
   })
 }
 

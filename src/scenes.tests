@@ -81,6 +81,6 @@ pub fn book(
   student.post("{the_day}/lessons", lesson.finish())
 }
 
-pub fn cancel_lesson(caller: TestClient, id: Str) -> Reply {
-  caller.post("/lessons/{id}/cancel", "")
+pub fn cancel_lesson(caller: TestClient, id: Str, query: Str = "") -> Reply {
+  caller.post("/lessons/{id}/cancel{query}", "")
 }
