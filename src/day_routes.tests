@@ -1,4 +1,4 @@
-import server/scenarios
+import server/scenarios { start }
 import ./scenes {
   coach_with_day, coach_with_terms, hours, log_in, on_the_day, sign_up, skip_to, the_day,
   with_server,
@@ -49,6 +49,24 @@ test "hours that make no sense are refused" {
     }
 
     expect coach.put("/days/9999-12-31", hours("00:00", "23:55")).status() == 200
+  })
+}
+
+test "hours are refused after 9998-12-31, and that date can be booked" {
+  with_server(() => {
+    start(["TIME_ZONE=America/New_York"])
+    (coach, ann) = (coach_with_terms(), sign_up("ann"))
+    for date in ["9999-12-31", "9999-01-01"] {
+      refused = coach.put("/days/{date}", hours("20:00", "21:00"))
+      expect refused.status() == 400 and refused.text_at("error") == "bad_hours"
+    }
+
+    expect coach.put("/days/9998-12-31", hours("20:00", "21:00")).status() == 200
+    offers = ann.get("/days/9998-12-31/offers?minutes=60&place=home")
+    expect offers.int_at("offers.size") == 1
+    expect offers.text_at("offers.0.start") == "9998-12-31T20:00:00-05:00"
+    lesson = `{"start": "9998-12-31T20:00:00-05:00", "minutes": 60, "place": "home"}`
+    expect ann.post("/days/9998-12-31/lessons", lesson).status() == 201
   })
 }
 
