@@ -32,6 +32,7 @@ None.
 - New terms never change a booked lesson's price, range or cutoff.
 - A booking that doesn't say what it expects to pay gets the price of that moment. One that does is refused for its price only if there's no other reason to refuse it.
 - An opening or closing time that the clocks skip is refused, and one that they repeat means the first.
+- A day after 9998-12-31 that's already stored keeps its hours and lessons. It can be closed, but its hours can't be changed.
 - Within one date, a student's list is in the order that they booked.
 - A student can make 10,000 bookings, counting canceled ones. Accounts can't be deleted.
 - A lesson's id may show when it was made.

@@ -67,7 +67,7 @@ Lengths, breaks, trips, shifts and opening hours are multiples of 5 minutes.
 | `GET /terms` | signed in | The current terms |
 | `PUT /terms` | coach | Sets them, and lists the `days_keeping_old_terms` |
 | `GET /days` | signed in | The open days from today, with their hours and terms |
-| `PUT /days/:date` | coach | Opens a day, or changes its hours |
+| `PUT /days/:date` | coach | Opens a day, or changes its hours. The last date is 9998-12-31, and a later one gets 400 `bad_hours` |
 | `DELETE /days/:date` | coach | Closes a day that has no lessons |
 | `GET /days/:date` | coach | Its lessons, and each gap's teachable time and count of lessons that fit |
 | `GET /days/:date/offers?minutes=&place=` | signed in | The starts on offer, least wasteful first. The place is `home` or `club` |

@@ -48,7 +48,7 @@ test "hours that make no sense are refused" {
       expect coach.put("/days/{date}", hours(opens, closes)).text_at("error") == code
     }
 
-    expect coach.put("/days/9999-12-31", hours("00:00", "23:55")).status() == 200
+    expect coach.put("/days/9998-12-31", hours("00:00", "23:55")).status() == 200
   })
 }
 

@@ -8,10 +8,12 @@ fn check_shown(local: Zone, date: Date, hour: Int, minutes: Int) {
   written = "{hour.zero_pad(2)}:{minutes.zero_pad(2)}:00"
   clock = TimeOfDay.parse(written) else panic("that's a time")
   minute = minute_at(local, date, clock) catch refusal {
-    expect refusal.code == "bad_hours"
+    is_skipped = local.to_moment(LocalTime { date, time: clock }) is :skipped(_, _)
+    expect refusal.code == "bad_hours" and (date.year == 9999 or is_skipped)
     return
   }
 
+  expect date.year < 9999
   shown = timestamp(local, minute)
   expect shown.starts_with("{date}T{written}")
   expect time.parse(shown) == moment_of(minute)
