@@ -40,7 +40,7 @@ ann=$(curl -s $api/join --json '{"name": "ann", "password": "another password"}'
 offers=$(curl -s "$api/days/$day/offers?minutes=60&place=home" -H "$ann")
 echo "$offers"
 start=$(echo "$offers" | grep -o '"start":"[^"]*"' | head -1)
-curl -s $api/days/$day/lessons -H "$ann" --json '{'"$start"', "minutes": 60, "place": "home", "shift_minutes": 30}'
+curl -s $api/days/$day/lessons -H "$ann" --json '{'"$start"', "minutes": 60, "place": "home", "shift_minutes": 30, "price_cents": 4500}'
 curl -s $api/days/$day -H "$coach"
 ```
 
@@ -71,7 +71,7 @@ Lengths, breaks, trips, shifts and opening hours are multiples of 5 minutes.
 | `DELETE /days/:date` | coach | Closes a day that has no lessons |
 | `GET /days/:date` | coach | Its lessons, and each gap's teachable time and count of lessons that fit |
 | `GET /days/:date/offers?minutes=&place=` | signed in | The starts on offer, least wasteful first. The place is `home` or `club` |
-| `POST /days/:date/lessons` | signed in | Books `start`, `minutes` and `place`, with an optional `shift_minutes` |
+| `POST /days/:date/lessons` | signed in | Books `start`, `minutes` and `place`, with an optional `shift_minutes`. If it has `price_cents`, the price expected after any discount, any other price gets 409 `price_changed` |
 | `GET /lessons` | signed in | The caller's lessons by date, from today or from `?from=DATE` |
 | `GET /lessons/:id` | its student, coach | The lesson as it stands now |
 | `POST /lessons/:id/cancel` | its student, coach | Cancels it. A student's cancellation closes the day's gaps, and the coach's does only with `?close_gaps=true`. Any value but `true` or `false` gets 400 |
@@ -90,7 +90,8 @@ Proved of the planning, for all inputs:
 - No other such arrangement, with the lessons in the same order, has more teachable time, or as much with fewer or shorter moves. Nobody is moved unless that wins time.
 
 Proved of booking and canceling:
-- A booking is refused just if its day isn't open, its length or shift isn't sold, its start isn't on offer, or its shift's cutoff has passed. The store may still refuse to save it, as for the quota.
+- A booking is refused just if its day isn't open, its length or shift isn't sold, its start isn't on offer, its shift's cutoff has passed, or it expects another price. The store may still refuse to save it, as for the quota.
+- A student who says what they expect to pay is booked at exactly that price, or nothing changes.
 - The new lesson is the caller's, and has exactly the range, cutoff and price of the shift that was asked for. Without a shift, it's fixed and at full price.
 - A cancellation is accepted just from the lesson's student or the coach, once, and until the lesson starts. It takes the lesson out of its day.
 - When the coach cancels without asking to close gaps, every other lesson stays as it was. Any other cancellation closes that day's gaps, unless the day is too near another for the current break and trip.
@@ -119,6 +120,7 @@ Only checked at every change, which is refused if it fails:
 
 Only tested:
 - That each route passes on what was asked, and shows what was worked out. Generated plays compare the replies with a slow, plain model, while the terms and hours change.
+- Which refusal comes first, when a booking has more than one.
 - Which days take new terms, which other hours are refused, which days are too near another to close gaps, and time zones.
 - That lists, offers and refused bookings don't show who has a lesson, or what they allowed and paid. Students can tell that a time is taken, and that a lesson has moved.
 - Behavior under races, crashes and disk faults.

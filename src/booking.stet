@@ -12,7 +12,10 @@ import ./gaps { Slot }
 import ./leeway { Leeway, discounted, is_agreed, leeway_for }
 import ./minutes { Minute, minute_of }
 import ./offers { is_on_offer, offers }
-import ./state { Booking, Canceler, Cancellation, State, coach_role, keeps_break }
+import ./state {
+  Booking, Canceler, Cancellation, State, coach_role, keeps_break, max_bookings_per_student,
+  too_many_bookings,
+}
 import ./terms { Cents, ShiftMinutes, Terms }
 
 // Returns the id of the new lesson, which is also its booking's.
@@ -22,10 +25,19 @@ pub fn book(
   date: Date,
   slot: Slot,
   shift_minutes: ShiftMinutes?,
+  expected_cents: Int?,
 ) -> Text {
   claim succeeds
     == ((old state).days.row(date) is some(day)
-      and can_book(day, slot, shift_minutes, minute_of((old tx).now)))
+      and can_book(day, slot, shift_minutes, minute_of((old tx).now))
+      and if expected_cents is some(cents) { is_price_of(day.terms, slot, shift_minutes, cents) })
+
+  // A student who says what they expect to pay is booked at that price, or not at all.
+  claim if succeeds and expected_cents is some(cents) {
+    state.booking_at(result)?.price_cents == cents
+  }
+
+  claim if fails { identical(state, old state) }
 
   // The day gains just this lesson, and it's the caller's, on the terms that they chose.
   claim if succeeds {
@@ -51,6 +63,10 @@ pub fn book(
 
   var day = calendar.find_day(state, date)
   Quote { leeway, price_cents } = quote(day, slot, shift_minutes, minute_of(tx.now))
+  if expected_cents is some(cents) and cents != price_cents {
+    fail price_refusal(state, tx.user_id)
+  }
+
   id = tx.new_id()
   lesson = Lesson { id, slot, leeway }
 
@@ -85,6 +101,16 @@ fn quote(day: Day, slot: Slot, shift_minutes: ShiftMinutes?, now: Minute) -> Quo
   leeway = leeway_for(slot.start, shift, day.terms.notice_hours, now)
     else fail error.conflict("it's too late for that lesson to move", code: "past_cutoff")
   Quote { leeway, price_cents: discounted(price_cents, shift) }
+}
+
+// Every other refusal comes before that of the price, even the quota's, which the store would only
+// give once the booking was made.
+fn price_refusal(state: State, student: Str) -> error.Error {
+  if state.count_bookings(student) >= max_bookings_per_student {
+    return error.conflict(too_many_bookings)
+  }
+
+  error.conflict("that lesson has another price", code: "price_changed")
 }
 
 pub fn not_offered() -> error.Error {
@@ -181,6 +207,14 @@ spec fn can_book(day: Day, slot: Slot, shift_minutes: ShiftMinutes?, now: Minute
       (any shift in day.terms.shifts { shift.minutes == minutes })
         and slot.start - minutes - now >= day.terms.notice_hours * 60
     }
+}
+
+// This is what the lesson costs, after the discount for any shift.
+spec fn is_price_of(terms: Terms, slot: Slot, shift_minutes: ShiftMinutes?, price: Int) -> Bool {
+  product = terms.lessons.first_where(product => product.minutes == slot.minutes) else return false
+  minutes = shift_minutes else return price == product.price_cents
+  shift = terms.shifts.first_where(shift => shift.minutes == minutes) else return false
+  price == product.price_cents * (100 - shift.discount_percent) / 100
 }
 
 // The lesson has the range, cutoff and price of this shift. With none, it's fixed, at full price.

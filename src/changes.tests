@@ -43,6 +43,7 @@ type Event =
   | shortened_on_old_terms
   | hours_refused
   | cutoff_passed
+  | price_refused
   | lesson_begun
 
 fn any_terms(edit rng: Rng) -> Terms {
@@ -147,10 +148,20 @@ fn Play.book(edit self) {
   var wanted =
     json.object().put("start", offer.start).put("minutes", minutes).put("place", place.name)
   if shift > 0 { wanted = wanted.put("shift_minutes", shift) }
+  expected: Int? = match @rng.below(8) {
+    0..=2 => none
+    3 => @newest_terms.lessons[0].price_cents
+    else => price_cents
+  }
+
+  if expected is some(cents) { wanted = wanted.put("price_cents", cents) }
   booked = @students[student].post("{the_day}/lessons", wanted.finish())
   if shift > 0 and @now > cutoff {
     expect booked.text_at("error") == "past_cutoff"
     @seen.add(:cutoff_passed)
+  } else if expected is some(cents) and cents != price_cents {
+    expect booked.text_at("error") == "price_changed"
+    @seen.add(:price_refused)
   } else {
     @promises[booked.text_at("id")] = Promise {
       student,

@@ -67,6 +67,7 @@ data NewLesson is Json {
   minutes: Length,
   place: Place,
   shift_minutes: ShiftMinutes? = none,
+  price_cents: Int? = none,  // What the student expects to pay, after any discount.
 }
 
 fn create(student: SignedIn<Text>, request: Request, date: Date, new: NewLesson) -> Response {
@@ -74,7 +75,7 @@ fn create(student: SignedIn<Text>, request: Request, date: Date, new: NewLesson)
   start = on_step(new.start) else fail booking.not_offered()
   slot = Slot { start, minutes: new.minutes, place: new.place }
   database.write(request, student, (state, tx) => {
-    id = booking.book(edit state, edit tx, date, slot, new.shift_minutes)
+    id = booking.book(edit state, edit tx, date, slot, new.shift_minutes, new.price_cents)
     Created(lesson_view(local, state, access.writer_for(tx), id)).respond()
   })
 }

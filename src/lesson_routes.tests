@@ -3,7 +3,7 @@ import time { Date }
 import server/scenarios { TestClient }
 import ./scenes {
   book, cancel_lesson, coach_with_day, hours, log_in, on_the_day, sign_up, skip_to, the_day,
-  with_server,
+  usual_terms, with_server,
 }
 
 with scenarios
@@ -163,6 +163,62 @@ test "there's no discount for a shift whose cutoff has passed" {
       == `[{"shift_minutes":15,"price_cents":4750}]`
     expect book(ann, "09:00", shift: 30).text_at("error") == "past_cutoff"
     expect book(ann, "09:00", shift: 15).int_at("price_cents") == 4750
+  })
+}
+
+test "a student who says what they expect to pay is booked at that price, or not at all" {
+  with_server(() => {
+    (coach, ann) = (coach_with_day("09:00", "11:40"), sign_up("ann"))
+    offered = hour_offers(ann)
+    expect offered.text_at("offers.0.start") == on_the_day("09:00")
+    expect offered.int_at("price_cents") == 5000
+    expect offered.int_at("offers.0.discounts.1.price_cents") == 4500
+
+    expect coach.put("/terms", usual_terms.replace("5000", "6000")).status() == 200
+    for price in [4500, 6000, 5399, 5401, 0, -5400, 1 << 40] {
+      refused = book(ann, "09:00", shift: 30, price: price)
+      expect refused.status() == 409 and refused.text_at("error") == "price_changed"
+    }
+
+    expect ann.get("/lessons").int_at("lessons.size") == 0
+    refused = book(ann, "09:30", shift: 30, price: 4500)
+    expect refused.status() == 409 and refused.text_at("error") == "not_offered"
+    booked = book(ann, "09:00", shift: 30, price: 5400)
+    expect booked.status() == 201 and booked.int_at("price_cents") == 5400
+  })
+}
+
+test "a booking's other refusals come before that of its price" {
+  with_server(() => {
+    (coach, ann) = (coach_with_day(), sign_up("ann"))
+    skip_to("2027-03-14T20:30:01+01:00")
+    expect book(ann, "09:00", minutes: 45, price: 1).text_at("error") == "no_such_length"
+    expect book(ann, "09:01", price: 1).text_at("error") == "not_offered"
+    expect book(ann, "09:00", shift: 20, price: 1).text_at("error") == "no_such_shift"
+    expect book(ann, "09:00", shift: 30, price: 1).text_at("error") == "past_cutoff"
+    expect book(ann, "09:00", price: 1).text_at("error") == "price_changed"
+    expect coach.delete(the_day).status() == 204
+    expect book(ann, "09:00", price: 1).status() == 404
+  })
+}
+
+test "a booking that races new terms doesn't get their price unseen" {
+  with_server(() => {
+    (coach, ann) = (coach_with_day(), sign_up("ann"))
+    replies = simulate(only: [], () => tasks.map_index(2, i => {
+      if i == 0 {
+        book(ann, "09:00", price: 5000)
+      } else {
+        coach.put("/terms", usual_terms.replace("5000", "6000"))
+      }
+    }))
+
+    lessons = ann.get("/lessons")
+    if replies[0].status() == 201 {
+      expect lessons.int_at("lessons.0.price_cents") == 5000
+    } else {
+      expect replies[0].text_at("error") == "price_changed" and lessons.int_at("lessons.size") == 0
+    }
   })
 }
 

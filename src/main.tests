@@ -16,6 +16,7 @@ fn book_first_offer(student: TestClient, day: Str, place: Str) -> Text {
     .put("minutes", 60)
     .put("place", place)
     .put("shift_minutes", 30)
+    .put("price_cents", 4500)
   student.post("{day}/lessons", lesson.finish()).text_at("id")
 }
 

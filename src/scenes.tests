@@ -74,10 +74,12 @@ pub fn book(
   place: Str = "home",
   shift: Int? = none,
   minutes: Int = 60,
+  price: Int? = none,
 ) -> Reply {
   var lesson =
     json.object().put("start", on_the_day(clock)).put("minutes", minutes).put("place", place)
   if shift is some(allowed) { lesson = lesson.put("shift_minutes", allowed) }
+  if price is some(cents) { lesson = lesson.put("price_cents", cents) }
   student.post("{the_day}/lessons", lesson.finish())
 }
 

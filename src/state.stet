@@ -34,7 +34,8 @@ pub BookingIndexes is store.Indexes<Text, Private<Booking>> {
   }
 }
 
-const max_bookings_per_student = 10_000
+pub const max_bookings_per_student = 10_000
+pub const too_many_bookings = "You have made too many bookings."
 
 pub type State {
   pub terms: Terms? = none,
@@ -60,6 +61,11 @@ pub fn State.is_clear_of_other_days(self, date: Date, day: Day) -> Bool {
 pub fn State.has_time_around(self, date: Date, day: Day, terms: Terms) -> Bool {
   hours = Day.of(terms, day.opens, day.closes, []) else panic("any terms fit an empty day")
   @is_clear_of_other_days(date, hours)
+}
+
+// This counts canceled ones too.
+pub fn State.count_bookings(self, student: Str) -> Int {
+  @bookings.all_by(it => it.student_and_date).under(student).count()
 }
 
 // The booking with this id, whoever owns it.
@@ -238,15 +244,9 @@ pub State is saved_state.Stored {
     within_quota = bookings.all_new_values(
       before.bookings,
       stored => stored.owner,
-      id => {
-        bookings.all_by(it => it.student_and_date).under(id).count() <= max_bookings_per_student
-      },
+      id => after.count_bookings(id) <= max_bookings_per_student,
     )
-    tx.guard_rule(
-      "a student's bookings are limited",
-      within_quota,
-      message: "You have made too many bookings.",
-    )
+    tx.guard_rule("a student's bookings are limited", within_quota, message: too_many_bookings)
 
     // This is proved for every route, and not tested again, which would double a booking's work.
     if not tx.skips_proof {

@@ -1,5 +1,7 @@
 // These tests break each rule in `State.rules` on purpose. The routes never do, so nothing else
 // would notice if a rule were weakened or removed.
+import error
+import ./booking as bookings
 import ./gaps { Place }
 import ./leeway { Leeway }
 import ./terms { Shift }
@@ -208,6 +210,29 @@ test "a student has at most 10,000 bookings" {
   expect broken_rule(before, "ann", state => book(edit state, "b", "ann"))
     == "You have made too many bookings."
   expect broken_rule(before, "bo", state => book(edit state, "b", "bo")) is none
+}
+
+test "a student at that limit gets the store's refusal, even if their price is wrong too" {
+  var state = with_empty_day(), tx = saved_state.fake_tx("ann", Moment.epoch(), 0)
+  for i in 1..10_000 { put_booking(edit state, "{i}", "ann") }
+  expect bookings.book(edit state, edit tx, date(1), slot(at(9)), none, 1) fails error.Error {
+    status: 409,
+    code: "price_changed",
+    ..,
+  }
+
+  put_booking(edit state, "a", "ann")
+  var after = copy state
+  book(edit after, "b", "ann")
+  saved_state.run_rules(state, after, edit tx)
+  _ = bookings.book(edit state, edit tx, date(1), slot(at(9)), none, 1) catch refusal {
+    stores = tx.broken_rule else panic("the store refuses it too")
+    expect (refusal.status, refusal.code, refusal.text())
+      == (stores.status, stores.code, stores.text())
+    return
+  }
+
+  panic("the booking wasn't refused")
 }
 
 fn put_lesson(edit state: State, take lesson: Lesson) {
