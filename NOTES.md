@@ -1,7 +1,7 @@
 # Notes
 
 ## Open questions
-None.
+- **Should wrong join codes be limited?** They aren't, since each has to get 403 `bad_code`. So a stranger can guess as fast as the service answers, and only a code that's hard to guess keeps them out. The alternative is 429 after a few wrong tries from one address.
 
 ## Rules that must always hold
 1. My lesson moves only within the range that I allowed.
@@ -36,5 +36,5 @@ None.
 - Within one date, a student's list is in the order that they booked.
 - A student can make 10,000 bookings, counting canceled ones. Accounts can't be deleted.
 - A lesson's id may show when it was made.
-- Without the join code, a sign-up is told nothing else, such as whether its name is taken. A new code affects only new sign-ups.
+- Without the join code, a sign-up is told nothing else, such as whether its name is taken. A new code affects only new sign-ups. An empty `JOIN_CODE` counts as too short, and not as unset. The coach's account comes from the settings, and needs no code.
 - A new password has to be one that joining would take, and ends all of the account's earlier sessions. A forgotten password can't be reset.

@@ -12,6 +12,8 @@ Build it with `stet build`, and start it:
 
 The first two settings make the coach's account at the first start. `TIME_ZONE` defaults to UTC, `HOST` to 127.0.0.1, `PORT` to 8080, and `DATA`, the folder for its data, to `data`.
 
+Set `JOIN_CODE` too, and give it to your students: joining then needs it. It has to have at least 12 characters, or the service won't start. Choose one that's hard to guess, since wrong tries aren't limited. **Without it, anyone who can reach the service may join.** One stranger could then book every open hour for free, or use a name that looks like a student's, and you could only cancel their lessons one by one.
+
 The coach sets the terms, and opens a day:
 
 ```sh
@@ -62,7 +64,7 @@ Lengths, breaks, trips, shifts and opening hours are multiples of 5 minutes.
 
 | Route | Who | What |
 |-|-|-|
-| `POST /join`, `POST /login` | anyone | Takes `name` and `password`, and returns a bearer `token` |
+| `POST /join`, `POST /login` | anyone | Takes `name` and `password`, and returns a bearer `token`. While `JOIN_CODE` is set, joining needs it as `code`, or gets 403 `bad_code` |
 | `POST /logout` | signed in | Ends the session |
 | `GET /terms` | signed in | The current terms |
 | `PUT /terms` | coach | Sets them, and lists the `days_keeping_old_terms` |
@@ -100,6 +102,9 @@ Proved of booking and canceling:
 Proved of setting hours:
 - The coach can shorten a day to any hours that hold its lessons and aren't over, whatever the terms have become.
 
+Proved of joining:
+- No sign-up goes ahead unless the join code's check has passed in that request. While there's a code, only exactly that text passes.
+
 Proved for every route, and all but the last also checked at every change:
 - A lesson moves only within its range and by its cutoff, and nothing else about it changes.
 - A move takes nothing from the break and trip that the current terms require between a day's lessons.
@@ -123,4 +128,5 @@ Only tested:
 - Which refusal comes first, when a booking has more than one.
 - Which days take new terms, which other hours are refused, which days are too near another to close gaps, and time zones.
 - That lists, offers and refused bookings don't show who has a lesson, or what they allowed and paid. Students can tell that a time is taken, and that a lesson has moved.
+- Reading the join code from its setting and from a request, and that no reply or log line shows it.
 - Behavior under races, crashes and disk faults.

@@ -6,6 +6,7 @@ import settings
 import system
 import tzdata
 import zone { Zone }
+import server/account
 import server/auth
 import server/config
 import server/http
@@ -15,6 +16,7 @@ import server/saved_state
 import ./access
 import ./accounts
 import ./day_routes
+import ./join_code
 import ./lesson_routes
 import ./privacy
 import ./state { coach_role, database }
@@ -23,6 +25,17 @@ import ./terms_routes
 // A booking can be read only by the function that checks who is asking, and by the
 // store's rules, which show it to nobody.
 claim never uses private_rows.read_as except [access.read_booking, state.State.rules]
+
+// Nobody signs up unless the join code has admitted that request.
+claim before members.sign_up_by_name(_, _) inside accounts.join {
+  join_code.JoinCode.admits returned true
+}
+
+// Nor does server/members make an account in any of its other ways, but for the coach's.
+claim never uses account.sign_up_with_rules except [members.sign_up_by_name]
+claim never uses members.add_account except [members.sign_up_by_name, members.add_admin_from_env]
+claim never uses members.sign_up_as_guest
+claim never uses members.sign_up_with_identity
 
 fn add_routes(edit router: http.Router<Text>) {
   accounts.add_routes(edit router)
@@ -42,6 +55,7 @@ fn main() {
   port = settings.port("PORT") else 8080
   local = settings.parsed("TIME_ZONE", name => tzdata.load(name), "a zone such as Europe/Berlin")
     else Zone.new_utc()
+  code = join_code.from_settings()
   http_config = http.Config {
     max_body: 65_536,
     staff_role: coach_role,
@@ -50,7 +64,9 @@ fn main() {
 
   // Check the settings first, since opening the data may upgrade it, and that can't be undone.
   http_config.validate(host)
-  with saved_state.Store = database.open(), settings.Given = settings.give(local) {
+  with saved_state.Store = database.open(),
+      settings.Given = settings.give(local),
+      settings.Given = settings.give(code) {
     members.add_admin_from_env("COACH_NAME", "COACH_PASSWORD", database, coach_role)
     cores.each(config.core_count(port), _ => {
       http.serve(
