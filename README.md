@@ -10,7 +10,7 @@ Build it with `stet build`, and start it:
 
     COACH_NAME=coach COACH_PASSWORD='a long password' TIME_ZONE=Europe/Berlin tmp/main
 
-The first two settings make the coach's account at the first start. `TIME_ZONE` defaults to UTC, `HOST` to 127.0.0.1, `PORT` to 8080, and `DATA`, the folder for its data, to `data`.
+The first two settings make the coach's account at the first start. After that, `COACH_PASSWORD` is ignored, and the password is changed by `POST /password`. `TIME_ZONE` defaults to UTC, `HOST` to 127.0.0.1, `PORT` to 8080, and `DATA`, the folder for its data, to `data`.
 
 Set `JOIN_CODE` too, and give it to your students: joining then needs it. It has to have at least 12 characters, or the service won't start. Choose one that's hard to guess, since wrong tries aren't limited. **Without it, anyone who can reach the service may join.** One stranger could then book every open hour for free, or use a name that looks like a student's, and you could only cancel their lessons one by one.
 
@@ -66,6 +66,7 @@ Lengths, breaks, trips, shifts and opening hours are multiples of 5 minutes.
 |-|-|-|
 | `POST /join`, `POST /login` | anyone | Takes `name` and `password`, and returns a bearer `token`. While `JOIN_CODE` is set, joining needs it as `code`, or gets 403 `bad_code` |
 | `POST /logout` | signed in | Ends the session |
+| `POST /password` | signed in | Takes `old_password` and `new_password`, ends all of the account's sessions, and returns a new `token`. A wrong old one gets 403 `bad_password`, and a new one that joining would refuse gets 400 `bad_password` |
 | `GET /terms` | signed in | The current terms |
 | `PUT /terms` | coach | Sets them, and lists the `days_keeping_old_terms` |
 | `GET /days` | signed in | The open days from today, with their hours and terms |
@@ -126,7 +127,8 @@ Only checked at every change, which is refused if it fails:
 Only tested:
 - That each route passes on what was asked, and shows what was worked out. Generated plays compare the replies with a slow, plain model, while the terms and hours change.
 - Which refusal comes first, when a booking has more than one.
-- Which days take new terms, which other hours are refused, which days are too near another to close gaps, and time zones.
+- Which days take new terms, which other hours are refused, which days are too near another to close gaps, time zones and the last date.
 - That lists, offers and refused bookings don't show who has a lesson, or what they allowed and paid. Students can tell that a time is taken, and that a lesson has moved.
 - Reading the join code from its setting and from a request, and that no reply or log line shows it.
+- Changing a password, and that it ends the account's sessions.
 - Behavior under races, crashes and disk faults.

@@ -1,6 +1,7 @@
 import json
+import tasks
 import server/scenarios { Reply, anonymous, as_user, checkpoint, kill, start }
-import ./scenes { sign_up, with_server }
+import ./scenes { new_password, sign_up, usual_terms, with_server }
 
 with scenarios
 
@@ -96,5 +97,97 @@ test "the service doesn't start with a code of under 12 characters, and says why
     expect since.exit_codes() == [2]
     expect since.was_logged("JOIN_CODE: it needs at least 12 characters")
     expect not since.was_logged(code)
+  })
+}
+
+test "a new password ends that account's earlier sessions, and outlasts a restart" {
+  with_server(() => {
+    (first, second, ann) = (scenes.log_in("coach"), scenes.log_in("coach"), sign_up("ann"))
+    wrong = new_password(first, "not the password", "a newer password")
+    expect wrong.status() == 403 and wrong.text_at("error") == "bad_password"
+    short = new_password(first, "coach password", "short")
+    expect short.status() == 400 and short.text_at("error") == "bad_password"
+    expect [first, second, ann].all(client => client.get("/days").status() == 200)
+
+    changed = new_password(first, "coach password", "a newer password")
+    expect changed.status() == 200
+    coach = as_user("coach").with_login(changed)
+    expect coach.put("/terms", usual_terms).status() == 200
+    expect [first, second, ann].map(client => client.get("/days").status()) == [401, 401, 200]
+
+    for setting in ["coach password", "yet another password", "short"] {
+      start(["COACH_PASSWORD={setting}"])
+      expect login_status("coach", setting) == 401
+      expect login_status("coach", "a newer password") == 200
+      expect [first, coach, ann].map(client => client.get("/days").status()) == [401, 200, 200]
+    }
+  })
+}
+
+test "a new password is refused just if joining would refuse it" {
+  (name, password, status) = each(
+    ("annabella", "", 400),
+    ("annabella", "7 chars", 400),
+    ("annabella", "8 chars.", 200),
+    ("annabella", "x".repeat(4096), 200),
+    ("annabella", "x".repeat(4097), 400),
+    ("annabella", "iloveyou", 400),
+    ("annabella", "annabella", 400),
+    ("Annabella", " aNNABELLA ", 400),
+    ("annabella", "annabella!", 200),
+    ("annabella", "anna\0bella", 200),
+    ("annabella", "annabella" + " ".repeat(4000), 400),
+    ("Jürgen Weiß", "JÜRGEN WEISS", 400),
+    ("İpek Işık", "ipek işik", 400),
+    ("Élodie Roux", "elodie roux", 200),
+    ("Élodie Roux", "e\u{301}lodie roux", 400),
+  )
+  with_server(() => {
+    joined =
+      anonymous().post("/join", json.object().put("name", name).put("password", password).finish())
+    expect joined.status() == status
+  })
+
+  with_server(() => {
+    student = as_user("student").with_login(anonymous().post("/join", credentials(name).finish()))
+    changed = new_password(student, "{name} password", password)
+    expect changed.status() == status
+    if status == 400 { expect changed.text_at("error") == "bad_password" }
+    expect student.get("/days").status() == if status == 400 { 200 } else { 401 }
+    expect login_status(name, "{name} password") == if status == 400 { 200 } else { 401 }
+  })
+}
+
+test "of two changes at once, one wins, and a login that races them doesn't outlast it" {
+  with_server(() => {
+    clients = [sign_up("ann"), scenes.log_in("ann")]
+    replies = simulate(only: [], () => tasks.map_index(3, i => {
+      if i < 2 {
+        return new_password(clients[i], "ann password", "new password {i}")
+      }
+
+      anonymous().post("/login", credentials("ann").finish())
+    }))
+
+    expect replies[..2].count(reply => reply.status() == 200) == 1
+    for i in 0..2 {
+      expect clients[i].get("/days").status() == 401
+      expect (login_status("ann", "new password {i}") == 200) == (replies[i].status() == 200)
+    }
+
+    if replies[2].status() == 200 {
+      expect as_user("ann").with_login(replies[2]).get("/days").status() == 401
+    }
+  })
+}
+
+test "whatever fails, a password and its sessions end together" {
+  with_server(() => {
+    ann = sign_up("ann")
+    reply = simulate(() => new_password(ann, "ann password", "a newer password"))
+    is_changed = login_status("ann", "a newer password") == 200
+    if reply.end is :status(200) { expect is_changed }
+    expect login_status("ann", "ann password") == if is_changed { 401 } else { 200 }
+    expect ann.get("/days").status() == if is_changed { 401 } else { 200 }
   })
 }

@@ -5,8 +5,8 @@ import server/access_test { Customer }
 import server/request_search
 import server/scenarios { TestClient }
 import ./scenes {
-  book, cancel_lesson, coach_with_day, coach_with_terms, hours, log_in, on_the_day, sign_up,
-  the_day, with_server,
+  book, cancel_lesson, coach_with_day, coach_with_terms, hours, log_in, new_password, on_the_day,
+  sign_up, the_day, with_server,
 }
 
 fn book_first_offer(student: TestClient, day: Str, place: Str) -> Text {
@@ -28,7 +28,8 @@ fn set_up_student(name: Str) -> Customer {
   expect coach.put("/days/2027-04-01", hours("09:00", "17:00")).status() == 200
   expect coach.delete("/days/2027-04-01").status() == 204
 
-  (student, spare) = (sign_up(name), log_in(name))
+  expect new_password(sign_up(name), "{name} password", "{name} password").status() == 200
+  (student, spare) = (log_in(name), log_in(name))
   _ = book_first_offer(student, day, "home")
   expect cancel_lesson(student, book_first_offer(student, day, "club")).status() == 200
   Customer {

@@ -1,7 +1,7 @@
 // Students share a calendar, so they can tell that a time is taken. They mustn't learn more.
 import server/scenarios { anonymous }
 import server/two_worlds
-import ./scenes { book, cancel_lesson, coach_with_day, sign_up, the_day, with_server }
+import ./scenes { book, cancel_lesson, coach_with_day, new_password, sign_up, the_day, with_server }
 
 with scenarios
 
@@ -25,6 +25,7 @@ test "Bo can't tell who has a lesson, or what they allowed and paid" {
       .text_at("id")
 
     expect cancel_lesson(bo, id).status() == 404
+    expect new_password(bo, "ann password", "a newer password").status() == 403
     expect book(bo, "09:00").text_at("error") == "not_offered"
     expect book(bo, "10:10").status() == 201
     worlds.also_get(offers)
@@ -45,6 +46,7 @@ test "Bo can't tell that Ann booked a lesson and canceled it" {
       .text_at("id")
 
     expect cancel_lesson(bo, id).status() == 404
+    expect new_password(bo, "ann password", "a newer password").status() == 403
     worlds.also_get(offers)
   })
 }

@@ -23,6 +23,10 @@ pub fn log_in(name: Str) -> TestClient {
     .with_login(anonymous().post("/login", "name={name}&password={name}+password", :form))
 }
 
+pub fn new_password(caller: TestClient, from: Str, to: Str) -> Reply {
+  caller.post("/password", json.object().put("old_password", from).put("new_password", to).finish())
+}
+
 pub const usual_terms = """
   \{
     "lessons": [\{"minutes": 60, "price_cents": 5000}, \{"minutes": 90, "price_cents": 6999}],
