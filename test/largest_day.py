@@ -44,6 +44,7 @@ def call(token, method, path, body=None):
 def book(token, minute):
     start_time = f"{DATE}T{minute // 60:02}:{minute % 60:02}:00Z"
     lesson = {"start": start_time, "minutes": 15, "place": "home", "shift_minutes": 60}
+    lesson["price_cents"] = 880_000_000
     return call(token, "POST", f"{DAY}/lessons", lesson)["id"]
 
 
@@ -71,6 +72,13 @@ try:
     server.wait()
     server = start()
     assert call(coach, "GET", DAY) == day, "the day changed in a restart"
+
+    # The coach's cancellation moves nobody, until they ask.
+    call(coach, "POST", f"/lessons/{ids[1]}/cancel")
+    unmoved = [lesson for lesson in day["lessons"] if lesson["id"] != ids[1]]
+    assert call(coach, "GET", DAY)["lessons"] == unmoved
+    call(coach, "POST", f"/lessons/{ids[-3]}/cancel?close_gaps=true")
+    assert call(coach, "GET", DAY)["teachable_minutes"] == 55
 
     server.terminate()
     assert server.wait(30) == 0, "the server didn't stop cleanly"
