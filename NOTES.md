@@ -30,11 +30,12 @@
 - New terms apply from today, except to a day where they'd leave too little time between booked lessons or beside another day. That day keeps all of its old terms until the coach sets the terms or its hours again and they fit. Until then it stays on sale at its old prices, break and trip, and can be shortened, but not lengthened.
 - On a day that kept its old terms, closing gaps still respects the new break and trip: it moves two lessons closer only if that leaves them. If the day's hours are too near another day's for them, it moves nobody.
 - New terms never change a booked lesson's price, range or cutoff.
-- A booking that doesn't say what it expects to pay gets the price of that moment. One that does is refused for its price only if there's no other reason to refuse it.
+- A booking that doesn't say what it expects to pay gets the price of that moment. One that does is refused for its price only if there's no other reason to refuse it. A `price_cents` of null says nothing.
 - An opening or closing time that the clocks skip is refused, and one that they repeat means the first.
-- A day after 9998-12-31 that's already stored keeps its hours and lessons. It can be closed, but its hours can't be changed.
+- A day after 9998-12-31 that's already stored keeps its hours and lessons. It can be closed once it has no lessons, but its hours can't be changed.
 - Within one date, a student's list is in the order that they booked.
 - A student can make 10,000 bookings, counting canceled ones. Accounts can't be deleted.
 - A lesson's id may show when it was made.
 - Without the join code, a sign-up is told nothing else, such as whether its name is taken. A new code affects only new sign-ups. An empty `JOIN_CODE` counts as too short, and not as unset. The coach's account comes from the settings, and needs no code.
-- A new password has to be one that joining would take, and ends all of the account's earlier sessions. A forgotten password can't be reset.
+- A new password has to be one that joining would take, and ends all of the account's earlier sessions. After several wrong old passwords, further tries wait or get 429.
+- A forgotten password can't be reset.

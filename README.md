@@ -101,7 +101,7 @@ Proved of booking and canceling:
 - What a student gets by asking for a lesson's id, even a refusal, doesn't depend on anyone else's booking record.
 
 Proved of setting hours:
-- The coach can shorten a day to any hours that hold its lessons and aren't over, whatever the terms have become.
+- The coach can shorten a day to any hours that hold its lessons and aren't over, whatever the terms have become. Times that the clocks skip, and dates after 9998-12-31, are refused before that.
 
 Proved of joining:
 - No sign-up goes ahead unless the join code's check has passed in that request. While there's a code, only exactly that text passes.
@@ -126,7 +126,7 @@ Only checked at every change, which is refused if it fails:
 
 Only tested:
 - That each route passes on what was asked, and shows what was worked out. Generated plays compare the replies with a slow, plain model, while the terms and hours change.
-- Which refusal comes first, when a booking has more than one.
+- Which refusal comes first, when a booking or a sign-up has more than one.
 - Which days take new terms, which other hours are refused, which days are too near another to close gaps, time zones and the last date.
 - That lists, offers and refused bookings don't show who has a lesson, or what they allowed and paid. Students can tell that a time is taken, and that a lesson has moved.
 - Reading the join code from its setting and from a request, and that no reply or log line shows it.
