@@ -1,20 +1,23 @@
 # Notes
 
 ## Open questions
-- **Should wrong join codes be limited?** They aren't, since each has to get 403 `bad_code`. So a stranger can guess as fast as the service answers, and only a code that's hard to guess keeps them out. The alternative is 429 after a few wrong tries from one address.
+- **Is a date that's too near to book `full`?** It is: a series' `full` has every date with no start left to book for that lesson, so that the student knows to skip it. The alternative is to list only dates that lessons or short hours have filled, and then a series that begins too soon would have no offers and no reason.
 
 ## Rules that must always hold
 1. My lesson moves only within the range that I allowed.
 2. My lesson never moves after its notice cutoff.
 3. The coach always has the day's break between two lessons, and time for the trip if they are in different places. Closing gaps never takes from that, or from a longer break or trip that the coach has required since. No time is sold twice.
 4. The count of lessons that still fit in a gap is exact: that many fit, and one more doesn't.
-5. I can book only a start that is on offer. The least wasteful starts are always on offer, and more are released as the day nears.
+5. I can book a single lesson only at a start that its day offers. The least wasteful starts are always on offer, and more are released as the day nears.
 6. Only I and the coach can see or cancel my lesson, and its price never changes.
 7. My lesson's range, cutoff and price are those of the shift that I chose, under its day's terms when I booked.
 8. A lesson is in the calendar for just as long as its booking isn't canceled.
 9. If I say what I expect to pay, I'm booked at exactly that price, or not at all.
 10. While a join code is set, nobody gets an account without it.
 11. When I, the coach, cancel a lesson without asking to close gaps, no other lesson moves.
+12. My series is booked whole or not at all: one lesson on each of its dates, all at the time I chose, even under races or a crash.
+13. If some time has room on all of my dates, I'm offered one, and I can book a series only at a time that's on offer for it. Its days alone needn't offer that start yet.
+14. Stopping my series cancels none of my earlier lessons, and no lesson outside it.
 
 ## Other rules that a user would notice
 - A date has one stretch of hours, which ends by 23:55. The coach can be at either place when it opens and closes, so there's no trip before the first lesson or after the last.
@@ -32,10 +35,15 @@
 - New terms never change a booked lesson's price, range or cutoff.
 - A booking that doesn't say what it expects to pay gets the price of that moment. One that does is refused for its price only if there's no other reason to refuse it. A `price_cents` of null says nothing.
 - An opening or closing time that the clocks skip is refused, and one that they repeat means the first.
+- A series can't take the second of two times that the clocks repeat. A date with room only then isn't `full`, since a single lesson fits.
+- A series' refusals go by kind, and not by date: a length that its last date doesn't sell comes before a cutoff that has passed on its first. As for a single lesson, a time that isn't a multiple of 5 minutes gets `not_offered` before the calendar is looked at.
+- A `skip` that's empty or null skips nothing. It may name a date twice, or a covered date that isn't open.
+- A series' dates are those that are open when it's booked, which may not be those of the offers that the student saw. An expected total guards against that.
+- A series' discounts are rounded down for each lesson, and then added up.
 - A day after 9998-12-31 that's already stored keeps its hours and lessons. It can be closed once it has no lessons, but its hours can't be changed.
 - Within one date, a student's list is in the order that they booked.
-- A student can make 10,000 bookings, counting canceled ones. Accounts can't be deleted.
-- A lesson's id may show when it was made.
-- Without the join code, a sign-up is told nothing else, such as whether its name is taken. A new code affects only new sign-ups. An empty `JOIN_CODE` counts as too short, and not as unset. The coach's account comes from the settings, and needs no code.
+- A student can make 10,000 bookings, counting canceled ones. A series that would go past that is refused whole. Accounts can't be deleted.
+- A lesson's or a series' id may show when it was made.
+- Wrong join codes aren't limited. Without the join code, a sign-up is told nothing else, such as whether its name is taken. A new code affects only new sign-ups. An empty `JOIN_CODE` counts as too short, and not as unset. The coach's account comes from the settings, and needs no code.
 - A new password has to be one that joining would take, and ends all of the account's earlier sessions. After several wrong old passwords, further tries wait or get 429.
 - A forgotten password can't be reset.
