@@ -1,4 +1,5 @@
 // The coach opens days, and sees what's left of them. Students see only their hours.
+import error
 import json { Json }
 import time { Date, TimeOfDay }
 import zone { Zone }
@@ -13,12 +14,14 @@ import ./minutes { Minute, minute_of }
 import ./state { database }
 import ./teachable { Packings }
 import ./terms { Terms }
+import ./weeks { WeekCount, covered_dates }
 
 pub fn add_routes(edit router: http.Router<Text>) {
   router.read("GET /days", list)
   router.read("GET /days/:date", show)
   router.write("PUT /days/:date", set_hours)
   router.write("DELETE /days/:date", close)
+  router.write("PUT /weeks/:date", set_weekly_hours)
 }
 
 data HoursView is Json { date: Date, opens: Text, closes: Text, terms: Terms }
@@ -55,6 +58,35 @@ fn set_hours(coach: Staff<Text>, request: Request, date: Date, hours: Hours) -> 
   database.write(request, coach, (state, tx) => {
     calendar.set_hours(edit state, date, opens, closes, minute_of(tx.now))
     http.json_of(200, hours_view(local, date, calendar.find_day(state, date)))
+  })
+}
+
+data WeeklyHours is Json { weeks: WeekCount, opens: TimeOfDay, closes: TimeOfDay }
+data DaysSet is Json { days: List<HoursView> }
+
+// Each date is dealt with in full before the next, so the refusal is the earliest date's.
+fn set_weekly_hours(
+  coach: Staff<Text>,
+  request: Request,
+  date: Date,
+  hours: WeeklyHours,
+) -> Response {
+  local = coach_zone()
+  database.write(request, coach, (state, tx) => {
+    var days = List<HoursView>()
+    for covered in covered_dates(date, hours.weeks) {
+      {
+        opens = minute_at(local, covered, hours.opens)
+        closes = minute_at(local, covered, hours.closes)
+        calendar.set_hours(edit state, covered, opens, closes, minute_of(tx.now))
+      } catch refusal {
+        fail error.with_field(refusal, "{covered}")
+      }
+
+      days.push(hours_view(local, covered, calendar.find_day(state, covered)))
+    }
+
+    http.json_of(200, DaysSet { days })
   })
 }
 

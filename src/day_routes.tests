@@ -1,7 +1,7 @@
 import server/scenarios { start }
 import ./scenes {
-  coach_with_day, coach_with_terms, hours, log_in, on_the_day, sign_up, skip_to, the_day,
-  with_server,
+  book_at, coach_with_day, coach_with_readme_terms, coach_with_terms, coach_with_weeks, hours,
+  log_in, on_the_day, refusal, sign_up, skip_to, the_day, the_weeks, weekly_hours, with_server,
 }
 
 with scenarios
@@ -93,5 +93,65 @@ test "a time that the clocks repeat means the first" {
     day = coach_with_terms().put("/days/2027-10-31", hours("02:30", "04:00"))
     expect day.text_at("opens") == "2027-10-31T02:30:00+02:00"
     expect day.text_at("closes") == "2027-10-31T04:00:00+01:00"
+  })
+}
+
+test "the coach opens several weeks at once, by their own clock" {
+  with_server(() => {
+    coach = coach_with_readme_terms()
+    opened = coach.put(the_weeks, weekly_hours(4, "09:00", "11:40"))
+    expect opened.status() == 200 and opened.int_at("days.size") == 4
+    expect opened.text_at("days.0.opens") == "2030-03-18T09:00:00+01:00"
+    expect opened.text_at("days.2.opens") == "2030-04-01T09:00:00+02:00"
+    expect opened.text_at("days.3.closes") == "2030-04-08T11:40:00+02:00"
+    expect coach.get("/days").json_at("days") == opened.json_at("days")
+    expect coach.put(the_weeks, weekly_hours(52, "10:00", "12:00")).int_at("days.size") == 52
+  })
+}
+
+test "if one of the weeks is refused, none changes" {
+  with_server(() => {
+    (coach, ann) = (coach_with_weeks(3), sign_up("ann"))
+    expect book_at(sign_up("bob"), "2030-04-01T09:00:00+02:00").status() == 201
+    before = coach.get("/days")
+
+    refused = coach.put(the_weeks, weekly_hours(4, "10:00", "12:00"))
+    expect refusal(refused) == "409 has_lessons"
+    expect refused.text_at("message")
+      == "2030-04-01: the booked lessons don't fit those hours and the current terms"
+    for weeks in [0, 53] {
+      expect coach.put(the_weeks, weekly_hours(weeks, "09:00", "12:00")).status() == 400
+    }
+
+    expect coach.put(the_weeks, hours("09:00", "12:00")).status() == 400
+    expect ann.put(the_weeks, weekly_hours(4, "10:00", "12:00")).status() == 403
+    expect coach.get("/days").body == before.body
+    expect coach.get("/days/2030-03-18").text_at("day.opens") == "2030-03-18T09:00:00+01:00"
+    expect coach.get("/days/2030-04-08").status() == 404
+  })
+}
+
+fn expect_refused_on(date: Str, expected: Str, reply: scenarios.Reply) {
+  expect refusal(reply) == expected and reply.text_at("message").contains(date)
+}
+
+test "the refusal of some weeks' hours is the earliest date's, whatever its kind" {
+  with_server(() => {
+    (sundays, skipped) = ("/weeks/2030-03-24", weekly_hours(2, "02:30", "05:00"))
+    expect_refused_on("2030-03-24", "409 no_terms", log_in("coach").put(sundays, skipped))
+    coach = coach_with_readme_terms()
+    expect_refused_on("2030-03-31", "400 bad_hours", coach.put(sundays, skipped))
+    expect coach.get("/days/2030-03-24").status() == 404
+
+    expect coach.put(sundays, weekly_hours(2, "01:00", "04:20")).status() == 200
+    expect book_at(sign_up("bob"), "2030-03-24T01:00:00+01:00").status() == 201
+    expect_refused_on("2030-03-24", "409 has_lessons", coach.put(sundays, skipped))
+
+    late = weekly_hours(52, "20:00", "23:55")
+    expect coach.put("/days/2030-04-02", hours("00:00", "03:00")).status() == 200
+    expect_refused_on("2030-04-01", "409 too_close", coach.put(the_weeks, late))
+    expect_refused_on("2027-02-22", "409 too_late", coach.put("/weeks/2027-02-22", late))
+    expect_refused_on("9999-01-01", "400 bad_hours", coach.put("/weeks/9998-12-25", late))
+    expect_refused_on("9999-12-31", "400 bad_hours", coach.put("/weeks/9999-12-31", late))
   })
 }

@@ -6,7 +6,7 @@ import server/request_search
 import server/scenarios { TestClient }
 import ./scenes {
   book, cancel_lesson, coach_with_day, coach_with_terms, hours, log_in, new_password, on_the_day,
-  sign_up, the_day, with_server,
+  sign_up, the_day, weekly_hours, with_server,
 }
 
 fn book_first_offer(student: TestClient, day: Str, place: Str) -> Text {
@@ -27,6 +27,8 @@ fn set_up_student(name: Str) -> Customer {
   expect coach.put(day, hours("09:00", "17:00")).status() == 200
   expect coach.put("/days/2027-04-01", hours("09:00", "17:00")).status() == 200
   expect coach.delete("/days/2027-04-01").status() == 204
+  weeks = "/weeks/2027-05-{10 + (access_test.names.find(name) else 2)}"
+  expect coach.put(weeks, weekly_hours(2, "09:00", "12:20")).status() == 200
 
   expect new_password(sign_up(name), "{name} password", "{name} password").status() == 200
   (student, spare) = (log_in(name), log_in(name))
@@ -35,7 +37,7 @@ fn set_up_student(name: Str) -> Customer {
   Customer {
     people: [student],
     staff: [coach],
-    staff_only: ["PUT /terms", "GET PUT DELETE /days/:date"],
+    staff_only: ["PUT /terms", "GET PUT DELETE /days/:date", "PUT /weeks/:date"],
     leavers: [(spare, spare.new_request("POST", "/logout", ""))],
   }
 }

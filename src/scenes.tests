@@ -90,3 +90,39 @@ pub fn book(
 pub fn cancel_lesson(caller: TestClient, id: Str, query: Str = "") -> Reply {
   caller.post("/lessons/{id}/cancel{query}", "")
 }
+
+// The weekly scenes use README.md's terms, and begin on a Monday that's too far off for any
+// release. That year, the clocks go forward on 03-31 and back on 10-27.
+pub const the_weeks = "/weeks/2030-03-18"
+
+pub fn readme_terms() -> Text {
+  usual_terms
+    .replace("6999", "7000")
+    .replace(`"lead_hours": 1`, `"lead_hours": 2`)
+    .replace(`"notice_hours": 12`, `"notice_hours": 24`)
+}
+
+pub fn coach_with_readme_terms() -> TestClient {
+  coach = log_in("coach")
+  expect coach.put("/terms", readme_terms()).status() == 200
+  coach
+}
+
+pub fn weekly_hours(weeks: Int, opens: Str, closes: Str) -> Text {
+  json.object().put("weeks", weeks).put("opens", opens).put("closes", closes).finish()
+}
+
+pub fn coach_with_weeks(weeks: Int, opens: Str = "09:00", closes: Str = "11:40") -> TestClient {
+  coach = coach_with_readme_terms()
+  expect coach.put(the_weeks, weekly_hours(weeks, opens, closes)).status() == 200
+  coach
+}
+
+// Asks for a single hour at home, at a time such as 2030-04-01T09:00:00+02:00.
+pub fn book_at(student: TestClient, start: Str) -> Reply {
+  lesson = json.object().put("start", start).put("minutes", 60).put("place", "home")
+  student.post("/days/{start[..10]}/lessons", lesson.finish())
+}
+
+// The status and the code, as in "409 not_offered".
+pub fn refusal(reply: Reply) -> Text { "{reply.status()} {reply.text_at("error")}" }
