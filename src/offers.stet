@@ -30,7 +30,7 @@ pub fn offers(day: Day, minutes: Length, place: Place, now: Minute) -> List<Choi
 }
 
 // Every start that has room for the lesson, in order of time.
-fn choices(day: Day, minutes: Length, place: Place, now: Minute) -> List<Choice> {
+pub fn choices(day: Day, minutes: Length, place: Place, now: Minute) -> List<Choice> {
   claim every choice in result { is_true_of(day, choice, minutes, place, now) }
   claim every start: Minute {
     if is_for_sale(day, Slot { start, minutes, place }, now) { has_start(result, start) }
