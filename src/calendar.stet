@@ -5,9 +5,24 @@ import ./day { Day, is_workable }
 import ./minutes { Minute }
 import ./state { State }
 import ./terms { Length, Product, Shift, ShiftMinutes, Terms }
+import ./weeks { Week }
 
 pub fn find_day(state: State, date: Date) -> Day {
   state.days.get(date) else fail error.not_found("the coach isn't teaching that day")
+}
+
+// A series leaves out the dates that aren't open.
+pub fn find_weeks(state: State, dates: [Date]) -> List<Week> {
+  var weeks = List<Week>()
+  for date in dates {
+    weeks.push(Week { date, day: state.days.get(date) else continue })
+  }
+
+  if weeks.is_empty() {
+    fail error.not_found("the coach isn't teaching on any of those dates")
+  }
+
+  weeks
 }
 
 pub fn find_product(day: Day, minutes: Length) -> Product {

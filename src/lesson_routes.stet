@@ -32,7 +32,7 @@ data OfferView is Json {
   discounts: List<DiscountView>,
 }
 
-data DiscountView is Json { shift_minutes: Int, price_cents: Int }
+pub data DiscountView is Json { shift_minutes: Int, price_cents: Int }
 data OffersView is Json { price_cents: Int, offers: List<OfferView> }
 
 fn list_offers(

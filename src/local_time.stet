@@ -36,6 +36,9 @@ pub fn start_at(local: Zone, date: Date, time: ClockTime) -> Minute? {
   on_step(try moment_at(local, date, TimeOfDay.from_ms_since_midnight(time * 60_000)))
 }
 
+// As in 09:00.
+pub fn clock_text(time: ClockTime) -> Text { "{(time / 60).zero_pad(2)}:{(time % 60).zero_pad(2)}" }
+
 // As in 2027-03-15T09:00:00+01:00.
 pub const timestamp_pattern = "%FT%T%:z"
 

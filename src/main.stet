@@ -19,6 +19,7 @@ import ./day_routes
 import ./join_code
 import ./lesson_routes
 import ./privacy
+import ./series_routes
 import ./state { coach_role, database }
 import ./terms_routes
 
@@ -42,6 +43,7 @@ fn add_routes(edit router: http.Router<Text>) {
   terms_routes.add_routes(edit router)
   day_routes.add_routes(edit router)
   lesson_routes.add_routes(edit router)
+  series_routes.add_routes(edit router)
   router.health("/healthz", () => true)
 }
 

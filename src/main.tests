@@ -34,6 +34,7 @@ fn set_up_student(name: Str) -> Customer {
   (student, spare) = (log_in(name), log_in(name))
   _ = book_first_offer(student, day, "home")
   expect cancel_lesson(student, book_first_offer(student, day, "club")).status() == 200
+  expect student.get("{weeks}/offers?weeks=2&minutes=60&place=home").status() == 200
   Customer {
     people: [student],
     staff: [coach],
@@ -52,6 +53,8 @@ test "each route keeps students apart" with scenarios {
     :shared_reply("GET /days/:date/offers"),
     :shared_input("GET /days/:date/offers", "date"),
     :shared_input("POST /days/:date/lessons", "date"),
+    :shared_reply("GET /weeks/:date/offers"),
+    :shared_input("GET /weeks/:date/offers", "date"),
   ])
 }
 

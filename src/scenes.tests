@@ -126,3 +126,22 @@ pub fn book_at(student: TestClient, start: Str) -> Reply {
 
 // The status and the code, as in "409 not_offered".
 pub fn refusal(reply: Reply) -> Text { "{reply.status()} {reply.text_at("error")}" }
+
+// Asks for the offers of an hour at home. `more` is the rest of the query.
+pub fn weekly_offers(
+  student: TestClient,
+  weeks: Int,
+  more: Str = "",
+  path: Str = the_weeks,
+) -> Reply {
+  student.get("{path}/offers?weeks={weeks}&minutes=60&place=home{more}")
+}
+
+// Each offer's time and waste, as in "09:00 0, 10:40 30".
+pub fn times_in(reply: Reply) -> Text {
+  List
+    .filled_by(reply.int_at("offers.size"), i => {
+      "{reply.text_at("offers.{i}.time")} {reply.int_at("offers.{i}.wasted_minutes")}"
+    })
+    .join(", ")
+}

@@ -1,4 +1,5 @@
 // The dates that a weekly request is about.
+import error
 import time { Date }
 import ./day { Day }
 
@@ -12,4 +13,11 @@ pub fn covered_dates(first: Date, weeks: WeekCount) -> List<Date> {
   var dates = List<Date>()
   for week in 0..weeks { dates.push(first.plus_days(7 * week) else break) }
   dates
+}
+
+// The dates that a student wants, whether or not they're open.
+pub fn wanted_dates(first: Date, weeks: WeekCount, skip: [Date]) -> List<Date> {
+  covered = covered_dates(first, weeks)
+  error.check(skip.all(date => covered.has(date)), "skip has a date that isn't one of those weeks")
+  covered.filter(date => not skip.has(date))
 }

@@ -1,0 +1,89 @@
+// Students choose and book one time for a run of weeks.
+import error
+import json { Json }
+import time { Date }
+import zone { Zone }
+import server/http { Request, SignedIn }
+import server/verbs { Verbs }
+import ./calendar
+import ./gaps { Place }
+import ./leeway { discounted, leeway_for }
+import ./lesson_routes { DiscountView }
+import ./local_time { ClockTime, clock_text, coach_zone, start_at }
+import ./minutes { Minute, minute_of }
+import ./offers { choices }
+import ./series_offers { series_offers }
+import ./state { database }
+import ./terms { Cents, Length }
+import ./weeks { Week, WeekCount, wanted_dates }
+
+pub fn add_routes(edit router: http.Router<Text>) {
+  router.read("GET /weeks/:date/offers", list_offers)
+}
+
+data SeriesWanted is http.Query { weeks: WeekCount, minutes: Length, place: Place, skip: Text = "" }
+
+data OfferView is Json { time: Text, wasted_minutes: Int, discounts: List<DiscountView> }
+
+data OffersView is Json {
+  dates: List<Date>,
+  full: List<Date>,
+  price_cents: Int,
+  offers: List<OfferView>,
+}
+
+fn list_offers(
+  _: SignedIn<Text>,
+  request: Request,
+  date: Date,
+  wanted: SeriesWanted,
+) -> OffersView {
+  (local, now) = (coach_zone(), minute_of(Clock.now()))
+  dates = wanted_dates(date, wanted.weeks, parse_dates(wanted.skip))
+  database.read(request, state => {
+    weeks = calendar.find_weeks(state, dates)
+    prices = weeks.map(week => calendar.find_product(week.day, wanted.minutes).price_cents)
+    OffersView {
+      dates: weeks.map(week => week.date),
+      full: weeks
+        .filter(week => choices(week.day, wanted.minutes, wanted.place, now).is_empty())
+        .map(week => week.date),
+      price_cents: prices.sum(price => Int(price)),
+      offers: series_offers(local, weeks, wanted.minutes, wanted.place, now)
+        .map(offer => OfferView {
+          time: clock_text(offer.time),
+          wasted_minutes: offer.wasted,
+          discounts: discounts(local, weeks, prices, offer.time, now),
+        }),
+    }
+  })
+}
+
+fn parse_dates(list: Str) -> List<Date> {
+  if list.is_empty() { return [] }
+  list.split(',').map(date => {
+    Date.parse(date) else fail error.bad_request("skip has to be dates, separated by commas")
+  })
+}
+
+// The shifts that every week can still give at this time. `prices` are the weeks' full prices.
+fn discounts(
+  local: Zone,
+  weeks: [Week],
+  prices: [Cents],
+  time: ClockTime,
+  now: Minute,
+) -> List<DiscountView> {
+  starts = weeks.map(week => start_at(local, week.date, time) else panic("that time is on offer"))
+  weeks[0].day.terms.shifts.filter_map(first => {
+    var total = 0
+    for at, week in weeks {
+      terms = week.day.terms
+      shift = try terms.shifts.first_where(shift => shift.minutes == first.minutes)
+      if leeway_for(starts[at], shift, terms.notice_hours, now) is none { return none }
+      total += discounted(prices[at], shift)
+    }
+
+    DiscountView { shift_minutes: first.minutes, price_cents: total }
+  })
+}
