@@ -61,41 +61,65 @@ pub fn book(
       and state.days.differs_only_at((old state).days, date)
   }
 
-  var day = calendar.find_day(state, date)
-  Quote { leeway, price_cents } = quote(day, slot, shift_minutes, minute_of(tx.now))
-  if expected_cents is some(cents) and cents != price_cents {
-    fail price_refusal(state, tx.user_id)
+  day = calendar.find_day(state, date)
+  now = minute_of(tx.now)
+  _ = calendar.find_product(day, slot.minutes)
+  if not offers(day, slot.minutes, slot.place, now).any(offer => offer.start == slot.start) {
+    fail not_offered()
   }
 
-  id = tx.new_id()
-  lesson = Lesson { id, slot, leeway }
+  quoted = quote(day, slot, shift_minutes, now)
+  if expected_cents is some(cents) and cents != quoted.price_cents {
+    fail price_refusal(state, tx.user_id, new_lessons: 1)
+  }
 
-  // So the panic below can't happen.
-  prove has_room(day, slot)
+  add_lesson(edit state, edit tx, date, slot, quoted, series: none)
+}
+
+// Gives the caller a lesson whose start is on offer, and returns its id.
+pub fn add_lesson(
+  edit state: State,
+  edit tx: Tx,
+  date: Date,
+  slot: Slot,
+  quoted: Quote,
+  series: Text?,
+) -> Text {
+  // So the panics about the day can't happen.
+  proved require state.days.row(date) is some(day) and has_room(day, slot)
+
+  var day = state.days.get(date) else panic("the day is open")
+  id = tx.new_id()
 
   // allow(slow-guard): `add` tests that the id is new, among about 100 lessons at most.
-  if not day.add(lesson) { panic("a start that's on offer has room") }
+  if not day.add(Lesson { id, slot, leeway: quoted.leeway }) {
+    panic("a start that's on offer has room")
+  }
+
   state.days.put(date, day)
 
   student = tx.members.get(tx.user_id) else panic("the caller is a member")
-  booking = Booking { student_name: student.name, date, booked_start: slot.start, price_cents }
-  state.bookings.insert(id, Private(tx.user_id, booking))
+  state.bookings.insert(id, Private(tx.user_id, Booking {
+    student_name: student.name,
+    date,
+    booked_start: slot.start,
+    price_cents: quoted.price_cents,
+    series,
+  }))
+
   id
 }
 
-data Quote { leeway: Leeway?, price_cents: Cents }
+pub data Quote { leeway: Leeway?, price_cents: Cents }
 
-// Fails unless the lesson can be booked with this shift.
-fn quote(day: Day, slot: Slot, shift_minutes: ShiftMinutes?, now: Minute) -> Quote {
-  claim succeeds == can_book(day, slot, shift_minutes, now)
+// Fails unless the day sells this length, and can still give this shift.
+pub fn quote(day: Day, slot: Slot, shift_minutes: ShiftMinutes?, now: Minute) -> Quote {
+  claim succeeds == is_sold(day.terms, slot, shift_minutes, now)
   claim if succeeds {
     is_as_chosen(day.terms, slot, shift_minutes, result.leeway, result.price_cents)
   }
 
   price_cents = calendar.find_product(day, slot.minutes).price_cents
-  on_offer = offers(day, slot.minutes, slot.place, now)
-  if not on_offer.any(offer => offer.start == slot.start) { fail not_offered() }
-
   minutes = shift_minutes else return Quote { leeway: none, price_cents }
   shift = calendar.find_shift(day, minutes)
   leeway = leeway_for(slot.start, shift, day.terms.notice_hours, now)
@@ -105,8 +129,8 @@ fn quote(day: Day, slot: Slot, shift_minutes: ShiftMinutes?, now: Minute) -> Quo
 
 // Every other refusal comes before that of the price, even the quota's, which the store would only
 // give once the booking was made.
-fn price_refusal(state: State, student: Str) -> error.Error {
-  if state.count_bookings(student) >= max_bookings_per_student {
+pub fn price_refusal(state: State, student: Str, new_lessons: Int) -> error.Error {
+  if state.count_bookings(student) + new_lessons > max_bookings_per_student {
     return error.conflict(too_many_bookings)
   }
 
@@ -201,11 +225,15 @@ pub fn lesson_of(state: State, id: Str, booking: Booking) -> Lesson {
 // judges.
 
 spec fn can_book(day: Day, slot: Slot, shift_minutes: ShiftMinutes?, now: Minute) -> Bool {
-  (any product in day.terms.lessons { product.minutes == slot.minutes })
-    and is_on_offer(day, slot, now)
+  is_sold(day.terms, slot, shift_minutes, now) and is_on_offer(day, slot, now)
+}
+
+// The terms have this length and this shift, whose cutoff hasn't passed.
+pub spec fn is_sold(terms: Terms, slot: Slot, shift_minutes: ShiftMinutes?, now: Minute) -> Bool {
+  (any product in terms.lessons { product.minutes == slot.minutes })
     and if shift_minutes is some(minutes) {
-      (any shift in day.terms.shifts { shift.minutes == minutes })
-        and slot.start - minutes - now >= day.terms.notice_hours * 60
+      (any shift in terms.shifts { shift.minutes == minutes })
+        and slot.start - minutes - now >= terms.notice_hours * 60
     }
 }
 

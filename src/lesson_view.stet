@@ -18,6 +18,7 @@ pub data LessonView {
   price_cents: Int,
   shift: ShiftView?,
   canceled: CancellationView?,
+  series: Text?,
 }
 
 pub LessonView is Json { writes_null = true }
@@ -46,5 +47,6 @@ pub fn lesson_view(local: Zone, state: State, viewer: Viewer, id: Str) -> Lesson
       by: cancellation.by,
       at: local.format(timestamp_pattern, cancellation.at),
     }),
+    series: booking.series,
   }
 }

@@ -31,6 +31,12 @@ pub fn minute_at(local: Zone, date: Date, clock: TimeOfDay) -> Minute {
 // When a weekly lesson starts, in minutes after 00:00 on the face of the clock.
 pub type ClockTime = Int where 0 <= it < 24 * 60 and it % step == 0
 
+// Returns none unless the time is exactly on a step.
+pub fn clock_time(clock: TimeOfDay) -> ClockTime? {
+  ms = clock.ms_since_midnight()
+  if ms % 60_000 == 0 { ClockTime.of(ms / 60_000) } else { none }
+}
+
 // Returns none if no lesson could start then, as when the clocks skip that time.
 pub fn start_at(local: Zone, date: Date, time: ClockTime) -> Minute? {
   on_step(try moment_at(local, date, TimeOfDay.from_ms_since_midnight(time * 60_000)))

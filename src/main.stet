@@ -15,10 +15,12 @@ import server/private_rows
 import server/saved_state
 import ./access
 import ./accounts
+import ./booking
 import ./day_routes
 import ./join_code
 import ./lesson_routes
 import ./privacy
+import ./series
 import ./series_routes
 import ./state { coach_role, database }
 import ./terms_routes
@@ -26,6 +28,9 @@ import ./terms_routes
 // A booking can be read only by the function that checks who is asking, and by the
 // store's rules, which show it to nobody.
 claim never uses private_rows.read_as except [access.read_booking, state.State.rules]
+
+// A lesson is added only by the two functions that check what's on offer.
+claim never uses booking.add_lesson except [booking.book, series.book]
 
 // Nobody signs up unless the join code has admitted that request.
 claim before members.sign_up_by_name(_, _) inside accounts.join {

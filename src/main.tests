@@ -5,8 +5,8 @@ import server/access_test { Customer }
 import server/request_search
 import server/scenarios { TestClient }
 import ./scenes {
-  book, cancel_lesson, coach_with_day, coach_with_terms, hours, log_in, new_password, on_the_day,
-  sign_up, the_day, weekly_hours, with_server,
+  book, book_series, cancel_lesson, coach_with_day, coach_with_terms, hours, log_in, new_password,
+  on_the_day, sign_up, the_day, weekly_hours, with_server,
 }
 
 fn book_first_offer(student: TestClient, day: Str, place: Str) -> Text {
@@ -27,14 +27,26 @@ fn set_up_student(name: Str) -> Customer {
   expect coach.put(day, hours("09:00", "17:00")).status() == 200
   expect coach.put("/days/2027-04-01", hours("09:00", "17:00")).status() == 200
   expect coach.delete("/days/2027-04-01").status() == 204
-  weeks = "/weeks/2027-05-{10 + (access_test.names.find(name) else 2)}"
-  expect coach.put(weeks, weekly_hours(2, "09:00", "12:20")).status() == 200
+  first_week = "2027-05-{10 + (access_test.names.find(name) else 2)}"
+  weeks = "/weeks/{first_week}"
+  expect coach.put(weeks, weekly_hours(3, "09:00", "17:00")).status() == 200
 
   expect new_password(sign_up(name), "{name} password", "{name} password").status() == 200
   (student, spare) = (log_in(name), log_in(name))
   _ = book_first_offer(student, day, "home")
   expect cancel_lesson(student, book_first_offer(student, day, "club")).status() == 200
-  expect student.get("{weeks}/offers?weeks=2&minutes=60&place=home").status() == 200
+  expect student.get("{weeks}/offers?weeks=3&minutes=60&place=club&skip={first_week}").status()
+    == 200
+  expect book_series(
+    student,
+    3,
+    "09:00",
+    "club",
+    shift: 30,
+    price: 9000,
+    skip: [first_week],
+    path: weeks,
+  ).status() == 201
   Customer {
     people: [student],
     staff: [coach],
@@ -55,6 +67,7 @@ test "each route keeps students apart" with scenarios {
     :shared_input("POST /days/:date/lessons", "date"),
     :shared_reply("GET /weeks/:date/offers"),
     :shared_input("GET /weeks/:date/offers", "date"),
+    :shared_input("POST /weeks/:date/lessons", "date"),
   ])
 }
 

@@ -145,3 +145,22 @@ pub fn times_in(reply: Reply) -> Text {
     })
     .join(", ")
 }
+
+pub fn book_series(
+  student: TestClient,
+  weeks: Int,
+  time: Str,
+  place: Str = "home",
+  minutes: Int = 60,
+  shift: Int? = none,
+  price: Int? = none,
+  skip: [Text] = [],
+  path: Str = the_weeks,
+) -> Reply {
+  var series =
+    json.object().put("weeks", weeks).put("time", time).put("minutes", minutes).put("place", place)
+  if shift is some(allowed) { series = series.put("shift_minutes", allowed) }
+  if price is some(cents) { series = series.put("price_cents", cents) }
+  if not skip.is_empty() { series = series.put("skip", copy skip) }
+  student.post("{path}/lessons", series.finish())
+}

@@ -1,24 +1,29 @@
 // Students choose and book one time for a run of weeks.
 import error
 import json { Json }
-import time { Date }
+import time { Date, TimeOfDay }
 import zone { Zone }
-import server/http { Request, SignedIn }
+import server/http { Created, Reply, Request, Response, SignedIn }
 import server/verbs { Verbs }
+import ./access
+import ./booking
 import ./calendar
 import ./gaps { Place }
 import ./leeway { discounted, leeway_for }
 import ./lesson_routes { DiscountView }
-import ./local_time { ClockTime, clock_text, coach_zone, start_at }
+import ./lesson_view { LessonView, lesson_view }
+import ./local_time { ClockTime, clock_text, clock_time, coach_zone, start_at }
 import ./minutes { Minute, minute_of }
 import ./offers { choices }
+import ./series { Order }
 import ./series_offers { series_offers }
 import ./state { database }
-import ./terms { Cents, Length }
+import ./terms { Cents, Length, ShiftMinutes }
 import ./weeks { Week, WeekCount, wanted_dates }
 
 pub fn add_routes(edit router: http.Router<Text>) {
   router.read("GET /weeks/:date/offers", list_offers)
+  router.write("POST /weeks/:date/lessons", create)
 }
 
 data SeriesWanted is http.Query { weeks: WeekCount, minutes: Length, place: Place, skip: Text = "" }
@@ -85,5 +90,30 @@ fn discounts(
     }
 
     DiscountView { shift_minutes: first.minutes, price_cents: total }
+  })
+}
+
+data NewSeries is Json {
+  weeks: WeekCount,
+  time: TimeOfDay,
+  minutes: Length,
+  place: Place,
+  skip: List<Date>? = none,
+  shift_minutes: ShiftMinutes? = none,
+  price_cents: Int? = none,  // What the student expects to pay in all, after any discount.
+}
+
+data SeriesView is Json { series: Text, price_cents: Int, lessons: List<LessonView> }
+
+fn create(student: SignedIn<Text>, request: Request, date: Date, new: NewSeries) -> Response {
+  local = coach_zone()
+  dates = wanted_dates(date, new.weeks, new.skip else [])
+  time = clock_time(new.time) else fail booking.not_offered()
+  order = Order { time, minutes: new.minutes, place: new.place, shift_minutes: new.shift_minutes }
+  database.write(request, student, (state, tx) => {
+    booked = series.book(edit state, edit tx, local, dates, order, new.price_cents)
+    viewer = access.writer_for(tx)
+    lessons = booked.lesson_ids.map(id => lesson_view(local, state, viewer, id))
+    Created(SeriesView { series: booked.id, price_cents: booked.price_cents, lessons }).respond()
   })
 }

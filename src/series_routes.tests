@@ -1,7 +1,7 @@
-import server/scenarios { TestClient, anonymous }
+import server/scenarios { TestClient, anonymous, kill, start }
 import ./scenes {
-  book_at, coach_with_readme_terms, coach_with_weeks, hours, readme_terms, refusal, sign_up,
-  skip_to, the_weeks, times_in, weekly_hours, weekly_offers, with_server,
+  book_at, book_series, coach_with_readme_terms, coach_with_weeks, hours, log_in, readme_terms,
+  refusal, sign_up, skip_to, the_weeks, times_in, weekly_hours, weekly_offers, with_server,
 }
 import ./terms { Release, Terms }
 
@@ -22,6 +22,34 @@ test "a series leaves out a closed date, and is priced for the rest" {
   })
 }
 
+test "a series is booked once, at the total that's expected, and outlasts a restart" {
+  with_server(() => {
+    (coach, ann) = (coach_with_weeks(4), sign_up("ann"))
+    expect coach.delete("/days/2030-03-25").status() == 204
+    expect refusal(book_series(ann, 4, "09:00", shift: 30, price: 4500)) == "409 price_changed"
+
+    retrying = ann.with_header("idempotency-key", "spring")
+    booked = book_series(retrying, 4, "09:00", shift: 30, price: 13500)
+    expect booked.status() == 201 and booked.int_at("price_cents") == 13500
+    expect booked.int_at("lessons.size") == 3
+    for i in 0..3 {
+      expect booked.int_at("lessons.{i}.price_cents") == 4500
+      expect booked.text_at("lessons.{i}.series") == booked.text_at("series")
+    }
+
+    expect booked.text_at("lessons.1.start") == "2030-04-01T09:00:00+02:00"
+    expect booked.text_at("lessons.1.shift.cutoff") == "2030-03-31T08:30:00+02:00"
+    again = book_series(retrying, 4, "09:00", shift: 30, price: 13500)
+    expect again.status() == 201 and again.body == booked.body
+
+    // A date that's opened later doesn't join it.
+    expect coach.put("/days/2030-03-25", hours("09:00", "11:40")).status() == 200
+    kill()
+    start([])
+    expect ann.get("/lessons").json_at("lessons") == booked.json_at("lessons")
+  })
+}
+
 test "a series may take a start that its day alone wouldn't offer" {
   with_server(() => {
     (coach, ann) = (coach_with_weeks(1), sign_up("ann"))
@@ -29,6 +57,10 @@ test "a series may take a start that its day alone wouldn't offer" {
     expect times_in(weekly_offers(ann, 1)) == "09:00 0, 10:40 0"
     expect times_in(weekly_offers(ann, 1, path: "/weeks/2030-03-25")) == "09:30 0, 11:10 0"
     expect times_in(weekly_offers(ann, 2)) == "09:30 30, 10:40 30"
+    expect refusal(book_series(ann, 2, "10:00")) == "409 not_offered"
+    expect refusal(book_at(ann, "2030-03-18T09:30:00+01:00")) == "409 not_offered"
+    expect refusal(book_series(ann, 1, "09:30")) == "409 not_offered"
+    expect book_series(ann, 2, "09:30").status() == 201
   })
 }
 
@@ -37,7 +69,9 @@ test "other lessons narrow the offers, and a full date can be skipped" {
     _ = coach_with_weeks(3)
     (ann, bob) = (sign_up("ann"), sign_up("bob"))
     expect times_in(weekly_offers(ann, 3)) == "09:00 0, 10:40 0"
-    expect book_at(bob, "2030-04-01T09:00:00+02:00").status() == 201
+    expect book_at(bob, "2030-04-01T09:00:00+02:00").json_at("series") == "null"
+    expect refusal(book_series(ann, 3, "09:00")) == "409 not_offered"
+    expect ann.get("/lessons").int_at("lessons.size") == 0
     expect times_in(weekly_offers(ann, 3)) == "10:40 30"
 
     expect book_at(bob, "2030-04-01T10:40:00+02:00").status() == 201
@@ -46,6 +80,13 @@ test "other lessons narrow the offers, and a full date can be skipped" {
     expect weekly_offers(ann, 3, "&skip=2030-04-02").status() == 400
     expect weekly_offers(ann, 3, "&skip=2030-03-18,2030-03-25,2030-04-01").status() == 404
     expect times_in(weekly_offers(ann, 3, "&skip=2030-04-01")) == "09:00 0, 10:40 0"
+
+    expect book_series(ann, 3, "09:00", skip: ["2030-04-02"]).status() == 400
+    all: List<Text> = ["2030-03-18", "2030-03-25", "2030-04-01"]
+    expect book_series(ann, 3, "09:00", skip: all).status() == 404
+    booked = book_series(ann, 3, "09:00", skip: ["2030-04-01"])
+    expect booked.status() == 201 and booked.int_at("lessons.size") == 2
+    expect booked.int_at("price_cents") == 10000
   })
 }
 
@@ -86,8 +127,13 @@ fn set_terms_for_first_week(terms: Str) {
 test "each date goes by its own terms" {
   with_server(() => {
     set_terms_for_first_week(readme_terms().replace("5000", "6000"))
-    offers = weekly_offers(sign_up("ann"), 2)
+    ann = sign_up("ann")
+    offers = weekly_offers(ann, 2)
     expect times_in(offers) == "11:20 30" and offers.int_at("price_cents") == 11000
+    expect refusal(book_series(ann, 2, "11:20", price: 12000)) == "409 price_changed"
+    booked = book_series(ann, 2, "11:20", price: 11000)
+    expect booked.status() == 201
+    expect [0, 1].map(i => booked.int_at("lessons.{i}.price_cents")) == [6000, 5000]
   })
 }
 
@@ -105,7 +151,14 @@ test "a length or a shift has to be sold on every date" {
     for minutes in [45, 90] {
       expect refusal(ann.get("{the_weeks}/offers?weeks=2&minutes={minutes}&place=home"))
         == "400 no_such_length"
+      expect refusal(book_series(ann, 2, "11:20", minutes: minutes)) == "400 no_such_length"
     }
+
+    for shift in [15, 20] {
+      expect refusal(book_series(ann, 2, "11:20", shift: shift)) == "400 no_such_shift"
+    }
+
+    expect book_series(ann, 2, "11:20", shift: 30, price: 7000).status() == 201
   })
 }
 
@@ -140,9 +193,12 @@ test "a time that the clocks skip has no room, and one that they repeat means th
     (spring, autumn) = ("/weeks/2030-03-24", "/weeks/2030-10-20")
     expect coach.put(spring, weekly_hours(2, "01:00", "04:20")).status() == 200
     expect times_in(weekly_offers(ann, 2, path: spring)) == "01:00 0, 03:20 0"
+    expect refusal(book_series(ann, 2, "02:10", path: spring)) == "409 not_offered"
 
     expect coach.put(autumn, weekly_hours(2, "02:00", "03:00")).status() == 200
     expect times_in(weekly_offers(ann, 2, path: autumn)) == "02:00 30"
+    expect book_series(ann, 2, "02:00", path: autumn).text_at("lessons.1.start")
+      == "2030-10-27T02:00:00+02:00"
   })
 }
 
@@ -156,5 +212,48 @@ test "a time that every date has released is offered, after those that waste les
     released = "09:05 09:10 09:15 09:20 09:25 09:30 10:10 10:15 10:20 10:25 10:30 10:35"
     expect times_in(weekly_offers(ann, 2, path: near_weeks))
       == "09:00 0, 10:40 0, " + released.words().map(time => "{time} 60").join(", ")
+    expect refusal(book_series(ann, 2, "09:35", path: near_weeks)) == "409 not_offered"
+    expect book_series(ann, 2, "09:05", path: near_weeks).status() == 201
+  })
+}
+
+test "a series' refusals come in a single booking's order, whichever dates they're for" {
+  with_server(() => {
+    // The first week is past its cutoffs. The second sells neither 90 minutes nor a shift of 30.
+    ann = ann_near_the_weeks("2027-03-14T12:00:00+01:00")
+    for clock in ["09:00", "10:10"] {
+      expect book_at(ann, "2027-03-15T{clock}:00+01:00").status() == 201
+    }
+
+    coach = log_in("coach")
+    expect coach.put(near_weeks, weekly_hours(2, "09:00", "12:20")).status() == 200
+    terms = readme_terms()
+      .replace(`"break_minutes": 10`, `"break_minutes": 15`)
+      .replace(`"minutes": 90`, `"minutes": 45`)
+      .replace(`"minutes": 30`, `"minutes": 20`)
+    expect coach.put("/terms", terms).json_at("days_keeping_old_terms") == `["2027-03-15"]`
+    skip_to("2027-03-15T08:00:00+01:00")
+
+    for (path, time, minutes, shift, expected) in [
+      ("/weeks/2027-03-16", "11:21", 90, 30, "409 not_offered"),
+      ("/weeks/2027-03-16", "09:00", 90, 30, "404 not_found"),
+      (near_weeks, "09:00", 90, 30, "400 no_such_length"),
+      (near_weeks, "09:00", 60, 30, "409 not_offered"),
+      (near_weeks, "11:20:01", 60, 30, "409 not_offered"),
+      (near_weeks, "11:20", 60, 30, "400 no_such_shift"),
+      (near_weeks, "11:20", 60, 15, "409 past_cutoff"),
+    ] {
+      expect refusal(book_series(ann, 2, time, "home", minutes, shift, price: 1, path: path))
+        == expected
+    }
+
+    expect refusal(book_series(ann, 2, "11:20", price: 1, path: near_weeks)) == "409 price_changed"
+    for weeks in [0, 53] {
+      expect book_series(ann, weeks, "11:20", path: near_weeks).status() == 400
+    }
+
+    expect ann.get("/lessons").int_at("lessons.size") == 2
+    nulls = `{"weeks": 2, "time": "11:20", "minutes": 60, "place": "home", "skip": null, "price_cents": null}`
+    expect ann.post("{near_weeks}/lessons", nulls).status() == 201
   })
 }

@@ -3,7 +3,7 @@ import time { Date }
 import server/private_rows { Private }
 import server/saved_state { Tx }
 import server/store
-import ./day { Day, Lesson, can_follow }
+import ./day { Day, Lesson, can_follow, is_for_sale }
 import ./gaps { Slot }
 import ./minutes { Minute, minute_of, moment_of }
 import ./offers { is_on_offer }
@@ -24,13 +24,15 @@ pub data Booking {
   booked_start: Minute,
   price_cents: Cents,
   cancellation: Cancellation? = none,
+  series: Text? = none,  // The id that it shares with the other lessons of a weekly booking.
 }
 
-pub data BookingIndexes { student_and_date: store.Index<(Text, Date)> }
+pub data BookingIndexes { student_and_date: store.Index<(Text, Date)>, series: store.Index<Text> }
 
 pub BookingIndexes is store.Indexes<Text, Private<Booking>> {
   fn add_keys(edit self, _id: Text, stored: Private<Booking>) {
     @student_and_date.add((stored.owner, stored.read_for_index(@student_and_date).date))
+    if stored.read_for_index(@series).series is some(series) { @series.add(series) }
   }
 }
 
@@ -74,12 +76,15 @@ pub spec fn State.booking_at(self, id: Str) -> Booking? {
   stored.read(private_rows.read_as(stored.owner))
 }
 
-// If this booking is new, its start was on offer.
+// If this booking is new, its start was on offer. A series may take any start that's for sale, as
+// far as this goes: the rules can't see the request, so it's `series.book` that's proved to take
+// only a time that's offered for all of its dates.
 spec fn is_old_or_offered(before: State, after: State, id: Str, now: Minute) -> Bool {
   if before.bookings.row(id) is none and after.booking_at(id) is some(booking) {
     before.days.row(booking.date) is some(day)
       and after.days.row(booking.date)?.lesson(id) is some(lesson)
-      and is_on_offer(day, lesson.slot, now)
+      and is_for_sale(day, lesson.slot, now)
+      and (booking.series is not none or is_on_offer(day, lesson.slot, now))
   }
 }
 
@@ -240,6 +245,14 @@ pub State is saved_state.Stored {
       are_as_sold,
     )
     proved require kept_are_as_sold
+
+    // With the rule on who owns a booking, this keeps each series to one student.
+    are_new_series = bookings.all_changes(before.bookings, (_, was, now) => {
+      series = opened(now)?.series else return true
+      was is not none or before.bookings.count_by(it => it.series, series) == 0
+    })
+
+    tx.guard_rule("no lesson joins a series that's already booked", are_new_series)
 
     within_quota = bookings.all_new_values(
       before.bookings,

@@ -1,9 +1,11 @@
 // These tests break each rule in `State.rules` on purpose. The routes never do, so nothing else
 // would notice if a rule were weakened or removed.
 import error
+import zone { Zone }
 import ./booking as bookings
 import ./gaps { Place }
 import ./leeway { Leeway }
+import ./series { Order }
 import ./terms { Shift }
 import ./samples { at, day_with, sample_terms, slot }
 
@@ -233,6 +235,46 @@ test "a student at that limit gets the store's refusal, even if their price is w
   }
 
   panic("the booking wasn't refused")
+}
+
+test "each lesson of a series counts toward that limit, which comes before its price" {
+  var state = with_empty_day(), tx = saved_state.fake_tx("ann", Moment.epoch(), 0)
+  open(edit state, 8, at(7 * 24 + 9), at(7 * 24 + 17))
+  for i in 2..10_000 { put_booking(edit state, "{i}", "ann") }
+  order = Order { time: at(9), minutes: 60, place: :home, shift_minutes: none }
+  for expected in ["that lesson has another price", "You have made too many bookings."] {
+    _ = series.book(
+      edit state,
+      edit tx,
+      Zone.new_utc(),
+      [date(1), date(8)],
+      order,
+      1,
+    ) catch refusal {
+      expect refusal.public_message() == expected
+      put_booking(edit state, "a", "ann")
+      continue
+    }
+
+    panic("the series wasn't refused")
+  }
+}
+
+fn book_in_series(edit state: State, id: Str, series_id: Str) {
+  book(edit state, id, "ann")
+  booking = opened(state.bookings.get(id)) else panic("it was just booked")
+  state.bookings.put(id, Private("ann", Booking { ..booking, series: series_id }))
+}
+
+test "no lesson joins a series later, or leaves one" {
+  var before = State {}
+  book_in_series(edit before, "0", "spring")
+  open(edit before, 1, at(9), at(17))
+  expect broken_rule(before, "ann", state => book_in_series(edit state, "1", "summer")) is none
+  expect broken_rule(before, "ann", state => book_in_series(edit state, "1", "spring"))
+    == "no lesson joins a series that's already booked"
+  expect broken_rule(before, "ann", state => put_booking(edit state, "0", "ann"))
+    == "a booking can only be canceled, by its student or the coach"
 }
 
 fn put_lesson(edit state: State, take lesson: Lesson) {
