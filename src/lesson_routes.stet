@@ -12,6 +12,7 @@ import ./lesson_view { LessonView, lesson_view }
 import ./local_time { coach_zone, timestamp }
 import ./minutes { minute_of, on_step }
 import ./offers { offers }
+import ./series
 import ./state { database }
 import ./terms { Length, ShiftMinutes }
 
@@ -109,12 +110,21 @@ fn show(caller: SignedIn<Text>, request: Request, id: Str) -> LessonView {
 // A query's Bool would take other spellings too, such as 1.
 type TrueOrFalse = Text where it == "true" or it == "false", "must be true or false"
 
-data CancelOptions is http.Query { close_gaps: TrueOrFalse = "false" }
+data CancelOptions is http.Query {
+  close_gaps: TrueOrFalse = "false",
+  and_later: TrueOrFalse = "false",
+}
 
 fn cancel(caller: SignedIn<Text>, request: Request, id: Str, options: CancelOptions) -> Response {
   local = coach_zone()
+  asks_to_close_gaps = options.close_gaps == "true"
   database.write(request, caller, (state, tx) => {
-    booking.cancel(edit state, tx, id, options.close_gaps == "true")
+    if options.and_later == "true" {
+      series.stop(edit state, tx, id, asks_to_close_gaps)
+    } else {
+      booking.cancel(edit state, tx, id, asks_to_close_gaps)
+    }
+
     http.json_of(200, lesson_view(local, state, access.writer_for(tx), id))
   })
 }

@@ -27,26 +27,19 @@ fn set_up_student(name: Str) -> Customer {
   expect coach.put(day, hours("09:00", "17:00")).status() == 200
   expect coach.put("/days/2027-04-01", hours("09:00", "17:00")).status() == 200
   expect coach.delete("/days/2027-04-01").status() == 204
-  first_week = "2027-05-{10 + (access_test.names.find(name) else 2)}"
-  weeks = "/weeks/{first_week}"
-  expect coach.put(weeks, weekly_hours(3, "09:00", "17:00")).status() == 200
+  dates = [10, 17].map(first => "2027-05-{first + (access_test.names.find(name) else 2)}")
+  weeks = "/weeks/{dates[0]}"
+  expect coach.put(weeks, weekly_hours(4, "09:00", "17:00")).status() == 200
 
   expect new_password(sign_up(name), "{name} password", "{name} password").status() == 200
   (student, spare) = (log_in(name), log_in(name))
   _ = book_first_offer(student, day, "home")
   expect cancel_lesson(student, book_first_offer(student, day, "club")).status() == 200
-  expect student.get("{weeks}/offers?weeks=3&minutes=60&place=club&skip={first_week}").status()
-    == 200
-  expect book_series(
-    student,
-    3,
-    "09:00",
-    "club",
-    shift: 30,
-    price: 9000,
-    skip: [first_week],
-    path: weeks,
-  ).status() == 201
+  expect student.get("{weeks}/offers?weeks=4&minutes=60&place=club&skip={dates[0]}").status() == 200
+  stopped =
+    book_series(student, 4, "09:00", "club", shift: 30, price: 9000, skip: dates, path: weeks)
+  expect cancel_lesson(student, stopped.text_at("lessons.0.id"), "?and_later=true").status() == 200
+  expect book_series(student, 4, "16:00", path: weeks).status() == 201
   Customer {
     people: [student],
     staff: [coach],

@@ -1,8 +1,9 @@
-// Booking a series: one lesson a week, at one time. Each is then an ordinary lesson.
+// Booking and stopping a series: one lesson a week, at one time. Each is an ordinary lesson.
 import time { Date }
 import zone { Zone }
 import server/saved_state { Tx }
-import ./booking { Quote, add_lesson, not_offered, price_refusal, quote }
+import ./access
+import ./booking { Quote, add_lesson, cancel, not_offered, price_refusal, quote }
 import ./calendar
 import ./gaps { Place, Slot }
 import ./local_time { ClockTime, start_at }
@@ -66,4 +67,24 @@ fn plan(local: Zone, weeks: [Week], order: Order, now: Minute) -> List<Sale> {
   }
 
   sales
+}
+
+// Cancels a lesson, and each later one of its series that still stands.
+pub fn stop(edit state: State, tx: Tx, id: Str, asks_to_close_gaps: Bool) {
+  caller = access.writer_for(tx)
+  first = access.booking(state, caller, id)
+  cancel(edit state, tx, id, asks_to_close_gaps)
+
+  series = first.series else return
+  var reached = first.date
+  for other_id in state.bookings.all_with_key(it => it.series, series).keys() {
+    other = access.booking(state, caller, other_id)
+    if other.date <= first.date or other.cancellation is not none { continue }
+    if other.date <= reached {
+      panic("a series' ids are made in order of date, one for each")
+    }
+
+    reached = other.date
+    cancel(edit state, tx, other_id, asks_to_close_gaps)
+  }
 }

@@ -1,0 +1,107 @@
+import server/scenarios { TestClient }
+import ./scenes {
+  book_at, book_series, cancel_lesson, coach_with_readme_terms, coach_with_weeks, log_in, refusal,
+  sign_up, skip_to, weekly_hours, with_server,
+}
+
+with scenarios
+
+fn ids_in(booked: scenarios.Reply) -> List<Text> {
+  List.filled_by(booked.int_at("lessons.size"), i => booked.text_at("lessons.{i}.id"))
+}
+
+// Each of the student's lessons by date: its time, or who canceled it.
+fn standing(student: TestClient) -> Text {
+  list = student.get("/lessons?from=2027-01-01")
+  List
+    .filled_by(list.int_at("lessons.size"), i => {
+      if list.json_at("lessons.{i}.canceled") != "null" {
+        return list.text_at("lessons.{i}.canceled.by")
+      }
+
+      copy list.text_at("lessons.{i}.start")[11..16]
+    })
+    .join(" ")
+}
+
+// For three weeks, Ann has 90 minutes at 09:00, and Bob has 10:40 and allows a shift. Without Ann,
+// closing gaps would move him to 10:10. Returns the ids of her lessons.
+fn book_ann_and_bob(ann: TestClient, bob: TestClient) -> List<Text> {
+  _ = coach_with_weeks(3, "09:00", "12:20")
+  anns = book_series(ann, 3, "09:00", minutes: 90)
+  expect book_series(bob, 3, "10:40", shift: 30).status() == 201
+  ids_in(anns)
+}
+
+test "stopping a series closes each day's gaps as that caller's single cancellation would" {
+  (caller, query, anns, bobs) = each(
+    ("ann", "?and_later=true", "09:00 student student", "10:40 10:10 10:10"),
+    ("coach", "?and_later=true", "09:00 coach coach", "10:40 10:40 10:40"),
+    ("coach", "?and_later=true&close_gaps=true", "09:00 coach coach", "10:40 10:10 10:10"),
+    ("ann", "?and_later=false", "09:00 student 09:00", "10:40 10:10 10:40"),
+    ("ann", "", "09:00 student 09:00", "10:40 10:10 10:40"),
+  )
+  with_server(() => {
+    (ann, bob) = (sign_up("ann"), sign_up("bob"))
+    second = book_ann_and_bob(ann, bob)[1]
+    reply = cancel_lesson(log_in(caller), second, query)
+    expect reply.status() == 200 and reply.body == ann.get("/lessons/{second}").body
+    expect standing(ann) == anns and standing(bob) == bobs
+  })
+}
+
+test "another student can't stop a series, and nor can any other value of and_later" {
+  with_server(() => {
+    (ann, bob) = (sign_up("ann"), sign_up("bob"))
+    second = book_ann_and_bob(ann, bob)[1]
+    expect cancel_lesson(bob, second, "?and_later=true").status() == 404
+    for value in ["=yes", "=", "", "=1", "=TRUE", "=true&and_later=false", "=true&close_gaps=1"] {
+      expect cancel_lesson(ann, second, "?and_later{value}").status() == 400
+    }
+
+    expect standing(ann) == "09:00 09:00 09:00"
+  })
+}
+
+test "a series can't be stopped at a canceled lesson, but can be from before one" {
+  with_server(() => {
+    ann = sign_up("ann")
+    ids = book_ann_and_bob(ann, sign_up("bob"))
+    canceled = cancel_lesson(ann, ids[1])
+    expect refusal(cancel_lesson(ann, ids[1], "?and_later=true")) == "409 already_canceled"
+    expect standing(ann) == "09:00 student 09:00"
+    expect cancel_lesson(ann, ids[0], "?and_later=true").status() == 200
+    expect standing(ann) == "student student student"
+    expect ann.get("/lessons/{ids[1]}").body == canceled.body
+  })
+}
+
+test "nor can it be stopped at a lesson that has begun" {
+  with_server(() => {
+    path = "/weeks/2027-03-15"
+    expect coach_with_readme_terms().put(path, weekly_hours(3, "09:00", "11:40")).status() == 200
+    ids = ids_in(book_series(sign_up("ann"), 3, "09:00", path: path))
+    skip_to("2027-03-15T09:00:01+01:00")
+    ann = log_in("ann")
+    expect refusal(cancel_lesson(ann, ids[0], "?and_later=true")) == "409 too_late"
+    expect standing(ann) == "09:00 09:00 09:00"
+    expect cancel_lesson(ann, ids[1], "?and_later=true").status() == 200
+    expect standing(ann) == "09:00 student student"
+  })
+}
+
+test "stopping leaves the student's other series and single lessons alone" {
+  with_server(() => {
+    _ = coach_with_weeks(2, "09:00", "12:20")
+    ann = sign_up("ann")
+    ids = ids_in(book_series(ann, 2, "09:00"))
+    expect book_series(ann, 2, "10:10").status() == 201
+    single = book_at(ann, "2030-03-18T11:20:00+01:00").text_at("id")
+    expect book_at(ann, "2030-03-25T11:20:00+01:00").status() == 201
+
+    expect cancel_lesson(ann, single, "?and_later=true").status() == 200
+    expect standing(ann) == "09:00 10:10 student 09:00 10:10 11:20"
+    expect cancel_lesson(ann, ids[0], "?and_later=true").status() == 200
+    expect standing(ann) == "student 10:10 student student 10:10 11:20"
+  })
+}
