@@ -155,3 +155,12 @@ test "the refusal of some weeks' hours is the earliest date's, whatever its kind
     expect_refused_on("9999-12-31", "400 bad_hours", coach.put("/weeks/9999-12-31", late))
   })
 }
+
+test "whatever fails, all of the weeks are opened or none is" {
+  with_server(() => {
+    coach = coach_with_readme_terms()
+    reply = simulate(() => coach.put(the_weeks, weekly_hours(3, "09:00", "11:40")))
+    opened = coach.get("/days").int_at("days.size")
+    expect opened == 3 or (opened == 0 and reply.end is not :status(200))
+  })
+}

@@ -1,7 +1,10 @@
 // Students share a calendar, so they can tell that a time is taken. They mustn't learn more.
 import server/scenarios { anonymous }
 import server/two_worlds
-import ./scenes { book, cancel_lesson, coach_with_day, new_password, sign_up, the_day, with_server }
+import ./scenes {
+  book, book_at, book_series, cancel_lesson, coach_with_day, coach_with_weeks, new_password,
+  sign_up, the_day, the_weeks, with_server,
+}
 
 with scenarios
 
@@ -48,5 +51,23 @@ test "Bo can't tell that Ann booked a lesson and canceled it" {
     expect cancel_lesson(bo, id).status() == 404
     expect new_password(bo, "ann password", "a newer password").status() == 403
     worlds.also_get(offers)
+  })
+}
+
+test "Bo can't tell whose lessons narrow his series, or that they're a series too" {
+  set_time_limit(5m)
+  two_worlds.run(with_server, worlds => {
+    _ = coach_with_weeks(1, "09:00", "11:10")
+    (ann, bo, cy) = (sign_up("ann"), sign_up("bo"), sign_up("cy"))
+    _ = worlds.secretly_either(
+      owner: ann,
+      outsiders: [bo, anonymous()],
+      () => book_series(ann, 2, "09:00", shift: 30),
+      () => book_at(cy, "2030-03-18T09:00:00+01:00"),
+    )
+
+    expect new_password(bo, "ann password", "a newer password").status() == 403
+    expect book_series(bo, 2, "09:00").text_at("error") == "not_offered"
+    worlds.also_get(["{the_weeks}/offers?weeks=2&minutes=60&place=home"])
   })
 }

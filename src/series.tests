@@ -1,3 +1,4 @@
+import tasks
 import server/scenarios { TestClient }
 import ./scenes {
   book_at, book_series, cancel_lesson, coach_with_readme_terms, coach_with_weeks, log_in, refusal,
@@ -103,5 +104,89 @@ test "stopping leaves the student's other series and single lessons alone" {
     expect standing(ann) == "09:00 10:10 student 09:00 10:10 11:20"
     expect cancel_lesson(ann, ids[0], "?and_later=true").status() == 200
     expect standing(ann) == "student 10:10 student student 10:10 11:20"
+  })
+}
+
+test "of two series and a single lesson that race for one start, one is booked, and whole" {
+  with_server(() => {
+    _ = coach_with_weeks(3)
+    students = [sign_up("ann"), sign_up("bob"), sign_up("cy")]
+    replies = simulate(only: [], () => tasks.map_index(3, i => match i {
+      0 => book_series(students[0], 3, "09:00")
+      1 => book_series(students[1], 2, "09:00", path: "/weeks/2030-03-25")
+      else => book_at(students[2], "2030-04-01T09:00:00+02:00")
+    }))
+
+    expect replies.map(reply => reply.status()).sorted() == [201, 409, 409]
+    for i, whole in ["09:00 09:00 09:00", "09:00 09:00", "09:00"] {
+      expect standing(students[i]) == if replies[i].status() == 201 { whole } else { "" }
+    }
+  })
+}
+
+test "a series that races the closing of a date has all of its open dates, or none" {
+  with_server(() => {
+    (coach, ann) = (coach_with_weeks(3), sign_up("ann"))
+    statuses = simulate(only: [], () => tasks.map_index(2, i => {
+      (if i == 0 {
+        book_series(ann, 3, "09:00", price: 15000)
+      } else {
+        coach.delete("/days/2030-03-25")
+      }).status()
+    }))
+
+    expect statuses == [201, 409] or statuses == [409, 204]
+    expect standing(ann) == if statuses[0] == 201 { "09:00 09:00 09:00" } else { "" }
+  })
+}
+
+test "of a student and the coach who stop a series at once, one cancels all of it" {
+  with_server(() => {
+    (ann, bob) = (sign_up("ann"), sign_up("bob"))
+    second = book_ann_and_bob(ann, bob)[1]
+    callers = [ann, log_in("coach")]
+    statuses = simulate(only: [], () => {
+      tasks.map_index(2, i => cancel_lesson(callers[i], second, "?and_later=true").status())
+    })
+
+    expect statuses.sorted() == [200, 409]
+    if statuses[0] == 200 {
+      expect standing(ann) == "09:00 student student" and standing(bob) == "10:40 10:10 10:10"
+    } else {
+      expect standing(ann) == "09:00 coach coach" and standing(bob) == "10:40 10:40 10:40"
+    }
+  })
+}
+
+test "whatever fails, a series is booked whole or not at all, and once" {
+  with_server(() => {
+    coach = coach_with_weeks(3)
+    ann = sign_up("ann")
+    retrying = ann.with_header("idempotency-key", "spring")
+    reply = simulate(() => book_series(retrying, 3, "09:00"))
+    is_booked = standing(ann) != ""
+    if reply.end is :status(201) { expect is_booked }
+    for date in ["2030-03-18", "2030-03-25", "2030-04-01"] {
+      expect coach.get("/days/{date}").int_at("lessons.size") == if is_booked { 1 } else { 0 }
+    }
+
+    expect book_series(retrying, 3, "09:00").status() == 201
+    expect standing(ann) == "09:00 09:00 09:00"
+  })
+}
+
+test "whatever fails, a series is stopped and its gaps are closed all at once" {
+  with_server(() => {
+    (ann, bob) = (sign_up("ann"), sign_up("bob"))
+    second = book_ann_and_bob(ann, bob)[1]
+    retrying = ann.with_header("idempotency-key", "stop")
+    reply = simulate(() => cancel_lesson(retrying, second, "?and_later=true"))
+    if reply.end is :status(200) or standing(ann) != "09:00 09:00 09:00" {
+      expect standing(ann) == "09:00 student student" and standing(bob) == "10:40 10:10 10:10"
+    } else {
+      expect standing(bob) == "10:40 10:40 10:40"
+    }
+
+    expect cancel_lesson(retrying, second, "?and_later=true").status() == 200
   })
 }
