@@ -152,7 +152,7 @@ spec fn teachable_after(day: Day, slot: Slot, now: Minute) -> Int {
   )
 }
 
-spec fn waste(day: Day, slot: Slot, now: Minute) -> Int {
+pub spec fn waste(day: Day, slot: Slot, now: Minute) -> Int {
   teachable_around(day.terms, day.hours_for_sale(now), day.lessons)
     - slot.minutes
     - teachable_after(day, slot, now)
