@@ -13,8 +13,8 @@ import ./leeway { Leeway, discounted, is_agreed, leeway_for }
 import ./minutes { Minute, minute_of }
 import ./offers { is_on_offer, offers }
 import ./state {
-  Booking, Canceler, Cancellation, State, coach_role, keeps_break, max_bookings_per_student,
-  too_many_bookings,
+  Booking, Canceler, Cancellation, State, coach_role, is_sold_under, keeps_break,
+  max_bookings_per_student, too_many_bookings,
 }
 import ./terms { Cents, ShiftMinutes, Terms }
 
@@ -52,6 +52,7 @@ pub fn book(
       and booking.date == date
       and booking.booked_start == slot.start
       and booking.cancellation is none
+      and booking.series is none
       and is_as_chosen(was.terms, slot, shift_minutes, lesson.leeway, booking.price_cents)
   }
 
@@ -73,40 +74,39 @@ pub fn book(
     fail price_refusal(state, tx.user_id, new_lessons: 1)
   }
 
-  add_lesson(edit state, edit tx, date, slot, quoted, series: none)
+  add_lesson(edit state, edit tx, Sale { date, slot, quoted }, series: none)
 }
 
-// Gives the caller a lesson whose start is on offer, and returns its id.
-pub fn add_lesson(
-  edit state: State,
-  edit tx: Tx,
-  date: Date,
-  slot: Slot,
-  quoted: Quote,
-  series: Text?,
-) -> Text {
-  // So the panics about the day can't happen.
-  proved require state.days.row(date) is some(day) and has_room(day, slot)
+// A lesson that's about to be booked.
+pub data Sale { date: Date, slot: Slot, quoted: Quote }
 
-  var day = state.days.get(date) else panic("the day is open")
+// Gives the caller a lesson whose start is on offer, and returns its id.
+pub fn add_lesson(edit state: State, edit tx: Tx, sale: Sale, series: Text?) -> Text {
+  // So the panics about the day can't happen.
+  proved require state.days.row(sale.date) is some(day) and has_room(day, sale.slot)
+
+  claim is_added(old state, state, (old tx).user_id, result, sale, series)
+  claim state.bookings.differs_only_at((old state).bookings, result)
+  claim state.days.differs_only_at((old state).days, sale.date)
+
+  var day = state.days.get(sale.date) else panic("the day is open")
   id = tx.new_id()
+  lesson = Lesson { id, slot: sale.slot, leeway: sale.quoted.leeway }
 
   // allow(slow-guard): `add` tests that the id is new, among about 100 lessons at most.
-  if not day.add(Lesson { id, slot, leeway: quoted.leeway }) {
-    panic("a start that's on offer has room")
-  }
-
-  state.days.put(date, day)
+  if not day.add(lesson) { panic("a start that's on offer has room") }
+  state.days.put(sale.date, day)
 
   student = tx.members.get(tx.user_id) else panic("the caller is a member")
-  state.bookings.insert(id, Private(tx.user_id, Booking {
+  booking = Booking {
     student_name: student.name,
-    date,
-    booked_start: slot.start,
-    price_cents: quoted.price_cents,
+    date: sale.date,
+    booked_start: sale.slot.start,
+    price_cents: sale.quoted.price_cents,
     series,
-  }))
+  }
 
+  state.bookings.insert(id, Private(tx.user_id, booking))
   id
 }
 
@@ -151,27 +151,14 @@ pub fn cancel(edit state: State, tx: Tx, id: Str, asks_to_close_gaps: Bool) {
     leaves_others_alone(old state, state, id)
   }
 
-  // The lesson leaves its day, whose gaps may then close. Its booking keeps it as it last stood.
+  claim if succeeds { is_canceled(old state, state, id, minute_of(tx.now)) }
+
+  // Its day's gaps may then close.
   claim if succeeds {
     (old state).booking_at(id) is some(made)
       and (old state).days.row(made.date) is some(was)
       and state.days.row(made.date) is some(day)
-      and state.booking_at(id) is some(booking)
-      and booking.cancellation is some(cancellation)
-      and booking == Booking { ..made, cancellation }
-      and state.bookings.row(id)?.owner == (old state).bookings.row(id)?.owner
-      and was.lesson(id) == cancellation.lesson
-      and (every lesson in was.lessons {
-        lesson.id == id
-          or (day.lesson(lesson.id) is some(placed)
-            and is_consented(lesson, placed, minute_of(tx.now)))
-      })
-      and day.lesson(id) is none
-      and day.has_hours_and_terms_of(was)
       and (old state).terms is some(required)
-      and (every at in 1..day.lessons.size {
-        keeps_break(required, was, day.lessons[at - 1], day.lessons[at])
-      })
       and any rest: Day {
         rest.has_hours_and_terms_of(was)
           and rest.lessons == was.lessons.filter(other => other.id != id)
@@ -246,7 +233,7 @@ spec fn is_price_of(terms: Terms, slot: Slot, shift_minutes: ShiftMinutes?, pric
 }
 
 // The lesson has the range, cutoff and price of this shift. With none, it's fixed, at full price.
-spec fn is_as_chosen(
+pub spec fn is_as_chosen(
   terms: Terms,
   slot: Slot,
   shift_minutes: ShiftMinutes?,
@@ -267,13 +254,78 @@ spec fn is_as_chosen(
   }
 }
 
+// So a lesson that's booked as it was chosen passes the store's rule on ranges and prices.
+pub proof fn chosen_is_sold(
+  terms: Terms,
+  lesson: Lesson,
+  made: Booking,
+  shift_minutes: ShiftMinutes?,
+  now: Minute,
+) {
+  require made.booked_start == lesson.slot.start
+  require is_sold(terms, lesson.slot, shift_minutes, now)
+  require is_as_chosen(terms, lesson.slot, shift_minutes, lesson.leeway, made.price_cents)
+  claim is_sold_under(terms, lesson, made, now)
+}
+
+// The sale's day has gained just this lesson, and the student has a new booking for it.
+pub spec fn is_added(
+  before: State,
+  after: State,
+  student: Str,
+  id: Text,
+  sale: Sale,
+  series: Text?,
+) -> Bool {
+  lesson = Lesson { id, slot: sale.slot, leeway: sale.quoted.leeway }
+  before.days.row(sale.date) is some(was)
+    and after.days.row(sale.date) is some(day)
+    and day.has_hours_and_terms_of(was)
+    and day.lessons == with_lesson(was.lessons, lesson)
+    and was.lesson(id) is none
+    and day.lesson(id) == lesson
+    and (every other in was.lessons { day.lesson(other.id) == other })
+    and before.bookings.row(id) is none
+    and after.bookings.row(id)?.owner == student
+    and after.booking_at(id) is some(booking)
+    and booking.date == sale.date
+    and booking.booked_start == sale.slot.start
+    and booking.price_cents == sale.quoted.price_cents
+    and booking.cancellation is none
+    and booking.series == series
+}
+
 // The caller is the lesson's student or the coach, and it hasn't been canceled or begun.
-spec fn can_cancel(state: State, tx: Tx, id: Str) -> Bool {
+pub spec fn can_cancel(state: State, tx: Tx, id: Str) -> Bool {
   state.booking_at(id) is some(booking)
     and (tx.role >= coach_role or state.bookings.row(id)?.owner == tx.user_id)
     and booking.cancellation is none
     and state.days.row(booking.date)?.lesson(id) is some(lesson)
     and tx.now.micros() <= lesson.slot.start * 60_000_000
+}
+
+// The lesson has left its day, whose others have moved only as they may. Its booking keeps it as it
+// last stood.
+pub spec fn is_canceled(before: State, after: State, id: Str, now: Minute) -> Bool {
+  before.booking_at(id) is some(made)
+    and before.days.row(made.date) is some(was)
+    and after.days.row(made.date) is some(day)
+    and after.booking_at(id) is some(booking)
+    and booking.cancellation is some(cancellation)
+    and booking == Booking { ..made, cancellation }
+    and after.bookings.row(id)?.owner == before.bookings.row(id)?.owner
+    and was.lesson(id) == cancellation.lesson
+    and (every lesson in was.lessons {
+      lesson.id == id
+        or (day.lesson(lesson.id) is some(placed) and is_consented(lesson, placed, now))
+    })
+    and (every placed in day.lessons { was.lesson(placed.id) is not none })
+    and day.lesson(id) is none
+    and day.has_hours_and_terms_of(was)
+    and before.terms is some(required)
+    and every at in 1..day.lessons.size {
+      keeps_break(required, was, day.lessons[at - 1], day.lessons[at])
+    }
 }
 
 // Every other lesson, on every day, is just as it was.

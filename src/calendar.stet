@@ -1,11 +1,13 @@
 // Changes to the coach's calendar.
 import error
-import time { Date }
-import ./day { Day, is_workable }
+import time { Date, TimeOfDay }
+import zone { Zone }
+import ./day { Day, Lesson, is_workable }
+import ./local_time { minute_at }
 import ./minutes { Minute }
 import ./state { State }
 import ./terms { Length, Product, Shift, ShiftMinutes, Terms }
-import ./weeks { Week }
+import ./weeks { Week, are_in_order }
 
 pub fn find_day(state: State, date: Date) -> Day {
   state.days.get(date) else fail error.not_found("the coach isn't teaching that day")
@@ -13,9 +15,14 @@ pub fn find_day(state: State, date: Date) -> Day {
 
 // A series leaves out the dates that aren't open.
 pub fn find_weeks(state: State, dates: [Date]) -> List<Week> {
+  claim succeeds == not open_weeks(state, dates).is_empty()
+  claim if succeeds { result == open_weeks(state, dates) }
+
   var weeks = List<Week>()
-  for date in dates {
-    weeks.push(Week { date, day: state.days.get(date) else continue })
+  for done, date in dates {
+    invariant weeks == open_weeks(state, dates[..done])
+
+    if state.days.get(date) is some(day) { weeks.push(Week { date, day }) }
   }
 
   if weeks.is_empty() {
@@ -93,6 +100,44 @@ pub fn set_hours(edit state: State, date: Date, opens: Minute, closes: Minute, n
   }
 }
 
+// Each date is dealt with in full before the next, so a refusal is the earliest date's. Its message
+// begins with that date. The store undoes the dates before it, as it does any change that fails.
+pub fn set_hours_of_all(
+  edit state: State,
+  local: Zone,
+  dates: [Date],
+  opens: TimeOfDay,
+  closes: TimeOfDay,
+  now: Minute,
+) {
+  claim if succeeds {
+    every date in dates {
+      state.days.row(date) is some(day)
+        and day.opens == minute_at(local, date, opens)
+        and day.closes == minute_at(local, date, closes)
+    }
+  }
+
+  claim every date: Date {
+    dates.has(date) or state.days.row(date) == (old state).days.row(date)
+  }
+
+  claim state.terms == (old state).terms and identical(state.bookings, (old state).bookings)
+  claim every date: Date { lessons_on(state, date) == lessons_on(old state, date) }
+
+  for date in dates {
+    set_hours(
+      edit state,
+      date,
+      minute_at(local, date, opens),
+      minute_at(local, date, closes),
+      now,
+    ) catch refusal {
+      fail error.with_field(refusal, "{date}")
+    }
+  }
+}
+
 // The day under its own terms. Returns none if the hours would add time, or cut into a lesson.
 fn shortened(was: Day?, opens: Minute, closes: Minute) -> Day? {
   day = try was
@@ -107,6 +152,25 @@ pub fn close_day(edit state: State, date: Date) {
 
   state.days.remove(date)
 }
+
+// Those of the dates that are open, in their order.
+pub spec fn open_weeks(state: State, dates: [Date]) -> [Week] {
+  claim every week in result {
+    dates.has(week.date) and state.days.row(week.date) == week.day
+  }
+
+  claim every date in dates {
+    if state.days.row(date) is some(day) { result.has(Week { date, day }) }
+  }
+
+  claim if are_in_order(dates) { are_in_order(result.map(week => week.date)) }
+
+  date = dates.last() else return []
+  earlier = open_weeks(state, dates[..dates.size - 1])
+  if state.days.row(date) is some(day) { earlier + [Week { date, day }] } else { earlier }
+}
+
+spec fn lessons_on(state: State, date: Date) -> [Lesson] { state.days.row(date)?.lessons else [] }
 
 spec fn has_same_lessons(state: State, before: State, date: Date) -> Bool {
   state.days.row(date)?.lessons == before.days.row(date)?.lessons

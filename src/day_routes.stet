@@ -1,5 +1,4 @@
 // The coach opens days, and sees what's left of them. Students see only their hours.
-import error
 import json { Json }
 import time { Date, TimeOfDay }
 import zone { Zone }
@@ -64,7 +63,6 @@ fn set_hours(coach: Staff<Text>, request: Request, date: Date, hours: Hours) -> 
 data WeeklyHours is Json { weeks: WeekCount, opens: TimeOfDay, closes: TimeOfDay }
 data DaysSet is Json { days: List<HoursView> }
 
-// Each date is dealt with in full before the next, so the refusal is the earliest date's.
 fn set_weekly_hours(
   coach: Staff<Text>,
   request: Request,
@@ -72,20 +70,17 @@ fn set_weekly_hours(
   hours: WeeklyHours,
 ) -> Response {
   local = coach_zone()
+  dates = covered_dates(date, hours.weeks)
   database.write(request, coach, (state, tx) => {
-    var days = List<HoursView>()
-    for covered in covered_dates(date, hours.weeks) {
-      {
-        opens = minute_at(local, covered, hours.opens)
-        closes = minute_at(local, covered, hours.closes)
-        calendar.set_hours(edit state, covered, opens, closes, minute_of(tx.now))
-      } catch refusal {
-        fail error.with_field(refusal, "{covered}")
-      }
-
-      days.push(hours_view(local, covered, calendar.find_day(state, covered)))
-    }
-
+    calendar.set_hours_of_all(
+      edit state,
+      local,
+      dates,
+      hours.opens,
+      hours.closes,
+      minute_of(tx.now),
+    )
+    days = dates.map(covered => hours_view(local, covered, calendar.find_day(state, covered)))
     http.json_of(200, DaysSet { days })
   })
 }

@@ -39,6 +39,14 @@ pub fn clock_time(clock: TimeOfDay) -> ClockTime? {
 
 // Returns none if no lesson could start then, as when the clocks skip that time.
 pub fn start_at(local: Zone, date: Date, time: ClockTime) -> Minute? {
+  // It's the first moment at which the coach's clock shows that time on that date.
+  claim if 0 < date.year < 9999 and result is some(start) {
+    wall = LocalTime { date, time: TimeOfDay.from_ms_since_midnight(time * 60_000) }
+    local.shows(moment_of(start), wall) and every other: Moment {
+      if local.shows(other, wall) { moment_of(start) <= other }
+    }
+  }
+
   on_step(try moment_at(local, date, TimeOfDay.from_ms_since_midnight(time * 60_000)))
 }
 

@@ -107,10 +107,10 @@ data SeriesView is Json { series: Text, price_cents: Int, lessons: List<LessonVi
 
 fn create(student: SignedIn<Text>, request: Request, date: Date, new: NewSeries) -> Response {
   local = coach_zone()
-  dates = wanted_dates(date, new.weeks, new.skip else [])
-  time = clock_time(new.time) else fail booking.not_offered()
-  order = Order { time, minutes: new.minutes, place: new.place, shift_minutes: new.shift_minutes }
   database.write(request, student, (state, tx) => {
+    dates = wanted_dates(date, new.weeks, new.skip else [])
+    time = clock_time(new.time) else fail booking.not_offered()
+    order = Order { time, minutes: new.minutes, place: new.place, shift_minutes: new.shift_minutes }
     booked = series.book(edit state, edit tx, local, dates, order, new.price_cents)
     viewer = access.writer_for(tx)
     lessons = booked.lesson_ids.map(id => lesson_view(local, state, viewer, id))

@@ -118,12 +118,12 @@ fn keeps_breaks(terms: Terms, was: Day, lessons: [Lesson]) -> Bool {
 }
 
 // The rules can't see the request, so it's `book` that's proved to use the shift that was chosen.
-fn is_sold_under(terms: Terms, lesson: Lesson, booking: Booking, now: Moment) -> Bool {
+pub fn is_sold_under(terms: Terms, lesson: Lesson, booking: Booking, now: Minute) -> Bool {
   start = lesson.slot.start
   booking.booked_start == start and terms.lessons.any(product => {
     if product.minutes != lesson.slot.minutes { return false }
     leeway = lesson.leeway else return booking.price_cents == product.price_cents
-    now <= moment_of(leeway.cutoff) and terms.shifts.any(shift => {
+    now <= leeway.cutoff and terms.shifts.any(shift => {
       leeway.earliest == start - shift.minutes
         and leeway.latest == start + shift.minutes
         and leeway.cutoff == leeway.earliest - terms.notice_hours * 60
@@ -237,7 +237,8 @@ pub State is saved_state.Stored {
       if was is not none { return true }
       booking = opened(now) else return true
       day = days.get(booking.date) else return false
-      day.lesson(id) is some(lesson) and is_sold_under(day.terms, lesson, booking, tx.now)
+      day.lesson(id) is some(lesson)
+        and is_sold_under(day.terms, lesson, booking, minute_of(tx.now))
     })
 
     kept_are_as_sold = tx.keeps_rule(
