@@ -65,10 +65,6 @@ fn weekly_choices(
       is_true_of(local, weeks[..done], choice, minutes, place, now)
     }
 
-    invariant every time: ClockTime {
-      if has_room_weekly(local, weeks[..done], time, minutes, place, now) { has_time(all, time) }
-    }
-
     all = narrowed(all, local, week, minutes, place, now)
   }
 

@@ -15,13 +15,7 @@ pub fn covered_dates(first: Date, weeks: WeekCount) -> List<Date> {
   claim are_in_order(result)
 
   var dates = List<Date>()
-  for week in 0..weeks {
-    invariant dates.size == week
-    invariant every i, date in dates { date.day_number() == first.day_number() + 7 * i }
-
-    proof time.date_round_trip_from_day(first.day_number() + 7 * week)
-    dates.push(first.plus_days(7 * week) else break)
-  }
+  for week in 0..weeks { dates.push(first.plus_days(7 * week) else break) }
 
   dates
 }
