@@ -2,7 +2,7 @@
 
 A JSON service that books one chess coach's lessons so that the rest of each day stays sellable.
 
-For every start that has room, it works out how many minutes of lessons the day could still hold, allowing for breaks and for trips between home and the club. Students are offered the least wasteful starts, and more as the day nears. A student may allow a small shift in return for a discount. After a student cancels, the service uses those shifts to win back as much teachable time as it can.
+For every start that has room, it works out how many minutes of lessons the day could still hold, allowing for breaks and for trips between home and the club. Students are offered the least wasteful starts, and more as the day nears. A student may allow a small shift in return for a discount. After a student cancels, the service uses those shifts to win back as much teachable time as it can. A regular can book one time for a whole term.
 
 ## Running it
 
@@ -46,6 +46,31 @@ curl -s $api/days/$day/lessons -H "$ann" --json '{'"$start"', "minutes": 60, "pl
 curl -s $api/days/$day -H "$coach"
 ```
 
+## Weekly lessons
+
+The coach opens a 12-week term, one weekday at a time. Ann is going to miss its third week. She's offered the times that have room on the other eleven dates, and books 09:00 for them all:
+
+```sh
+first=$(date -d '+21 days' +%F)
+away=$(date -d '+35 days' +%F)
+curl -s -X PUT $api/weeks/$first -H "$coach" --json '{"weeks": 12, "opens": "09:00", "closes": "11:40"}'
+curl -s "$api/weeks/$first/offers?weeks=12&minutes=60&place=home&skip=$away" -H "$ann"
+series=$(curl -s $api/weeks/$first/lessons -H "$ann" --json '{"weeks": 12, "skip": ["'$away'"],
+  "time": "09:00", "minutes": 60, "place": "home", "shift_minutes": 30, "price_cents": 49500}')
+echo "$series"
+```
+
+Each is then an ordinary lesson, which moves or is canceled by itself. To stop coming, she cancels the ninth and all that follow it:
+
+```sh
+ninth=$(echo "$series" | grep -o '"id":"[^"]*"' | sed -n 9p | cut -d '"' -f 4)
+curl -s -X POST "$api/lessons/$ninth/cancel?and_later=true" -H "$ann"
+```
+
+`weeks` is 1 to 52, and covers that many dates, seven days apart. A series leaves out those that aren't open, and those in `skip`. Skipping a date that isn't covered gets 400, and a series with no dates gets 404.
+
+Times are those of the coach's clock, summer and winter. One that the clocks skip on any date has no room, and one that they repeat means the first. A time has to have room on every date, and not be too near to book. It's offered if no such time wastes less in total, or if every date offers it by itself. So a series may take a start that its day alone wouldn't offer yet.
+
 ## The terms
 
 Lengths, breaks, trips, shifts and opening hours are multiples of 5 minutes.
@@ -75,9 +100,12 @@ Lengths, breaks, trips, shifts and opening hours are multiples of 5 minutes.
 | `GET /days/:date` | coach | Its lessons, and each gap's teachable time and count of lessons that fit |
 | `GET /days/:date/offers?minutes=&place=` | signed in | The starts on offer, least wasteful first. The place is `home` or `club` |
 | `POST /days/:date/lessons` | signed in | Books `start`, `minutes` and `place`, with an optional `shift_minutes`. If it has `price_cents`, the price expected after any discount, any other price gets 409 `price_changed` |
+| `PUT /weeks/:date` | coach | Sets `opens` and `closes` for `weeks` dates, and returns the `days`. If any is refused, none changes, and the refusal is the earliest one's, with that date in its message |
+| `GET /weeks/:date/offers?weeks=&minutes=&place=` | signed in | A series' `dates`, those that are `full`, its total `price_cents` and its `offers`, least wasteful and then earliest first. Each has a `time`, its total `wasted_minutes`, and the `discounts` that every date can give. An optional `skip` has dates separated by commas |
+| `POST /weeks/:date/lessons` | signed in | Books `weeks`, `time`, `minutes` and `place`, with an optional `skip` list, `shift_minutes` and expected total `price_cents`. Returns the `series` id, the total and the `lessons`. Its refusals are a single booking's, and refuse it all |
 | `GET /lessons` | signed in | The caller's lessons by date, from today or from `?from=DATE` |
-| `GET /lessons/:id` | its student, coach | The lesson as it stands now |
-| `POST /lessons/:id/cancel` | its student, coach | Cancels it. A student's cancellation closes the day's gaps, and the coach's does only with `?close_gaps=true`. Any value but `true` or `false` gets 400 |
+| `GET /lessons/:id` | its student, coach | The lesson as it stands now. Its `series` is null if it was booked singly |
+| `POST /lessons/:id/cancel` | its student, coach | Cancels it. A student's cancellation closes the day's gaps, and the coach's does only with `?close_gaps=true`. With `?and_later=true`, the later lessons of its series that still stand are canceled too, in the same way. For either, any value but `true` or `false` gets 400 |
 | `GET /healthz` | anyone | Whether the service is up |
 
 The two lists come in pages of 100: pass a reply's `next` as `?cursor=`. A refusal looks like `{"error": "not_offered", "message": "…"}`. A booking or a cancellation that's sent again with the same `Idempotency-Key` header gets its first reply, for up to a day.
@@ -92,7 +120,7 @@ Proved of the planning, for all inputs:
 - Closing gaps keeps every lesson, and changes only the starts of those whose cutoff hasn't passed, within their ranges. It brings two lessons closer only if that leaves the break and trip of the current terms, even on a day that kept older ones.
 - No other such arrangement, with the lessons in the same order, has more teachable time, or as much with fewer or shorter moves. Nobody is moved unless that wins time.
 
-Proved of booking and canceling:
+Proved of booking and canceling a single lesson:
 - A booking is refused just if its day isn't open, its length or shift isn't sold, its start isn't on offer, its shift's cutoff has passed, or it expects another price. The store may still refuse to save it, as for the quota.
 - A student who says what they expect to pay is booked at exactly that price, or nothing changes.
 - The new lesson is the caller's, and has exactly the range, cutoff and price of the shift that was asked for. Without a shift, it's fixed and at full price.
@@ -100,7 +128,16 @@ Proved of booking and canceling:
 - When the coach cancels without asking to close gaps, every other lesson stays as it was. Any other cancellation closes that day's gaps, unless the day is too near another for the current break and trip.
 - What a student gets by asking for a lesson's id, even a refusal, doesn't depend on anyone else's booking record.
 
+Proved of a series:
+- Its dates are just those that are covered, open and not skipped.
+- Its offers are exactly the times that have room on every date, aren't too near to book, and either waste the least in total or are offered by every date. Their waste and their order are right. If some time has room on all of the dates and isn't too near, one is offered.
+- It's booked only at a time that's on offer, with a length and a shift that every date can give. Without an expected price, that's enough, though the store may still refuse to save it.
+- A booking adds one lesson of the caller's on each of its dates, at the chosen time, with the range, cutoff and price of that day's terms. It changes no other lesson or day. Their prices add up to the total, and to any total that was expected. A refused booking changes nothing.
+- A lesson's time is the first moment at which the coach's clock shows it on that date, up to the year 9998.
+- Stopping cancels that lesson and each later one of its series that still stands, and no other. It's accepted just if each of them could be canceled by itself, given that a series is one student's. Other lessons move only on those days, and not at all if it's the coach who stops it without asking to close gaps.
+
 Proved of setting hours:
+- When several weeks' hours are accepted, each of those dates has them, and no other date and no lesson changes.
 - The coach can shorten a day to any hours that hold its lessons and aren't over, whatever the terms have become. Times that the clocks skip, and dates after 9998-12-31, are refused before that.
 
 Proved of joining:
@@ -113,7 +150,7 @@ Proved for every route, and all but the last also checked at every change:
 - A new lesson's range, cutoff and price are ones that its day's terms give.
 - A booking belongs to the student who made it, its price never changes, and only they or the coach cancel it.
 - Only the coach sets terms and hours.
-- A new lesson's start was on offer.
+- A new lesson's start had room and wasn't too near to book. Unless it's in a series, its day offered it.
 
 Where the proofs stop:
 - They trust sign-in, the machine's clock and the store. The rules for every route are about changes, so they don't go back over rows that were saved earlier.
@@ -123,10 +160,14 @@ Where the proofs stop:
 Only checked at every change, which is refused if it fails:
 - Days leave time for a break and a trip between them.
 - A student makes at most 10,000 bookings.
+- No lesson joins a series that's already booked, so a series is one student's.
 
 Only tested:
 - That each route passes on what was asked, and shows what was worked out. Generated plays compare the replies with a slow, plain model, while the terms and hours change.
-- Which refusal comes first, when a booking or a sign-up has more than one.
+- Which refusal comes first, when a booking, a sign-up or several weeks' hours have more than one.
+- The `full` dates, price and discounts that are shown with a series' offers, and that a series is accepted at the right expected total.
+- That stopping a series closes each day's gaps as a single cancellation would.
+- That a refusal partway through setting hours or stopping a series saves nothing. The store sees to that.
 - Which days take new terms, which other hours are refused, which days are too near another to close gaps, time zones and the last date.
 - That lists, offers and refused bookings don't show who has a lesson, or what they allowed and paid. Students can tell that a time is taken, and that a lesson has moved.
 - Reading the join code from its setting and from a request, and that no reply or log line shows it.
