@@ -29,12 +29,13 @@
 - The discount is earned by allowing a shift, whether or not the lesson moves. It isn't offered once the cutoff has passed. Discounted prices round down.
 - A lesson can be canceled until it starts, and its record is kept. Its time goes back on sale even if the coach canceled it, so a coach who's away has to shorten or close the day too. Until then it can be booked, and a later cancellation can shift a lesson into it.
 - The coach's cancellation closes gaps only if they ask, even for a lesson that they booked themselves.
-- There's no fee for a cancellation, and no limit on them. So a student can reach an unreleased start by booking the best one, booking the one after it and canceling the first, and that's tolerated.
+- There's no fee for a cancellation, and no limit on them. So a student can reach an unreleased start by booking the best one, booking the one after it and canceling the first, and that's tolerated. So is booking a series and keeping only one of its lessons.
 - New terms apply from today, except to a day where they'd leave too little time between booked lessons or beside another day. That day keeps all of its old terms until the coach sets the terms or its hours again and they fit. Until then it stays on sale at its old prices, break and trip, and can be shortened, but not lengthened.
 - On a day that kept its old terms, closing gaps still respects the new break and trip: it moves two lessons closer only if that leaves them. If the day's hours are too near another day's for them, it moves nobody.
 - New terms never change a booked lesson's price, range or cutoff.
 - A booking that doesn't say what it expects to pay gets the price of that moment. One that does is refused for its price only if there's no other reason to refuse it. A `price_cents` of null says nothing.
 - An opening or closing time that the clocks skip is refused, and one that they repeat means the first.
+- A refusal of several weeks' hours has its date at the start of `message`, and as `field`.
 - A series can't take the second of two times that the clocks repeat. A date with room only then isn't `full`, since a single lesson fits.
 - A series' refusals go by kind, and not by date: a length that its last date doesn't sell comes before a cutoff that has passed on its first. As for a single lesson, a time that isn't a multiple of 5 minutes gets `not_offered` before the calendar is looked at.
 - A `skip` that's empty or null skips nothing. It may name a date twice, or a covered date that isn't open.

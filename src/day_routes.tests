@@ -117,6 +117,7 @@ test "if one of the weeks is refused, none changes" {
 
     refused = coach.put(the_weeks, weekly_hours(4, "10:00", "12:00"))
     expect refusal(refused) == "409 has_lessons"
+    expect refused.text_at("field") == "2030-04-01"
     expect refused.text_at("message")
       == "2030-04-01: the booked lessons don't fit those hours and the current terms"
     for weeks in [0, 53] {
