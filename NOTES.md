@@ -1,12 +1,13 @@
 # Notes
 
 ## Open questions
-- **Is a date that's too near to book `full`?** It is: a series' `full` has every date with no start left to book for that lesson, so that the student knows to skip it. The alternative is to list only dates that lessons or short hours have filled, and then a series that begins too soon would have no offers and no reason.
+- **May the coach move a lesson by hand after its cutoff?** No: that gets `cannot_move`. The ticket for moves doesn't mention the cutoff, and SPEC.md says that a lesson never moves after it (rule 2). Students get no messages, and take their start as final by then.
+- **Which break does a move by hand need, on a day that kept its old terms?** The day's own, and it may not take from a longer break or trip that the coach has required since (rule 3). The alternative is to go by the day's terms alone, as a new booking there does.
 
 ## Rules that must always hold
 1. My lesson moves only within the range that I allowed.
 2. My lesson never moves after its notice cutoff.
-3. The coach always has the day's break between two lessons, and time for the trip if they are in different places. Closing gaps never takes from that, or from a longer break or trip that the coach has required since. No time is sold twice.
+3. The coach always has the day's break between two lessons, and time for the trip if they are in different places. Closing gaps never takes from that, or from a longer break or trip that the coach has required since. Nor does a move by hand, between the lessons of one day. No time is sold twice.
 4. The count of lessons that still fit in a gap is exact: that many fit, and one more doesn't.
 5. I can book a single lesson only at a start that its day offers. The least wasteful starts are always on offer, and more are released as the day nears.
 6. Only I and the coach can see or cancel my lesson, and its price never changes.
@@ -18,6 +19,8 @@
 12. My series is booked whole or not at all: one lesson on each of its dates, all at the time I chose, even under races or a crash.
 13. If some time has room on all of my dates, I'm offered one, and I can book a series only at a time that's on offer for it. Its days alone needn't offer that start yet.
 14. Stopping my series cancels none of my earlier lessons, and no lesson outside it.
+15. When I, the coach, move a lesson, its start is just the one that I asked for, and nothing else about it or any other lesson changes.
+16. A refused move changes nothing.
 
 ## Other rules that a user would notice
 - A date has one stretch of hours, which ends by 23:55. The coach can be at either place when it opens and closes, so there's no trip before the first lesson or after the last.
@@ -25,17 +28,20 @@
 - A start's waste is the teachable time that the day loses, beyond the lesson's own minutes. It's compared with the best start for the same length and place on the same day, so a lesson that fits always has an offer.
 - Gaps are closed only after a cancellation, and only if that wins teachable time. Lessons keep their order. Among equally good plans, the fewest lessons move, and then by the least.
 - A lesson may move several times before its cutoff, or at the cutoff exactly. Its range stays the one that was booked.
+- A move by hand to the start that a lesson already has gets 200 even after its cutoff, or once it has begun. An unknown id or a canceled lesson is refused as such, whatever time is asked for.
+- A move by hand doesn't pin a lesson: closing gaps after a later cancellation may shift it again, even back to where it was.
 - The service sends no messages. Students read their lessons, whose starts are final once their cutoffs have passed.
 - The discount is earned by allowing a shift, whether or not the lesson moves. It isn't offered once the cutoff has passed. Discounted prices round down.
 - A lesson can be canceled until it starts, and its record is kept. Its time goes back on sale even if the coach canceled it, so a coach who's away has to shorten or close the day too. Until then it can be booked, and a later cancellation can shift a lesson into it.
 - The coach's cancellation closes gaps only if they ask, even for a lesson that they booked themselves.
 - There's no fee for a cancellation, and no limit on them. So a student can reach an unreleased start by booking the best one, booking the one after it and canceling the first, and that's tolerated. So is booking a series and keeping only one of its lessons.
 - New terms apply from today, except to a day where they'd leave too little time between booked lessons or beside another day. That day keeps all of its old terms until the coach sets the terms or its hours again and they fit. Until then it stays on sale at its old prices, break and trip, and can be shortened, but not lengthened.
-- On a day that kept its old terms, closing gaps still respects the new break and trip: it moves two lessons closer only if that leaves them. If the day's hours are too near another day's for them, it moves nobody.
+- On a day that kept its old terms, closing gaps still respects the new break and trip: it moves two lessons closer only if that leaves them. If the day's hours are too near another day's for them, it moves nobody, though the coach can still move its lessons by hand.
 - New terms never change a booked lesson's price, range or cutoff.
 - A booking that doesn't say what it expects to pay gets the price of that moment. One that does is refused for its price only if there's no other reason to refuse it. A `price_cents` of null says nothing.
 - An opening or closing time that the clocks skip is refused, and one that they repeat means the first.
 - A refusal of several weeks' hours has its date at the start of `message`, and as `field`.
+- A date that's too near to book is `full` for a series, so that the student knows to skip it.
 - A series can't take the second of two times that the clocks repeat. A date with room only then isn't `full`, since a single lesson fits.
 - A series' refusals go by kind, and not by date: a length that its last date doesn't sell comes before a cutoff that has passed on its first. As for a single lesson, a time that isn't a multiple of 5 minutes gets `not_offered` before the calendar is looked at.
 - A `skip` that's empty or null skips nothing. It may name a date twice, or a covered date that isn't open.
