@@ -1,0 +1,50 @@
+// Moving one lesson by hand, to the start that the coach asks for.
+import ./day { Day, Lesson, can_follow, is_in_hours }
+import ./gaps { Slot }
+import ./minutes { Minute }
+import ./terms { Terms }
+
+// Why a move can't be made.
+pub type Obstacle =
+  | no_shift
+  | past_cutoff
+  | out_of_range
+  | out_of_hours
+  | out_of_order
+  | too_close
+  | too_close_for_new_terms
+
+// Returns the day with that lesson at `start`, which is on a step, or fails with an Obstacle.
+//
+// `required` is the coach's current terms, which may ask for a longer break or trip than the day's.
+pub fn move_lesson(day: Day, required: Terms, id: Str, start: Minute, now: Minute) -> Day {
+  at = day.lessons.find_where(lesson => lesson.id == id) else panic("the lesson is in its day")
+  was = day.lessons[at].slot
+  if start == was.start { return day }
+
+  leeway = day.lessons[at].leeway else fail Obstacle.no_shift
+  if now > leeway.cutoff { fail Obstacle.past_cutoff }
+  if start < leeway.earliest or start > leeway.latest { fail Obstacle.out_of_range }
+
+  slot = Slot { ..was, start }
+  if not is_in_hours(day.opens, day.closes, slot) { fail Obstacle.out_of_hours }
+
+  // Only the neighbor that it moves toward can be in the way.
+  if start < was.start {
+    if day.lessons.get(at - 1) is some(previous) {
+      check_apart(day.terms, required, previous.slot, slot)
+    }
+  } else if day.lessons.get(at + 1) is some(next) {
+    check_apart(day.terms, required, slot, next.slot)
+  }
+
+  var lessons = copy day.lessons
+  lessons[at].slot = slot
+  Day.of(day.terms, day.opens, day.closes, lessons) else panic("nothing is in the way")
+}
+
+fn check_apart(terms: Terms, required: Terms, earlier: Slot, later: Slot) {
+  if later.start < earlier.start { fail Obstacle.out_of_order }
+  if not can_follow(terms, earlier, later) { fail Obstacle.too_close }
+  if not can_follow(required, earlier, later) { fail Obstacle.too_close_for_new_terms }
+}
