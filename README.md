@@ -106,9 +106,10 @@ Lengths, breaks, trips, shifts and opening hours are multiples of 5 minutes.
 | `GET /lessons` | signed in | The caller's lessons by date, from today or from `?from=DATE` |
 | `GET /lessons/:id` | its student, coach | The lesson as it stands now. Its `series` is null if it was booked singly |
 | `POST /lessons/:id/cancel` | its student, coach | Cancels it. A student's cancellation closes the day's gaps, and the coach's does only with `?close_gaps=true`. With `?and_later=true`, the later lessons of its series that still stand are canceled too, in the same way. For either, any value but `true` or `false` gets 400 |
+| `POST /lessons/:id/move` | coach | Moves it to `start`, and returns it. A canceled lesson gets 409 `already_canceled`, and a move that can't be made gets 409 `cannot_move`, with the reason as its message |
 | `GET /healthz` | anyone | Whether the service is up |
 
-The two lists come in pages of 100: pass a reply's `next` as `?cursor=`. A refusal looks like `{"error": "not_offered", "message": "…"}`. A booking or a cancellation that's sent again with the same `Idempotency-Key` header gets its first reply, for up to a day.
+The two lists come in pages of 100: pass a reply's `next` as `?cursor=`. A refusal looks like `{"error": "not_offered", "message": "…"}`. A booking, a cancellation or a move that's sent again with the same `Idempotency-Key` header gets its first reply, for up to a day.
 
 ## What's proved, and what isn't
 

@@ -1,16 +1,17 @@
-// Booking and canceling a lesson. Its time goes in its day, and who booked it goes in a private
-// row.
+// Booking, canceling and moving a lesson. Its time goes in its day, and who booked it goes in a
+// private row.
 import error
 import time { Date }
 import server/private_rows { Private }
 import server/saved_state { Tx }
-import ./access
+import ./access { Viewer }
 import ./calendar
 import ./closing { close_gaps, is_consented }
 import ./day { Day, Lesson, has_room, with_lesson }
 import ./gaps { Slot }
 import ./leeway { Leeway, discounted, is_agreed, leeway_for }
-import ./minutes { Minute, minute_of }
+import ./minutes { Minute, minute_of, on_step }
+import ./moving { Obstacle, move_lesson }
 import ./offers { is_on_offer, offers }
 import ./state {
   Booking, Canceler, Cancellation, State, coach_role, is_sold_under, keeps_break,
@@ -179,11 +180,7 @@ pub fn cancel(edit state: State, tx: Tx, id: Str, asks_to_close_gaps: Bool) {
   }
 
   caller = access.writer_for(tx)
-  booking = access.booking(state, caller, id)
-  if booking.cancellation is not none {
-    fail error.conflict("that lesson is already canceled", code: "already_canceled")
-  }
-
+  booking = standing_booking(state, caller, id)
   now = minute_of(tx.now)
   var day = calendar.find_day(state, booking.date)
   lesson = day.remove(id) else panic("a booking's lesson is in its day")
@@ -200,6 +197,40 @@ pub fn cancel(edit state: State, tx: Tx, id: Str, asks_to_close_gaps: Bool) {
   by: Canceler = if student == tx.user_id { :student } else { :coach }
   cancellation = Cancellation { by, at: tx.now, lesson }
   state.bookings.put(id, Private(student, Booking { ..booking, cancellation }))
+}
+
+// The coach's move by hand. It closes no gaps, and the start needn't be on offer.
+pub fn move(edit state: State, tx: Tx, id: Str, to: Moment) {
+  date = standing_booking(state, access.writer_for(tx), id).date
+  start = on_step(to) else fail cannot_move("a start has to be a multiple of 5 minutes")
+  day = calendar.find_day(state, date)
+  required = state.terms else panic("the terms are set before a day is opened")
+  moved = move_lesson(day, required, id, start, minute_of(tx.now)) catch obstacle {
+    fail cannot_move(reason(obstacle))
+  }
+
+  state.days.put(date, moved)
+}
+
+fn cannot_move(take why: error.Sentence) -> error.Error { error.conflict(why, code: "cannot_move") }
+
+table reason(obstacle: Obstacle) -> error.Sentence {
+  :no_shift                => "that lesson was booked without a shift"
+  :past_cutoff             => "that lesson's notice cutoff has passed"
+  :out_of_range            => "that start is outside the range that the student allowed"
+  :out_of_hours            => "the lesson wouldn't lie within the day's hours"
+  :out_of_order            => "the lesson would pass another, and lessons keep their order"
+  :too_close               => "that leaves too little time for the break and any trip"
+  :too_close_for_new_terms => "that takes from the longer break or trip of the current terms"
+}
+
+fn standing_booking(state: State, caller: Viewer, id: Str) -> Booking {
+  booking = access.booking(state, caller, id)
+  if booking.cancellation is not none {
+    fail error.conflict("that lesson is already canceled", code: "already_canceled")
+  }
+
+  booking
 }
 
 // The booking's lesson as it stands now, or stood when it was canceled.

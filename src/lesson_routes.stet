@@ -1,7 +1,7 @@
-// Students choose, book and cancel their lessons.
+// Students choose, book and cancel their lessons, and the coach moves them.
 import json { Json }
 import time { Date }
-import server/http { Created, Reply, Request, Response, SignedIn }
+import server/http { Created, Reply, Request, Response, SignedIn, Staff }
 import server/verbs { Verbs }
 import ./access
 import ./booking
@@ -22,6 +22,7 @@ pub fn add_routes(edit router: http.Router<Text>) {
   router.read("GET /lessons", list)
   router.read("GET /lessons/:id", show)
   router.write("POST /lessons/:id/cancel", cancel)
+  router.write("POST /lessons/:id/move", move)
 }
 
 data LessonWanted is http.Query { minutes: Length, place: Place }
@@ -125,6 +126,16 @@ fn cancel(caller: SignedIn<Text>, request: Request, id: Str, options: CancelOpti
       booking.cancel(edit state, tx, id, asks_to_close_gaps)
     }
 
+    http.json_of(200, lesson_view(local, state, access.writer_for(tx), id))
+  })
+}
+
+data NewStart is Json { start: Moment }
+
+fn move(coach: Staff<Text>, request: Request, id: Str, new: NewStart) -> Response {
+  local = coach_zone()
+  database.write(request, coach, (state, tx) => {
+    booking.move(edit state, tx, id, new.start)
     http.json_of(200, lesson_view(local, state, access.writer_for(tx), id))
   })
 }

@@ -43,7 +43,12 @@ fn set_up_student(name: Str) -> Customer {
   Customer {
     people: [student],
     staff: [coach],
-    staff_only: ["PUT /terms", "GET PUT DELETE /days/:date", "PUT /weeks/:date"],
+    staff_only: [
+      "PUT /terms",
+      "GET PUT DELETE /days/:date",
+      "PUT /weeks/:date",
+      "POST /lessons/:id/move",
+    ],
     leavers: [(spare, spare.new_request("POST", "/logout", ""))],
   }
 }

@@ -91,6 +91,10 @@ pub fn cancel_lesson(caller: TestClient, id: Str, query: Str = "") -> Reply {
   caller.post("/lessons/{id}/cancel{query}", "")
 }
 
+pub fn move_to(caller: TestClient, id: Str, start: Str) -> Reply {
+  caller.post("/lessons/{id}/move", json.object().put("start", start).finish())
+}
+
 // The weekly scenes use README.md's terms, and begin on a Monday that's too far off for any
 // release. That year, the clocks go forward on 03-31 and back on 10-27.
 pub const the_weeks = "/weeks/2030-03-18"

@@ -1,0 +1,183 @@
+// The coach moves lessons by hand, on the real server.
+import json
+import server/scenarios { Reply, TestClient, anonymous, kill, start }
+import ./scenes {
+  book_series, cancel_lesson, coach_with_weeks, hours, log_in, move_to, readme_terms, refusal,
+  sign_up, with_server,
+}
+
+with scenarios
+
+const monday = "/days/2030-03-18"
+
+fn on_monday(clock: Str) -> Text { "2030-03-18T{clock}:00+01:00" }
+
+// Returns the lesson's id.
+fn book(student: TestClient, clock: Str, minutes: Int, shift: Int?, place: Str = "home") -> Text {
+  var lesson =
+    json.object().put("start", on_monday(clock)).put("minutes", minutes).put("place", place)
+  if shift is some(allowed) { lesson = lesson.put("shift_minutes", allowed) }
+  student.post("{monday}/lessons", lesson.finish()).text_at("id")
+}
+
+// `anns` and `bobs` are the ids of their lessons.
+data Monday { coach: TestClient, ann: TestClient, bob: TestClient, anns: Text, bobs: Text }
+
+// Ann has 90 minutes at 09:00 without a shift, and Bob has an hour with a shift of 30.
+fn usual_day(bobs_start: Str = "10:40", bobs_place: Str = "home") -> Monday {
+  (coach, ann, bob) = (coach_with_weeks(1, "09:00", "12:20"), sign_up("ann"), sign_up("bob"))
+  anns = book(ann, "09:00", 90, shift: none)
+  Monday { coach, ann, bob, anns, bobs: book(bob, bobs_start, 60, shift: 30, bobs_place) }
+}
+
+fn Monday.start_of(self, id: Str) -> Text { @coach.get("/lessons/{id}").text_at("start") }
+
+// Expects the move to be made, and to change nothing in the day's lessons but that start.
+fn Monday.moves(self, id: Str, clock: Str) -> Reply {
+  expected = @coach.get(monday)
+    .json_at("lessons")
+    .replace("\"start\":\"{@start_of(id)}\"", "\"start\":\"{on_monday(clock)}\"")
+  reply = move_to(@coach, id, on_monday(clock))
+  expect reply.status() == 200 and reply.text_at("start") == on_monday(clock)
+  expect reply.body == @coach.get("/lessons/{id}").body
+  expect @coach.get(monday).json_at("lessons") == expected
+  reply
+}
+
+// Expects the move to be refused, and to change nothing. Returns the reason that's given.
+fn Monday.why_not(self, id: Str, clock: Str) -> Text {
+  before = @coach.get(monday)
+  reply = move_to(@coach, id, on_monday(clock))
+  expect refusal(reply) == "409 cannot_move"
+  expect @coach.get(monday).body == before.body
+  reply.text_at("message")
+}
+
+test "a move makes room at once, keeps what was agreed, and outlasts a restart" {
+  with_server(() => {
+    day = usual_day()
+    expect cancel_lesson(day.coach, day.anns).status() == 200
+    expect day.coach.get(monday).int_at("teachable_minutes") == 90
+
+    moved = day.moves(day.bobs, "10:10")
+    expect moved.int_at("price_cents") == 4500
+    expect moved.text_at("shift.booked_start") == on_monday("10:40")
+    expect moved.text_at("shift.earliest") == on_monday("10:10")
+    expect moved.text_at("shift.latest") == on_monday("11:10")
+
+    expect day.coach.get(monday).int_at("teachable_minutes") == 120
+    offers = day.ann.get("{monday}/offers?minutes=60&place=home")
+    expect offers.int_at("offers.size") == 2
+    expect offers.text_at("offers.0.start") == on_monday("09:00")
+    expect offers.text_at("offers.1.start") == on_monday("11:20")
+
+    kill()
+    start([])
+    expect day.bob.get("/lessons/{day.bobs}").body == moved.body
+  })
+}
+
+test "a lesson moves in steps of 5 minutes, and no number of moves stretches its range" {
+  with_server(() => {
+    day = usual_day()
+    expect cancel_lesson(day.coach, day.anns).status() == 200
+    for clock in ["10:05", "11:15"] { expect day.why_not(day.bobs, clock).contains("range") }
+    expect day.why_not(day.bobs, "10:12").contains("multiple of 5")
+    _ = day.moves(day.bobs, "11:10")
+    _ = day.moves(day.bobs, "10:10")
+    expect day.why_not(day.bobs, "09:40").contains("range")
+  })
+}
+
+test "a move keeps the break, a fixed lesson can only stay, and closing gaps may move one again" {
+  with_server(() => {
+    day = usual_day()
+    expect day.why_not(day.bobs, "10:35").contains("break")
+    _ = day.moves(day.bobs, "11:00")
+    expect day.why_not(day.anns, "09:05").contains("without a shift")
+    _ = day.moves(day.anns, "09:00")
+    expect cancel_lesson(day.ann, day.anns).status() == 200
+    expect day.start_of(day.bobs) == on_monday("10:10")
+  })
+}
+
+test "a move leaves time for the trip, and stays within the hours" {
+  with_server(() => {
+    day = usual_day("11:20", "club")
+    expect day.why_not(day.bobs, "11:05").contains("trip")
+    expect day.why_not(day.bobs, "11:25").contains("hours")
+    _ = day.moves(day.bobs, "11:10")
+  })
+}
+
+test "one lesson of a series moves alone, and stays in it" {
+  with_server(() => {
+    (coach, bob) = (coach_with_weeks(3), sign_up("bob"))
+    series = book_series(bob, 3, "10:40", shift: 30)
+    expect refusal(coach.put("/days/2030-03-25", hours("09:00", "11:10"))) == "409 has_lessons"
+    moved = move_to(coach, series.text_at("lessons.1.id"), "2030-03-25T10:10:00+01:00")
+    expect moved.status() == 200
+    expect coach.put("/days/2030-03-25", hours("09:00", "11:10")).status() == 200
+
+    lessons = bob.get("/lessons")
+    for i, clock in ["10:40", "10:10", "10:40"] {
+      expect lessons.text_at("lessons.{i}.start")[11..16] == clock
+      expect lessons.text_at("lessons.{i}.series") == series.text_at("series")
+    }
+
+    expect cancel_lesson(bob, series.text_at("lessons.0.id"), "?and_later=true").status() == 200
+    for i in 0..3 {
+      expect bob.get("/lessons").text_at("lessons.{i}.canceled.by") == "student"
+    }
+  })
+}
+
+test "a lesson can't pass another, even if there's room beyond it" {
+  with_server(() => {
+    (coach, ann, bob) = (log_in("coach"), sign_up("ann"), sign_up("bob"))
+    terms = `{"lessons": [{"minutes": 15, "price_cents": 1500}], "break_minutes": 0, `
+      + `"trip_minutes": 30, "lead_hours": 2, "releases": [], "notice_hours": 24, `
+      + `"shifts": [{"minutes": 60, "discount_percent": 10}]}`
+    expect coach.put("/terms", terms).status() == 200
+    expect coach.put(monday, hours("09:00", "10:00")).status() == 200
+    anns = book(ann, "09:00", 15, shift: 60)
+    day = Monday { coach, ann, bob, anns, bobs: book(bob, "09:15", 15, shift: none) }
+    expect day.why_not(anns, "09:30").contains("order")
+  })
+}
+
+test "only the coach moves a lesson, and only one that stands" {
+  with_server(() => {
+    day = usual_day()
+    before = day.coach.get(monday)
+    for id in [day.bobs, day.anns, "unknown"] {
+      expect move_to(day.bob, id, on_monday("11:00")).status() == 403
+      expect day.bob.post("/lessons/{id}/move", `{}`).status() == 403
+      expect move_to(anonymous(), id, on_monday("11:00")).status() == 401
+    }
+
+    expect day.coach.post("/lessons/{day.bobs}/move", `{}`).status() == 400
+    expect move_to(day.coach, day.bobs, "11:00").status() == 400
+    expect day.coach.get(monday).body == before.body
+
+    expect cancel_lesson(day.bob, day.bobs).status() == 200
+    for clock in ["11:00", "10:40", "10:12"] {
+      expect move_to(day.coach, "unknown", on_monday(clock)).status() == 404
+      expect refusal(move_to(day.coach, day.bobs, on_monday(clock))) == "409 already_canceled"
+    }
+  })
+}
+
+test "a move that's sent again with its key gets its first reply, even if it changed nothing" {
+  clock = each("11:00", "10:40")
+  with_server(() => {
+    day = usual_day()
+    retrying = day.coach.with_header("idempotency-key", "move")
+    first = move_to(retrying, day.bobs, on_monday(clock))
+    expect first.status() == 200
+    _ = day.moves(day.bobs, "10:50")
+    again = move_to(retrying, day.bobs, on_monday(clock))
+    expect again.status() == 200 and again.body == first.body
+    expect day.start_of(day.bobs) == on_monday("10:50")
+  })
+}
