@@ -1,9 +1,10 @@
 // The coach moves lessons by hand, on the real server.
 import json
+import tasks
 import server/scenarios { Reply, TestClient, anonymous, kill, start }
 import ./scenes {
   book_series, cancel_lesson, coach_with_weeks, hours, log_in, move_to, readme_terms, refusal,
-  sign_up, with_server,
+  sign_up, skip_to, with_server,
 }
 
 with scenarios
@@ -179,5 +180,113 @@ test "a move that's sent again with its key gets its first reply, even if it cha
     again = move_to(retrying, day.bobs, on_monday(clock))
     expect again.status() == 200 and again.body == first.body
     expect day.start_of(day.bobs) == on_monday("10:50")
+  })
+}
+
+// Bob's cutoff is 10:10 the day before.
+test "a lesson isn't moved after its cutoff, but may be asked to stay" {
+  with_server(() => {
+    day = usual_day()
+    skip_to("2030-03-17T10:09:50+01:00")
+    late = Monday { ..day, coach: log_in("coach") }
+    _ = late.moves(late.bobs, "11:00")
+    for now in ["2030-03-17T10:10:01+01:00", on_monday("11:30")] {
+      skip_to(now)
+      expect late.why_not(late.bobs, "10:50").contains("cutoff")
+      _ = late.moves(late.bobs, "11:00")
+    }
+  })
+}
+
+test "a start that's too near to book can be moved to" {
+  with_server(() => {
+    day = usual_day()
+    far_ahead = readme_terms().replace(`"lead_hours": 2`, `"lead_hours": 100`)
+    expect day.coach.put("/terms", far_ahead).json_at("days_keeping_old_terms") == "[]"
+    skip_to("2030-03-16T09:00:00+01:00")
+    late = Monday { ..day, coach: log_in("coach") }
+    _ = late.moves(late.bobs, "11:05")
+  })
+}
+
+test "on a day that kept its old terms, a move can only add to a break that's now too short" {
+  with_server(() => {
+    day = usual_day()
+    longer = readme_terms().replace(`"break_minutes": 10`, `"break_minutes": 30`)
+    expect day.coach.put("/terms", longer).json_at("days_keeping_old_terms") == `["2030-03-18"]`
+    _ = day.moves(day.bobs, "10:50")
+    expect day.why_not(day.bobs, "10:45").contains("current terms")
+    _ = day.moves(day.bobs, "11:10")
+    _ = day.moves(day.bobs, "11:00")
+    expect day.why_not(day.bobs, "10:55").contains("current terms")
+  })
+}
+
+test "a start is a moment, in any zone, and has to be on the lesson's own day" {
+  with_server(() => {
+    day = usual_day()
+    expect move_to(day.coach, day.bobs, "2030-03-18T10:00:00Z").text_at("start")
+      == on_monday("11:00")
+    for start in [
+      "2030-03-18T10:50:01+01:00", "2030-03-18T11:00:00.001+01:00", "2030-03-25T10:50:00+01:00",
+      "0001-01-01T00:00:00Z", "9999-12-31T23:55:00Z",
+    ] {
+      expect refusal(move_to(day.coach, day.bobs, start)) == "409 cannot_move"
+    }
+
+    expect day.start_of(day.bobs) == on_monday("11:00")
+  })
+}
+
+test "of a move and a booking that want the same time at once, one gets it" {
+  with_server(() => {
+    day = usual_day()
+    expect cancel_lesson(day.coach, day.anns).status() == 200
+    wanted = json.object().put("start", on_monday("09:00")).put("minutes", 90).put("place", "home")
+    body = wanted.finish()
+    statuses = simulate(only: [], () => tasks.map_index(2, i => {
+      if i == 0 {
+        move_to(day.coach, day.bobs, on_monday("10:10")).status()
+      } else {
+        day.ann.post("{monday}/lessons", body).status()
+      }
+    }))
+
+    expect statuses == [200, 409] or statuses == [409, 201]
+    expect day.start_of(day.bobs) == on_monday(if statuses[0] == 200 { "10:10" } else { "10:40" })
+    expect day.coach.get(monday).int_at("lessons.size") == if statuses[0] == 200 { 1 } else { 2 }
+  })
+}
+
+test "a move that races its lesson's cancellation doesn't bring it back" {
+  with_server(() => {
+    day = usual_day()
+    replies = simulate(only: [], () => tasks.map_index(2, i => {
+      if i == 0 {
+        move_to(day.coach, day.bobs, on_monday("11:00"))
+      } else {
+        cancel_lesson(day.bob, day.bobs)
+      }
+    }))
+
+    was_moved = replies[0].status() == 200
+    expect was_moved or refusal(replies[0]) == "409 already_canceled"
+    expect replies[1].text_at("start") == on_monday(if was_moved { "11:00" } else { "10:40" })
+    expect day.coach.get(monday).int_at("lessons.size") == 1
+  })
+}
+
+test "whatever fails, an acknowledged move is kept and a retry doesn't repeat it" {
+  with_server(() => {
+    day = usual_day()
+    retrying = day.coach.with_header("idempotency-key", "move")
+    reply = simulate(() => move_to(retrying, day.bobs, on_monday("11:00")))
+    was_saved = day.start_of(day.bobs) != on_monday("10:40")
+    if reply.end is :status(200) { expect was_saved }
+    if was_saved { expect day.start_of(day.bobs) == on_monday("11:00") }
+
+    _ = day.moves(day.bobs, "10:50")
+    expect move_to(retrying, day.bobs, on_monday("11:00")).text_at("start") == on_monday("11:00")
+    expect day.start_of(day.bobs) == on_monday(if was_saved { "10:50" } else { "11:00" })
   })
 }
