@@ -1,4 +1,4 @@
-// Plays generated bookings and cancellations against the real server, while the coach keeps
+// Plays generated bookings, cancellations and moves against the real server, while the coach keeps
 // changing the terms and the hours. A plain record of what was agreed predicts the replies.
 import json { Json }
 import random { Rng }
@@ -7,7 +7,9 @@ import ./gaps { Place, Slot }
 import ./minutes { moment_of }
 import ./model
 import ./samples { at }
-import ./scenes { cancel_lesson, hours, log_in, sign_up, skip_to, the_day, with_server }
+import ./scenes {
+  cancel_lesson, hours, log_in, move_to, refusal, sign_up, skip_to, the_day, with_server,
+}
 import ./terms { Product, Release, Shift, Terms }
 
 with scenarios
@@ -45,6 +47,10 @@ type Event =
   | cutoff_passed
   | price_refused
   | lesson_begun
+  | moved_by_hand
+  | move_refused_for_cutoff
+  | move_refused_for_room
+  | move_refused_for_new_terms
 
 fn any_terms(edit rng: Rng) -> Terms {
   shortest = 20 + rng.below(5) * 5
@@ -193,6 +199,39 @@ fn Play.cancel(edit self) {
   if not is_by_coach or query == "?close_gaps=true" { @note_moves() }
 }
 
+fn Play.move(edit self) {
+  ids = @promises.keys()
+  id = @rng.choice(ids) else return
+  promise = @promises.get(id) else panic("that's one of its keys")
+  was = promise.slot
+  reach = promise.shift / 5 + 1
+  slot = Slot { ..was, start: promise.booked + (@rng.below(2 * reach + 1) - reach) * 5 }
+  reply = move_to(@coach, id, "{moment(slot.start)}")
+
+  others = @slots().filter(other => other != was)
+  is_in_range = (slot.start - promise.booked).abs() <= promise.shift
+  is_in_time = @now <= promise.cutoff
+  has_room = @opens <= slot.start
+    and slot.start + slot.minutes <= @closes
+    and model.is_free(@terms, others, slot)
+    and others.all(other => (other.start < was.start) == (other.start < slot.start))
+  spares_break = model.spares_break(@newest_terms, others, was, slot)
+  if slot == was or (is_in_range and is_in_time and has_room and spares_break) {
+    expect reply.status() == 200
+    @promises[id] = Promise { ..promise, slot }
+    if slot != was { @seen.add(:moved_by_hand) }
+    return
+  }
+
+  expect refusal(reply) == "409 cannot_move"
+  match (is_in_range, is_in_time, has_room, spares_break) {
+    (true, false, true, true) => @seen.add(:move_refused_for_cutoff)
+    (true, true, false, _) => @seen.add(:move_refused_for_room)
+    (true, true, true, false) => @seen.add(:move_refused_for_new_terms)
+    else => {}
+  }
+}
+
 data Shown is Json {
   id: Text,
   start: Moment,
@@ -206,7 +245,8 @@ data Range is Json { booked_start: Moment, earliest: Moment, latest: Moment, cut
 
 fn lessons_in(day: Reply) -> List<Shown> { json.decode<List<Shown>>(day.json_at("lessons")) }
 
-// Lessons may move only here, as gaps are closed, and only if that wins teachable time.
+// Unless the coach moves them, lessons move only here, as gaps are closed, and only if that wins
+// teachable time.
 fn Play.note_moves(edit self) {
   before = @slots()
   for lesson in lessons_in(@coach.get(the_day)) {
@@ -308,6 +348,10 @@ fn play(seed: u32) -> Set<Event> {
     }
 
     game.check_day()
+    if game.rng.below(2) == 0 {
+      game.move()
+      game.check_day()
+    }
   }
 
   game.seen

@@ -12,6 +12,18 @@ pub fn is_free(terms: Terms, booked: [Slot], new: Slot) -> Bool {
   booked.all(other => are_apart(terms, new, other))
 }
 
+// A lesson that has moved leaves these terms' break and trip to each of its neighbors, or is no
+// nearer to it than it was.
+pub fn spares_break(terms: Terms, others: [Slot], was: Slot, moved: Slot) -> Bool {
+  previous = others.filter(other => other.start < was.start).max_by(other => other.start)
+  next = others.filter(other => other.start > was.start).min_by(other => other.start)
+  [previous, next].all(beside => {
+    other = beside else return true
+    are_apart(terms, moved, other)
+      or (moved.start - other.start).abs() >= (was.start - other.start).abs()
+  })
+}
+
 // The most minutes of lessons that can be added between two times, in any mix of lengths and
 // places.
 pub fn teachable(terms: Terms, booked: [Slot], from: Int, until: Int) -> Int {

@@ -80,6 +80,15 @@ try:
     call(coach, "POST", f"/lessons/{ids[-3]}/cancel?close_gaps=true")
     assert call(coach, "GET", DAY)["teachable_minutes"] == 55
 
+    # The coach moves all but the first lesson up by hand, into the time that's free after that one.
+    before = call(coach, "GET", DAY)["lessons"]
+    for at, lesson in enumerate(before[1:], 1):
+        earlier = datetime.datetime.fromisoformat(lesson["start"]) - datetime.timedelta(minutes=5)
+        moved = call(coach, "POST", f"/lessons/{lesson['id']}/move", {"start": earlier.isoformat()})
+        assert moved == lesson | {"start": earlier.isoformat()}, moved
+        before[at] = moved
+    assert call(coach, "GET", DAY)["lessons"] == before
+
     server.terminate()
     assert server.wait(30) == 0, "the server didn't stop cleanly"
     print(f"the slowest request took {slowest * 1000:.0f} ms")
