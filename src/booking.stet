@@ -11,7 +11,7 @@ import ./day { Day, Lesson, has_room, with_lesson }
 import ./gaps { Slot }
 import ./leeway { Leeway, discounted, is_agreed, leeway_for }
 import ./minutes { Minute, minute_of, on_step }
-import ./moving { Obstacle, move_lesson }
+import ./moving { Obstacle, may_move, move_lesson, with_start }
 import ./offers { is_on_offer, offers }
 import ./state {
   Booking, Canceler, Cancellation, State, coach_role, is_sold_under, keeps_break,
@@ -201,6 +201,33 @@ pub fn cancel(edit state: State, tx: Tx, id: Str, asks_to_close_gaps: Bool) {
 
 // The coach's move by hand. It closes no gaps, and the start needn't be on offer.
 pub fn move(edit state: State, tx: Tx, id: Str, to: Moment) {
+  claim if tx.role >= coach_role { succeeds == can_move(old state, id, to, minute_of(tx.now)) }
+  claim if fails { identical(state, old state) }
+
+  // The lesson starts just when the coach asked, and that's all that changes.
+  claim if succeeds {
+    (old state).booking_at(id) is some(made)
+      and (old state).days.row(made.date) is some(was)
+      and state.days.row(made.date) is some(day)
+      and day.lesson(id) is some(lesson)
+      and lesson.slot.start * 60_000_000 == to.micros()
+      and day.lessons == with_start(was.lessons, id, lesson.slot.start)
+      and day.has_hours_and_terms_of(was)
+      and state.days.differs_only_at((old state).days, made.date)
+  }
+
+  claim state.terms == (old state).terms and identical(state.bookings, (old state).bookings)
+
+  // No student is surprised: a start that they could take as final stays.
+  claim every date: Date {
+    if (old state).days.row(date) is some(was) {
+      every lesson in was.lessons {
+        (lesson.leeway is some(leeway) and tx.now.micros() <= leeway.cutoff * 60_000_000)
+          or state.days.row(date)?.lesson(lesson.id) == lesson
+      }
+    }
+  }
+
   date = standing_booking(state, access.writer_for(tx), id).date
   start = on_step(to) else fail cannot_move("a start has to be a multiple of 5 minutes")
   day = calendar.find_day(state, date)
@@ -333,6 +360,16 @@ pub spec fn can_cancel(state: State, tx: Tx, id: Str) -> Bool {
     and booking.cancellation is none
     and state.days.row(booking.date)?.lesson(id) is some(lesson)
     and tx.now.micros() <= lesson.slot.start * 60_000_000
+}
+
+// The lesson hasn't been canceled, and may move to this time, which is a multiple of 5 minutes.
+spec fn can_move(state: State, id: Str, to: Moment, now: Minute) -> Bool {
+  state.booking_at(id) is some(booking)
+    and booking.cancellation is none
+    and state.days.row(booking.date) is some(day)
+    and state.terms is some(required)
+    and to.micros() % 300_000_000 == 0
+    and may_move(day, required, id, minute_of(to), now)
 }
 
 // The lesson has left its day, whose others have moved only as they may. Its booking keeps it as it

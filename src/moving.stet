@@ -1,8 +1,9 @@
 // Moving one lesson by hand, to the start that the coach asks for.
-import ./day { Day, Lesson, can_follow, is_in_hours }
+import ./closing { is_consented, spares_breaks }
+import ./day { Day, Lesson, can_follow, is_in_hours, is_workable }
 import ./gaps { Slot }
 import ./minutes { Minute }
-import ./terms { Terms }
+import ./terms { Terms, step }
 
 // Why a move can't be made.
 pub type Obstacle =
@@ -18,6 +19,13 @@ pub type Obstacle =
 //
 // `required` is the coach's current terms, which may ask for a longer break or trip than the day's.
 pub fn move_lesson(day: Day, required: Terms, id: Str, start: Minute, now: Minute) -> Day {
+  proved require start % step == 0
+
+  claim succeeds == may_move(day, required, id, start, now)
+  claim if succeeds {
+    result.has_hours_and_terms_of(day) and result.lessons == with_start(day.lessons, id, start)
+  }
+
   at = day.lessons.find_where(lesson => lesson.id == id) else panic("the lesson is in its day")
   was = day.lessons[at].slot
   if start == was.start { return day }
@@ -47,4 +55,23 @@ fn check_apart(terms: Terms, required: Terms, earlier: Slot, later: Slot) {
   if later.start < earlier.start { fail Obstacle.out_of_order }
   if not can_follow(terms, earlier, later) { fail Obstacle.too_close }
   if not can_follow(required, earlier, later) { fail Obstacle.too_close_for_new_terms }
+}
+
+// What follows says what the coach may expect. It's kept apart from the code above, which it
+// judges.
+
+// The same lessons in the same order, where only that one's start is new.
+pub spec fn with_start(lessons: [Lesson], id: Str, start: Minute) -> [Lesson] {
+  lessons.map(lesson => {
+    if lesson.id == id { Lesson { ..lesson, slot: Slot { ..lesson.slot, start } } } else { lesson }
+  })
+}
+
+// The move is one that the student allowed. It leaves the lessons in order and within the hours,
+// with the day's breaks and trips, and takes nothing from the required ones.
+pub spec fn may_move(day: Day, required: Terms, id: Str, start: Minute, now: Minute) -> Bool {
+  moved = with_start(day.lessons, id, start)
+  (every i in 0..day.lessons.size { is_consented(day.lessons[i], moved[i], now) })
+    and is_workable(day.terms, day.opens, day.closes, moved)
+    and spares_breaks(required, day.lessons, moved)
 }
