@@ -2,7 +2,7 @@
 
 A JSON service that books one chess coach's lessons so that the rest of each day stays sellable.
 
-For every start that has room, it works out how many minutes of lessons the day could still hold, allowing for breaks and for trips between home and the club. Students are offered the least wasteful starts, and more as the day nears. A student may allow a small shift in return for a discount. After a student cancels, the service uses those shifts to win back as much teachable time as it can. A regular can book one time for a whole term.
+For every start that has room, it works out how many minutes of lessons the day could still hold, allowing for breaks and for trips between home and the club. Students are offered the least wasteful starts, and more as the day nears. A student may allow a small shift in return for a discount. After a student cancels, the service uses those shifts to win back as much teachable time as it can, and the coach can use them by hand. A regular can book one time for a whole term.
 
 ## Running it
 
@@ -45,6 +45,19 @@ start=$(echo "$offers" | grep -o '"start":"[^"]*"' | head -1)
 curl -s $api/days/$day/lessons -H "$ann" --json '{'"$start"', "minutes": 60, "place": "home", "shift_minutes": 30, "price_cents": 4500}'
 curl -s $api/days/$day -H "$coach"
 ```
+
+## Moving a lesson by hand
+
+Ann allowed 30 minutes either way, so the coach can move her lesson to 09:20:
+
+```sh
+lesson=$(curl -s $api/lessons -H "$ann" | grep -o '"id":"[^"]*"' | head -1 | cut -d '"' -f 4)
+curl -s $api/lessons/$lesson/move -H "$coach" --json '{'"$(echo "$start" | sed s/T09:00/T09:20/)"'}'
+```
+
+The new start is a multiple of 5 minutes, in the range that the student allowed, and the lesson's cutoff mustn't have passed. The lesson has to lie within its day's hours, with the break and any trip beside its neighbors, and lessons keep their order. On a day that kept its old terms, it can't take from a longer break or trip in the current ones either.
+
+The start needn't be on offer, and `lead_hours` doesn't apply. No gaps are closed, and the rest of a series stays put. Asking for the start that a lesson already has changes nothing, and gets 200 even without a shift.
 
 ## Weekly lessons
 
@@ -114,7 +127,7 @@ The two lists come in pages of 100: pass a reply's `next` as `?cursor=`. A refus
 ## What's proved, and what isn't
 
 Proved of the planning, for all inputs:
-- A day's lessons are always within its hours, with the break, and any trip, between them. That covers booking, canceling, closing gaps and new terms. A day that kept its old terms goes by those.
+- A day's lessons are always within its hours, with the break, and any trip, between them. That covers booking, canceling, moving, closing gaps and new terms. A day that kept its old terms goes by those.
 - A day's gaps hold exactly the starts that have room and aren't too near to book. The count of lessons of one length and place in a gap is exact: the day has room for that many there, and for no more.
 - Teachable time is exact, for a gap and for a day. Some mix of the lengths that are sold, in either place, fills that many minutes, and none fills more.
 - The offers are exactly the starts with room whose waste is within the released allowance of the best, least wasteful first. What each says it leaves and wastes is right, and a lesson that fits always has an offer. A day that isn't changed loses no offer until its opening time is too near to book.
@@ -128,6 +141,11 @@ Proved of booking and canceling a single lesson:
 - A cancellation is accepted just from the lesson's student or the coach, once, and until the lesson starts. It takes the lesson out of its day.
 - When the coach cancels without asking to close gaps, every other lesson stays as it was. Any other cancellation closes that day's gaps, unless the day is too near another for the current break and trip.
 - What a student gets by asking for a lesson's id, even a refusal, doesn't depend on anyone else's booking record.
+
+Proved of moving a lesson by hand:
+- The coach's move is accepted just if the lesson isn't canceled, and the start is the one that it has or meets the conditions under "Moving a lesson by hand". The store may still refuse to save it.
+- The lesson then starts just when the coach asked. Nothing else changes about it, or about any other lesson, booking or day.
+- A refused move changes nothing.
 
 Proved of a series:
 - Its dates are just those that are covered, open and not skipped.
@@ -165,7 +183,8 @@ Only checked at every change, which is refused if it fails:
 
 Only tested:
 - That each route passes on what was asked, and shows what was worked out. Generated plays compare the replies with a slow, plain model, while the terms and hours change.
-- Which refusal comes first, when a booking, a sign-up or several weeks' hours have more than one.
+- Which refusal comes first, when a booking, a move, a sign-up or several weeks' hours have more than one.
+- That only the coach can move a lesson by hand, and the reason that's given for a refused move.
 - The `full` dates, price and discounts that are shown with a series' offers, and that a series is accepted at the right expected total.
 - That stopping a series closes each day's gaps as a single cancellation would.
 - That a refusal partway through setting hours or stopping a series saves nothing. The store sees to that.
