@@ -55,7 +55,7 @@ lesson=$(curl -s $api/lessons -H "$ann" | grep -o '"id":"[^"]*"' | head -1 | cut
 curl -s $api/lessons/$lesson/move -H "$coach" --json '{'"$(echo "$start" | sed s/T09:00/T09:20/)"'}'
 ```
 
-The new start is a multiple of 5 minutes, in the range that the student allowed, and the lesson's cutoff mustn't have passed. The lesson has to lie within its day's hours, with the break and any trip beside its neighbors, and lessons keep their order. On a day that kept its old terms, it can't take from a longer break or trip in the current ones either.
+The new start is a multiple of 5 minutes, in the range that the student allowed, and the lesson's cutoff mustn't have passed. The lesson has to lie within its day's hours, with the break and any trip beside its neighbors, and lessons keep their order. On a day that kept its old terms, it can't take from a longer break or trip in the current ones either, between that day's lessons.
 
 The start needn't be on offer, and `lead_hours` doesn't apply. No gaps are closed, and the rest of a series stays put. Asking for the start that a lesson already has changes nothing, and gets 200 even without a shift.
 
@@ -126,34 +126,37 @@ The two lists come in pages of 100: pass a reply's `next` as `?cursor=`. A refus
 
 ## What's proved, and what isn't
 
+A day's *teachable time* is the most minutes of lessons that it could still sell. A start's *waste* is what the day would lose of that, beyond the lesson's own minutes. A day *keeps its old terms* if new ones would leave too little time between its lessons, or beside another day.
+
 Proved of the planning, for all inputs:
 - A day's lessons are always within its hours, with the break, and any trip, between them. That covers booking, canceling, moving, closing gaps and new terms. A day that kept its old terms goes by those.
-- A day's gaps hold exactly the starts that have room and aren't too near to book. The count of lessons of one length and place in a gap is exact: the day has room for that many there, and for no more.
+- A lesson fits in one of a day's gaps just if it has room and isn't too near to book. The `from` and `until` that a gap shows still include the breaks and trips at its ends.
+- The count of lessons of one length and place in a gap is exact: the day has room for that many there, and for no more.
 - Teachable time is exact, for a gap and for a day. Some mix of the lengths that are sold, in either place, fills that many minutes, and none fills more.
-- The offers are exactly the starts with room whose waste is within the released allowance of the best, least wasteful first. What each says it leaves and wastes is right, and a lesson that fits always has an offer. A day that isn't changed loses no offer until its opening time is too near to book.
-- Closing gaps keeps every lesson, and changes only the starts of those whose cutoff hasn't passed, within their ranges. It brings two lessons closer only if that leaves the break and trip of the current terms, even on a day that kept older ones.
+- The offers are exactly the starts with room that waste the least, or only as much more as `releases` allows by then. The least wasteful come first. What each says it leaves and wastes is right, and a lesson that fits always has an offer. A day that isn't changed loses no offer until its opening time is too near to book.
+- Closing gaps keeps every lesson, and changes only the starts of those whose cutoff hasn't passed, within their ranges. It brings two of the day's lessons closer only if that leaves the break and trip of the current terms, even on a day that kept older ones.
 - No other such arrangement, with the lessons in the same order, has more teachable time, or as much with fewer or shorter moves. Nobody is moved unless that wins time.
 
 Proved of booking and canceling a single lesson:
-- A booking is refused just if its day isn't open, its length or shift isn't sold, its start isn't on offer, its shift's cutoff has passed, or it expects another price. The store may still refuse to save it, as for the quota.
+- A booking is refused just if its day isn't open, its length or shift isn't sold, its start isn't on offer, its shift's cutoff has passed, or it expects another price.
 - A student who says what they expect to pay is booked at exactly that price, or nothing changes.
 - The new lesson is the caller's, and has exactly the range, cutoff and price of the shift that was asked for. Without a shift, it's fixed and at full price.
 - A cancellation is accepted just from the lesson's student or the coach, once, and until the lesson starts. It takes the lesson out of its day.
 - When the coach cancels without asking to close gaps, every other lesson stays as it was. Any other cancellation closes that day's gaps, unless the day is too near another for the current break and trip.
-- What a student gets by asking for a lesson's id, even a refusal, doesn't depend on anyone else's booking record.
+- Looking up a lesson by its id shows a student nothing from anyone else's booking record, not even whether there is one.
 
 Proved of moving a lesson by hand:
-- The coach's move is accepted just if the lesson isn't canceled, and the start is the one that it has or meets the conditions under "Moving a lesson by hand". The store may still refuse to save it.
+- The coach's move is accepted just if the lesson isn't canceled, and the start is the one that it has or meets the conditions under "Moving a lesson by hand".
 - The lesson then starts just when the coach asked. Nothing else changes about it, or about any other lesson, booking or day.
 - A refused move changes nothing.
 
 Proved of a series:
 - Its dates are just those that are covered, open and not skipped.
 - Its offers are exactly the times that have room on every date, aren't too near to book, and either waste the least in total or are offered by every date. Their waste and their order are right. If some time has room on all of the dates and isn't too near, one is offered.
-- It's booked only at a time that's on offer, with a length and a shift that every date can give. Without an expected price, that's enough, though the store may still refuse to save it.
+- It's booked only at a time that's on offer, with a length and a shift that every date can give. If no total is expected, such a booking is accepted.
 - A booking adds one lesson of the caller's on each of its dates, at the chosen time, with the range, cutoff and price of that day's terms. It changes no other lesson or day. Their prices add up to the total, and to any total that was expected. A refused booking changes nothing.
-- A lesson's time is the first moment at which the coach's clock shows it on that date, up to the year 9998.
-- Stopping cancels that lesson and each later one of its series that still stands, and no other. It's accepted just if each of them could be canceled by itself, given that a series is one student's. Other lessons move only on those days, and not at all if it's the coach who stops it without asking to close gaps.
+- Each lesson is booked for the first moment at which the coach's clock shows the chosen time on its date, up to the year 9998.
+- Stopping a series at a lesson, with `and_later`, cancels that one and each later one that still stands, and no other. It's accepted just if each of them could be canceled by itself. Other lessons move only on those days, and not at all if it's the coach who stops it without asking to close gaps.
 
 Proved of setting hours:
 - When several weeks' hours are accepted, each of those dates has them, and no other date and no lesson changes.
@@ -162,7 +165,7 @@ Proved of setting hours:
 Proved of joining:
 - No sign-up goes ahead unless the join code's check has passed in that request. While there's a code, only exactly that text passes.
 
-Proved for every route, and all but the last also checked at every change:
+Proved for every route. All but the last are also checked whenever a change is saved:
 - A lesson moves only within its range and by its cutoff, and nothing else about it changes.
 - A move takes nothing from the break and trip that the current terms require between a day's lessons.
 - A lesson enters a day only with a new booking, and stays there until that booking is canceled, and no longer.
@@ -172,14 +175,16 @@ Proved for every route, and all but the last also checked at every change:
 - A new lesson's start had room and wasn't too near to book. Unless it's in a series, its day offered it.
 
 Where the proofs stop:
-- They trust sign-in, the machine's clock and the store. The rules for every route are about changes, so they don't go back over rows that were saved earlier.
-- They cover the calls that return. A panic fails its request and saves nothing, and isn't ruled out.
+- They trust sign-in, the machine's clock, the time zone's rules and the store. The rules for every route are about changes, so they don't go back over rows that were saved earlier.
+- Where they say that a request is accepted, the store may still refuse to save it, as when the disk is full or a student has made 10,000 bookings.
+- They don't rule out a panic, which fails its request and saves nothing.
+- Their breaks and trips are those between the lessons of one day.
 - They begin after a request has been read, and end before its reply is written.
 
 Only checked at every change, which is refused if it fails:
-- Days leave time for a break and a trip between them.
+- Days leave time for a break and a trip between them, by those days' own terms. If both kept old terms, a booking or a move by hand can leave less than the current ones require.
 - A student makes at most 10,000 bookings.
-- No lesson joins a series that's already booked, so a series is one student's.
+- No lesson joins a series that's already booked, so a series is one student's. The proof of when stopping is accepted relies on this.
 
 Only tested:
 - That each route passes on what was asked, and shows what was worked out. Generated plays compare the replies with a slow, plain model, while the terms and hours change.
@@ -188,8 +193,9 @@ Only tested:
 - The `full` dates, price and discounts that are shown with a series' offers, and that a series is accepted at the right expected total.
 - That stopping a series closes each day's gaps as a single cancellation would.
 - That a refusal partway through setting hours or stopping a series saves nothing. The store sees to that.
-- Which days take new terms, which other hours are refused, which days are too near another to close gaps, time zones and the last date.
-- That lists, offers and refused bookings don't show who has a lesson, or what they allowed and paid. Students can tell that a time is taken, and that a lesson has moved.
+- Which days take new terms, which other hours are refused, which days are too near another to close gaps, and the last date.
+- That a day's hours are read, and all times are shown, by the coach's clock. Also that a series treats a time as missing from a date only if the clocks skip it, which the proofs of its offers take for granted.
+- That lists, offers, and refused bookings and cancellations don't show who has a lesson, or what they allowed and paid. Students can tell that a time is taken, and that a lesson has moved.
 - Reading the join code from its setting and from a request, and that no reply or log line shows it.
 - Changing a password, and that it ends the account's sessions.
 - Behavior under races, crashes and disk faults.
