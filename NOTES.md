@@ -1,6 +1,7 @@
 # Notes
 
 ## Open questions
+- **Should data from before zones were remembered be protected from a wrong first `TIME_ZONE`?** It isn't: nothing says which zone its hours were set in, so it runs in UTC and then takes the first that it's given, even with lessons to come. That's as the ticket asks, and is the one exception to rule 17.
 - **May the coach move a lesson by hand after its cutoff?** No: that gets `cannot_move`. The ticket for moves doesn't mention the cutoff, and SPEC.md says that a lesson never moves after it (rule 2). Students get no messages, and take their start as final by then.
 - **Which break does a move by hand need, on a day that kept its old terms?** The day's own, and it may not take from a longer break or trip that the coach has required since (rule 3). The alternative is to go by the day's terms alone, as a new booking there does.
 
@@ -21,6 +22,7 @@
 14. Stopping my series cancels none of my earlier lessons, and no lesson outside it.
 15. When I, the coach, move a lesson, its start is just the one that I asked for, and nothing else about it or any other lesson changes.
 16. A refused move changes nothing.
+17. A restart never puts a lesson that's still to come in another time zone, once the data has one.
 
 ## Other rules that a user would notice
 - A date has one stretch of hours, which ends by 23:55. The coach can be at either place when it opens and closes, so there's no trip before the first lesson or after the last.
@@ -39,6 +41,7 @@
 - On a day that kept its old terms, closing gaps still respects the new break and trip: it moves two lessons closer only if that leaves them. If the day's hours are too near another day's for them, it moves nobody, though the coach can still move its lessons by hand.
 - New terms never change a booked lesson's price, range or cutoff.
 - A booking that doesn't say what it expects to pay gets the price of that moment. One that does is refused for its price only if there's no other reason to refuse it. A `price_cents` of null says nothing.
+- Zones are told apart by name, so `Etc/UTC` isn't `UTC`. A day's hours are over once its closing time has passed, whether or not it has lessons. After a change of zone, past lessons are shown by the new clock.
 - An opening or closing time that the clocks skip is refused, and one that they repeat means the first.
 - A refusal of several weeks' hours has its date at the start of `message`, and as `field`.
 - A date that's too near to book is `full` for a series, so that the student knows to skip it.

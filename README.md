@@ -10,7 +10,9 @@ Build it with `stet build`, and start it:
 
     COACH_NAME=coach COACH_PASSWORD='a long password' TIME_ZONE=Europe/Berlin tmp/main
 
-The first two settings make the coach's account at the first start. After that, `COACH_PASSWORD` is ignored, and the password is changed by `POST /password`. `TIME_ZONE` defaults to UTC, `HOST` to 127.0.0.1, `PORT` to 8080, and `DATA`, the folder for its data, to `data`.
+The first two settings make the coach's account at the first start. After that, `COACH_PASSWORD` is ignored, and the password is changed by `POST /password`. `HOST` defaults to 127.0.0.1, `PORT` to 8080, and `DATA`, the folder for its data, to `data`.
+
+The data remembers its time zone, and uses it when `TIME_ZONE` is unset. For new data, that's UTC unless you set another. While any day's hours aren't over, another zone's name stops the service from starting, with a message that names both. Otherwise the new zone replaces the old. **Data from a version that didn't remember its zone takes the first `TIME_ZONE` that it's given,** and runs in UTC until then, so give it the right one when you upgrade.
 
 Set `JOIN_CODE` too, and give it to your students: joining then needs it. It has to have at least 12 characters, or the service won't start. Choose one that's hard to guess, since wrong tries aren't limited. **Without it, anyone who can reach the service may join.** One stranger could then book every open hour for free, or use a name that looks like a student's, and you could only cancel their lessons one by one.
 
@@ -162,6 +164,9 @@ Proved of setting hours:
 - When several weeks' hours are accepted, each of those dates has them, and no other date and no lesson changes.
 - The coach can shorten a day to any hours that hold its lessons and aren't over, whatever the terms have become. Times that the clocks skip, and dates after 9998-12-31, are refused before that.
 
+Proved of the time zone:
+- A new zone is refused just if the data has another and some day's hours aren't over. That changes nothing, and accepting it changes only the zone.
+
 Proved of joining:
 - No sign-up goes ahead unless the join code's check has passed in that request. While there's a code, only exactly that text passes.
 
@@ -172,6 +177,7 @@ Proved for every route. All but the last are also checked whenever a change is s
 - A new lesson's range, cutoff and price are ones that its day's terms give.
 - A booking belongs to the student who made it, its price never changes, and only they or the coach cancel it.
 - Only the coach sets terms and hours.
+- The data's time zone is never forgotten, and is replaced only once every day's hours are over.
 - A new lesson's start had room and wasn't too near to book. Unless it's in a series, its day offered it.
 
 Where the proofs stop:
@@ -196,6 +202,7 @@ Only tested:
 - Which days take new terms, which other hours are refused, which days are too near another to close gaps, and the last date.
 - That a day's hours are read, and all times are shown, by the coach's clock. Also that a series treats a time as missing from a date only if the clocks skip it, which the proofs of its offers take for granted.
 - That lists, offers, and refused bookings and cancellations don't show who has a lesson, or what they allowed and paid. Students can tell that a time is taken, and that a lesson has moved.
+- Which zone a start asks for, and that the service then runs in the one that's remembered.
 - Reading the join code from its setting and from a request, and that no reply or log line shows it.
 - Changing a password, and that it ends the account's sessions.
 - Behavior under races, crashes and disk faults.

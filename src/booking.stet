@@ -204,7 +204,8 @@ pub fn move(edit state: State, tx: Tx, id: Str, to: Moment) {
   claim if tx.role >= coach_role { succeeds == can_move(old state, id, to, minute_of(tx.now)) }
   claim if fails { identical(state, old state) }
 
-  // The lesson starts just when the coach asked, and that's all that changes.
+  // The lesson starts just when the coach asked, and that's all that changes. It takes nothing from
+  // the required breaks within its day.
   claim if succeeds {
     (old state).booking_at(id) is some(made)
       and (old state).days.row(made.date) is some(was)
@@ -214,6 +215,10 @@ pub fn move(edit state: State, tx: Tx, id: Str, to: Moment) {
       and day.lessons == with_start(was.lessons, id, lesson.slot.start)
       and day.has_hours_and_terms_of(was)
       and state.days.differs_only_at((old state).days, made.date)
+      and state.terms is some(required)
+      and every at in 1..day.lessons.size {
+        keeps_break(required, was, day.lessons[at - 1], day.lessons[at])
+      }
   }
 
   claim state.terms == (old state).terms and identical(state.bookings, (old state).bookings)

@@ -6,7 +6,7 @@ import zone { LocalTime, Zone }
 import ./minutes { Minute, moment_of, on_step }
 import ./terms { step }
 
-// The zone that main read from TIME_ZONE.
+// The zone that was settled when the service started.
 pub fn coach_zone() -> Frozen<Zone> { settings.Given<Zone>.get() }
 
 // A timestamp can't be written after the year 9999 in UTC, which ends early in some zones.

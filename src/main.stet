@@ -4,8 +4,6 @@
 import cores
 import settings
 import system
-import tzdata
-import zone { Zone }
 import server/account
 import server/auth
 import server/config
@@ -24,6 +22,7 @@ import ./series
 import ./series_routes
 import ./state { coach_role, database }
 import ./terms_routes
+import ./time_zone
 
 // A booking can be read only by the function that checks who is asking, and by the
 // store's rules, which show it to nobody.
@@ -60,8 +59,7 @@ fn main() {
   system.private_file_modes()  // so that this machine's other users can't read what it saves
   host = settings.host("HOST") else "127.0.0.1"
   port = settings.port("PORT") else 8080
-  local = settings.parsed("TIME_ZONE", name => tzdata.load(name), "a zone such as Europe/Berlin")
-    else Zone.new_utc()
+  zone_name = time_zone.from_settings()
   code = join_code.from_settings()
   http_config = http.Config {
     max_body: 65_536,
@@ -72,7 +70,7 @@ fn main() {
   // Check the settings first, since opening the data may upgrade it, and that can't be undone.
   http_config.validate(host)
   with saved_state.Store = database.open(),
-      settings.Given = settings.give(local),
+      settings.Given = settings.give(time_zone.settle(zone_name)),
       settings.Given = settings.give(code) {
     members.add_admin_from_env("COACH_NAME", "COACH_PASSWORD", database, coach_role)
     cores.each(config.core_count(port), _ => {

@@ -2,9 +2,19 @@
 import random
 import time { Date }
 import tzdata
-import server/scenarios { TestClient, checkpoint, kill, move_clock, start }
+import server/members
+import server/saved_state
+import server/scenarios {
+  TestClient, checkpoint, kill, move_clock, power_loss, send_sigterm, set_disk_fault, start,
+  stored_rows,
+}
+import ./day { Day }
+import ./main
+import ./minutes { minute_of }
+import ./samples { sample_terms }
+import ./state { database }
 import ./scenes {
-  book_at, book_series, coach_with_readme_terms, coach_with_weeks, hours, sign_up, times_in,
+  log_in, book_at, book_series, coach_with_readme_terms, coach_with_weeks, hours, sign_up, times_in,
   weekly_offers, with_server,
 }
 
@@ -54,6 +64,85 @@ test "with no day open, a new zone replaces the old" {
     start(["TIME_ZONE="])
     expect coach.get("/days/2030-03-18").json_at("day") == opened.body
     expect_no_start("Europe/Berlin", "America/New_York")
+  })
+}
+
+test "new data is in UTC unless it's told otherwise, and remembers that too" {
+  scenarios.run(main.main, settings: ["COACH_NAME=coach", "COACH_PASSWORD=coach password"], () => {
+    coach = coach_with_weeks(1)
+    expect_no_start(each("Europe/Berlin", "Etc/UTC"), "UTC")
+    start([each("TIME_ZONE=", "TIME_ZONE=UTC")])
+    expect coach.get("/days").text_at("days.0.opens") == "2030-03-18T09:00:00+00:00"
+  })
+}
+
+test "a zone that was given before there were any accounts is remembered" {
+  scenarios.run(main.main, settings: ["TIME_ZONE=Europe/Berlin"], () => {
+    start(["TIME_ZONE=", "COACH_NAME=coach", "COACH_PASSWORD=coach password"])
+    expect coach_with_weeks(1).get("/days").text_at("days.0.opens") == "2030-03-18T09:00:00+01:00"
+  })
+}
+
+test "a start that's refused changes nothing, and adds no coach" {
+  with_server(() => {
+    _ = coach_with_weeks(1)
+    send_sigterm()
+    before = stored_rows()
+    since = checkpoint()
+    start(["COACH_NAME=magnus", "TIME_ZONE=America/New_York"])
+    expect since.exit_codes() == [2]
+    expect stored_rows() == before
+  })
+}
+
+test "the service starts on a full disk, and whatever fails, the zone that it runs in is saved" {
+  with_server(() => {
+    coach = coach_with_readme_terms()
+    set_disk_fault(:full)
+    start([each("TIME_ZONE=", "TIME_ZONE=Europe/Berlin")])
+    expect coach.get("/days").status() == 200
+    set_disk_fault(:ok)
+
+    simulate(() => start(["TIME_ZONE=America/New_York"]))
+    expect coach.put("/days/2030-03-18", hours("09:00", "11:40")).status() == 200
+    power_loss()
+    start(["TIME_ZONE="])
+    expect coach.get("/days").text_at("days.0.opens") == "2030-03-18T09:00:00-04:00"
+  })
+}
+
+// Leaves what a build that remembered no zone would have: a coach, and a day from 08:00 UTC.
+fn save_old_data() {
+  with saved_state.Store = database.open() {
+    members.add_admin_from_env_with("COACH_NAME", "COACH_PASSWORD", database, (draft, _) => {
+      opens = minute_of(time.parse("2030-03-18T08:00:00Z") else panic("that's a timestamp"))
+      day = Day.of(sample_terms, opens, opens + 160, []) else panic("those are hours")
+      draft.state.terms = sample_terms
+      draft.state.days.put(Date.of(2030, 3, 18) else panic("that's a date"), day)
+    })
+  }
+}
+
+fn old_build_or_new() -> u8 {
+  if Env.get("OLD") is none { return main.main() }
+  save_old_data() catch _ { return 1 }
+  0
+}
+
+test "older data runs in UTC until it's given a zone, and then keeps that one" {
+  scenarios.run(old_build_or_new, autostart: false, () => {
+    start(["OLD=1", "COACH_NAME=coach", "COACH_PASSWORD=coach password"])
+    for (setting, opens) in [
+      ("", "08:00:00+00:00"),
+      ("", "08:00:00+00:00"),
+      ("Europe/Berlin", "09:00:00+01:00"),
+      ("", "09:00:00+01:00"),
+    ] {
+      start(["OLD=", "TIME_ZONE={setting}"])
+      expect log_in("coach").get("/days").text_at("days.0.opens") == "2030-03-18T{opens}"
+    }
+
+    expect_no_start("UTC", "Europe/Berlin")
   })
 }
 

@@ -40,6 +40,7 @@ pub const max_bookings_per_student = 10_000
 pub const too_many_bookings = "You have made too many bookings."
 
 pub type State {
+  pub time_zone: Text? = none,  // Its name. Data from before it was remembered may have none.
   pub terms: Terms? = none,
   pub days: store.Table<Date, Day> = store.Table(),
   pub bookings: store.Table<Text, Private<Booking>, store.InMemory, BookingIndexes> = store.Table(),
@@ -63,6 +64,11 @@ pub fn State.is_clear_of_other_days(self, date: Date, day: Day) -> Bool {
 pub fn State.has_time_around(self, date: Date, day: Day, terms: Terms) -> Bool {
   hours = Day.of(terms, day.opens, day.closes, []) else panic("any terms fit an empty day")
   @is_clear_of_other_days(date, hours)
+}
+
+// Whether some day's hours aren't over.
+pub fn State.has_hours_left(self, now: Minute) -> Bool {
+  @days.all().values().any(day => now <= day.closes)
 }
 
 // This counts canceled ones too.
@@ -143,7 +149,13 @@ pub State is saved_state.Stored {
 
   fn rules(before: State, after: State, edit tx: Tx) {
     // A new table won't compile until it's listed here.
-    State { terms, days, bookings } = after
+    State { time_zone, terms, days, bookings } = after
+
+    keeps_zone = time_zone == before.time_zone
+      or before.time_zone is none
+      or (time_zone is not none and not before.has_hours_left(minute_of(tx.now)))
+    kept_zone = tx.keeps_rule("the zone is replaced only once all hours are over", keeps_zone)
+    proved require kept_zone
 
     is_coach = tx.role >= coach_role
     kept_terms = tx.keeps_rule("only the coach sets the terms", is_coach or terms == before.terms)

@@ -43,6 +43,18 @@ test "only the coach opens, changes or closes a day" {
   expect broken_rule(before, "ann", state => state.days.remove(date(1))) == rule
 }
 
+test "a zone is never forgotten, and is replaced only once all hours are over" {
+  rule = "the zone is replaced only once all hours are over"
+  var before = State { time_zone: "Europe/Berlin" }
+  open(edit before, 1, at(-8), -5)
+  expect broken_rule(before, "coach", state => state.time_zone = "UTC") is none
+  expect broken_rule(before, "coach", state => state.time_zone = none) == rule
+  open(edit before, 1, at(-8), 0)
+  expect broken_rule(before, "coach", state => state.time_zone = "UTC") == rule
+  before.time_zone = none
+  expect broken_rule(before, "coach", state => state.time_zone = "UTC") is none
+}
+
 test "days can't crowd each other" {
   var before = State {}
   open(edit before, 1, at(9), at(23, 45))
