@@ -64,6 +64,27 @@ test "another student can't stop a series, and nor can any other value of and_la
   })
 }
 
+test "a cancellation whose options are in its body or misspelled is refused, and told how to ask" {
+  with_server(() => {
+    (coach, ann) = (coach_with_weeks(3), sign_up("ann"))
+    path = "/lessons/{ids_in(book_series(ann, 3, "09:00"))[0]}/cancel"
+    for refused in [
+      ann.post(path, `{"and_later": true}`),
+      ann.post(path, "nonsense"),
+      ann.post("{path}?and_latter=true", ""),
+      coach.post(path, `{"close_gaps": true}`),
+    ] {
+      expect refused.status() == 400
+      message = refused.text_at("message")
+      expect message.contains("?and_later=true") and message.contains("?close_gaps=true")
+    }
+
+    expect standing(ann) == "09:00 09:00 09:00"
+    expect ann.post("{path}?and_later=true", `{}`).status() == 200
+    expect standing(ann) == "student student student"
+  })
+}
+
 test "a series can't be stopped at a canceled lesson, but can be from before one" {
   with_server(() => {
     ann = sign_up("ann")
