@@ -1,3 +1,4 @@
+import random
 import tasks
 import server/scenarios { TestClient }
 import ./scenes {
@@ -82,6 +83,58 @@ test "a cancellation whose options are in its body or misspelled is refused, and
     expect standing(ann) == "09:00 09:00 09:00"
     expect ann.post("{path}?and_later=true", `{}`).status() == 200
     expect standing(ann) == "student student student"
+  })
+}
+
+// Changes, adds or drops one character of the text.
+fn mistyped(text: Str, edit rng: random.Rng) -> Text {
+  at = rng.below(text.size)
+  typed = ["", "x", "X", "-", ".", "%20", "%5B%5D", "0"][rng.below(8)]
+  "{text[..at]}{typed}{text[at + (if typed.is_empty() { 1 } else { rng.below(2) })..]}"
+}
+
+test "however it's asked for, a cancellation does all that was asked, or nothing" (seed: u32) {
+  set_time_limit(120s)
+  var rng = random.new(seed)
+  blank_bodies: List<Text> = ["", `{}`, " \{\r\n\t} \n"]
+  other_bodies: List<Text> = [" ", "null", "[]", `""`, `{`, `{}{}`, `{"": {}}`, `{"why": null}`]
+  with_server(() => {
+    (ann, bob) = (sign_up("ann"), sign_up("bob"))
+    second = book_ann_and_bob(ann, bob)[1]
+    coach = log_in("coach")
+    for _ in 0..8 {
+      var query = List<Text>(), body = blank_bodies[rng.below(blank_bodies.size)]
+      var asked = List<Text>(), is_readable = true
+      for name in ["and_later", "close_gaps"] {
+        way = rng.below(10)
+        match way {
+          0 => continue
+          1 => query.push("{name}=false")
+          2 => query.push("{name}=true")
+          3 => query.push("{name.replace("_", "%5f")}=true&")
+          4 | 5 => query.push(mistyped(name, edit rng) + ["=true", "=", ""][rng.below(3)])
+          6 => query.push("=true")
+          7 => body = "\{\"{name}\": true}"
+          8 => body = "{name}=true"
+          else => body = other_bodies[rng.below(other_bodies.size)]
+        }
+
+        if way is 2 | 3 { asked.push(name) }
+        if way > 3 { is_readable = false }
+      }
+
+      reply = coach.post("/lessons/{second}/cancel?{query.join("&")}", body)
+      if not is_readable {
+        expect reply.status() == 400 and standing(ann) == "09:00 09:00 09:00"
+        continue
+      }
+
+      (stops, closes) = (asked.has("and_later"), asked.has("close_gaps"))
+      expect reply.status() == 200
+      expect standing(ann) == if stops { "09:00 coach coach" } else { "09:00 coach 09:00" }
+      expect standing(bob).count("10:10") == if not closes { 0 } else if stops { 2 } else { 1 }
+      return
+    }
   })
 }
 
