@@ -4,6 +4,7 @@
 - **Should data from before zones were remembered be protected from a wrong first `TIME_ZONE`?** It isn't: nothing says which zone its hours were set in, so it runs in UTC and then takes the first that it's given, even with lessons to come. That's as the ticket asks, and is the one exception to rule 17.
 - **May the coach move a lesson by hand after its cutoff?** No: that gets `cannot_move`. The ticket for moves doesn't mention the cutoff, and SPEC.md says that a lesson never moves after it (rule 2). Students get no messages, and take their start as final by then.
 - **Which break does a move by hand need, on a day that kept its old terms?** The day's own, and it may not take from a longer break or trip that the coach has required since (rule 3). The alternative is to go by the day's terms alone, as a new booking there does.
+- **Should the other routes refuse what they don't read, as a cancellation does?** They still ignore a name in the query that they don't know, and a body if they take none. So a series that's booked with `?skip=…` in the query, where its offers take it, gets 201 and skips nothing. The ticket names only cancellations.
 
 ## Rules that must always hold
 1. My lesson moves only within the range that I allowed.

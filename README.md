@@ -120,7 +120,7 @@ Lengths, breaks, trips, shifts and opening hours are multiples of 5 minutes.
 | `POST /weeks/:date/lessons` | signed in | Books `weeks`, `time`, `minutes` and `place`, with an optional `skip` list, `shift_minutes` and expected total `price_cents`. Returns the `series` id, the total and the `lessons`. Its refusals are a single booking's, and refuse it all |
 | `GET /lessons` | signed in | The caller's lessons by date, from today or from `?from=DATE` |
 | `GET /lessons/:id` | its student, coach | The lesson as it stands now. Its `series` is null if it was booked singly |
-| `POST /lessons/:id/cancel` | its student, coach | Cancels it. A student's cancellation closes the day's gaps, and the coach's does only with `?close_gaps=true`. With `?and_later=true`, the later lessons of its series that still stand are canceled too, in the same way. For either, any value but `true` or `false` gets 400 |
+| `POST /lessons/:id/cancel` | its student, coach | Cancels it. A student's cancellation closes the day's gaps, and the coach's does only with `?close_gaps=true`. With `?and_later=true`, the later lessons of its series that still stand are canceled too, in the same way. For either, any value but `true` or `false` gets 400. So does any other name in the query, or any body but `{}`, and nothing is canceled |
 | `POST /lessons/:id/move` | coach | Moves it to `start`, and returns it. A canceled lesson gets 409 `already_canceled`, and a move that can't be made gets 409 `cannot_move`, with the reason as its message |
 | `GET /healthz` | anyone | Whether the service is up |
 
@@ -197,6 +197,7 @@ Only tested:
 - Which refusal comes first, when a booking, a move, a sign-up or several weeks' hours have more than one.
 - That only the coach can move a lesson by hand, and the reason that's given for a refused move.
 - The `full` dates, price and discounts that are shown with a series' offers, and that a series is accepted at the right expected total.
+- That a cancellation with a body or a name that it doesn't know is refused.
 - That stopping a series closes each day's gaps as a single cancellation would.
 - That a refusal partway through setting hours or stopping a series saves nothing. The store sees to that.
 - Which days take new terms, which other hours are refused, which days are too near another to close gaps, and the last date.

@@ -1,6 +1,8 @@
 // Students choose, book and cancel their lessons, and the coach moves them.
+import error
 import json { Json }
 import time { Date }
+import url
 import server/http { Created, Reply, Request, Response, SignedIn, Staff }
 import server/verbs { Verbs }
 import ./access
@@ -116,7 +118,30 @@ data CancelOptions is http.Query {
   and_later: TrueOrFalse = "false",
 }
 
-fn cancel(caller: SignedIn<Text>, request: Request, id: Str, options: CancelOptions) -> Response {
+data EmptyObject is Json {}
+
+fn not_understood() -> error.Error {
+  error.bad_request(
+    "send no body, and put any options in the query, as ?and_later=true or ?close_gaps=true"
+  )
+}
+
+fn cancel(
+  caller: SignedIn<Text>,
+  request: Request,
+  id: Str,
+  query: http.Later<CancelOptions>,
+  body: http.Body,
+  as_object: http.Later<EmptyObject>,
+) -> Response {
+  // If another name or a body were ignored, the caller would think that all they asked was done.
+  params = url.parse_query(request.target().cut('?').1 else "")
+  if params.any(param => param.name is not "and_later" | "close_gaps") { fail not_understood() }
+  if not body.bytes.is_empty() {
+    _ = as_object.read() catch _ { fail not_understood() }
+  }
+
+  options = query.read()
   local = coach_zone()
   asks_to_close_gaps = options.close_gaps == "true"
   database.write(request, caller, (state, tx) => {
