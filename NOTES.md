@@ -24,6 +24,7 @@
 15. When I, the coach, move a lesson, its start is just the one that I asked for, and nothing else about it or any other lesson changes.
 16. A refused move changes nothing.
 17. A restart never puts a lesson that's still to come in another time zone, once the data has one.
+18. Nobody books while I, the coach, have blocked them.
 
 ## Other rules that a user would notice
 - A date has one stretch of hours, which ends by 23:55. The coach can be at either place when it opens and closes, so there's no trip before the first lesson or after the last.
@@ -56,5 +57,6 @@
 - A student can make 10,000 bookings, counting canceled ones. A series that would go past that is refused whole. Accounts can't be deleted.
 - A lesson's or a series' id may show when it was made.
 - Wrong join codes aren't limited. Without the join code, a sign-up is told nothing else, such as whether its name is taken. A new code affects only new sign-ups. An empty `JOIN_CODE` counts as too short, and not as unset. The coach's account comes from the settings, and needs no code.
+- A blocked student can't see or cancel their lessons, which can still be moved as they allowed. Their old sessions stay ended once they're unblocked. Unblocking a student who isn't blocked changes nothing.
 - A new password has to be one that joining would take, and ends all of the account's earlier sessions. After several wrong old passwords, further tries wait or get 429.
 - A forgotten password can't be reset.

@@ -14,7 +14,9 @@ The first two settings make the coach's account at the first start. After that, 
 
 The data remembers its time zone, and uses it when `TIME_ZONE` is unset. For new data, that's UTC unless you set another. While any day's hours aren't over, another zone's name stops the service from starting, with a message that names both. Otherwise the new zone replaces the old. **Data from a version that didn't remember its zone takes the first `TIME_ZONE` that it's given,** and runs in UTC until then, so give it the right one when you upgrade.
 
-Set `JOIN_CODE` too, and give it to your students: joining then needs it. It has to have at least 12 characters, or the service won't start. Choose one that's hard to guess, since wrong tries aren't limited. **Without it, anyone who can reach the service may join.** One stranger could then book every open hour for free, or use a name that looks like a student's, and you could only cancel their lessons one by one.
+Set `JOIN_CODE` too, and give it to your students: joining then needs it. It has to have at least 12 characters, or the service won't start. Choose one that's hard to guess, since wrong tries aren't limited. **Without it, anyone who can reach the service may join.** One stranger could then book every open hour for free, or use a name that looks like a student's, and join again whenever you blocked them.
+
+To stop a student from booking, send their `name` to `POST /students/block`. **Change `JOIN_CODE` too, and restart,** or they can join again under another name. Their lessons stay until you cancel them.
 
 The coach sets the terms, and opens a day:
 
@@ -107,6 +109,8 @@ Lengths, breaks, trips, shifts and opening hours are multiples of 5 minutes.
 | `POST /join`, `POST /login` | anyone | Takes `name` and `password`, and returns a bearer `token`. While `JOIN_CODE` is set, joining needs it as `code`, or gets 403 `bad_code` |
 | `POST /logout` | signed in | Ends the session |
 | `POST /password` | signed in | Takes `old_password` and `new_password`, ends all of the account's sessions, and returns a new `token`. A wrong old one gets 403 `bad_password`, and a new one that joining would refuse gets 400 `bad_password` |
+| `POST /students/block` | coach | Takes a student's `name`, matched as at login, and ends their sessions. Logging in with their right password then gets 403 `shut_out`, and their name stays taken. Returns their `name` and `blocked`, also when repeated. A name that's no student's gets 404 |
+| `POST /students/unblock` | coach | Takes and returns the same, and lets them log in again |
 | `GET /terms` | signed in | The current terms |
 | `PUT /terms` | coach | Sets them, and lists the `days_keeping_old_terms` |
 | `GET /days` | signed in | The open days from today, with their hours and terms |
@@ -206,4 +210,5 @@ Only tested:
 - Which zone a start asks for, and that the service then runs in the one that's remembered.
 - Reading the join code from its setting and from a request, and that no reply or log line shows it.
 - Changing a password, and that it ends the account's sessions.
+- Blocking and unblocking, and that a blocked student books nothing, even by a request that was under way.
 - Behavior under races, crashes and disk faults.

@@ -21,6 +21,7 @@ import ./privacy
 import ./series
 import ./series_routes
 import ./state { coach_role, database }
+import ./student_routes
 import ./terms_routes
 import ./time_zone
 
@@ -44,6 +45,7 @@ claim never uses members.sign_up_with_identity
 
 fn add_routes(edit router: http.Router<Text>) {
   accounts.add_routes(edit router)
+  student_routes.add_routes(edit router)
   terms_routes.add_routes(edit router)
   day_routes.add_routes(edit router)
   lesson_routes.add_routes(edit router)

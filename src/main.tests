@@ -32,6 +32,11 @@ fn set_up_student(name: Str) -> Customer {
   expect coach.put(weeks, weekly_hours(4, "09:00", "17:00")).status() == 200
 
   expect new_password(sign_up(name), "{name} password", "{name} password").status() == 200
+  named = json.object().put("name", name).finish()
+  for action in ["block", "unblock"] {
+    expect coach.post("/students/{action}", named).status() == 200
+  }
+
   (student, spare) = (log_in(name), log_in(name))
   _ = book_first_offer(student, day, "home")
   expect cancel_lesson(student, book_first_offer(student, day, "club")).status() == 200
@@ -48,6 +53,7 @@ fn set_up_student(name: Str) -> Customer {
       "GET PUT DELETE /days/:date",
       "PUT /weeks/:date",
       "POST /lessons/:id/move",
+      "POST /students/*",
     ],
     leavers: [(spare, spare.new_request("POST", "/logout", ""))],
   }
