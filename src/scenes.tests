@@ -160,11 +160,13 @@ pub fn book_series(
   price: Int? = none,
   skip: [Text] = [],
   path: Str = the_weeks,
+  dates: [Text]? = none,
 ) -> Reply {
   var series =
     json.object().put("weeks", weeks).put("time", time).put("minutes", minutes).put("place", place)
   if shift is some(allowed) { series = series.put("shift_minutes", allowed) }
   if price is some(cents) { series = series.put("price_cents", cents) }
   if not skip.is_empty() { series = series.put("skip", copy skip) }
+  if dates is some(expected) { series = series.put("dates", copy expected) }
   student.post("{path}/lessons", series.finish())
 }

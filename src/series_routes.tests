@@ -50,6 +50,28 @@ test "a series is booked once, at the total that's expected, and outlasts a rest
   })
 }
 
+test "a series isn't booked on other dates than its student expects, even at the same total" {
+  with_server(() => {
+    (coach, ann) = (coach_with_weeks(3), sign_up("ann"))
+    seen = json.decode<List<Text>>(weekly_offers(ann, 4).json_at("dates"))
+    expect seen == ["2030-03-18", "2030-03-25", "2030-04-01"]
+    expect coach.delete("/days/2030-03-25").status() == 204
+    expect coach.put("/days/2030-04-08", hours("09:00", "11:40")).status() == 200
+
+    for price in [15000, 14000] {
+      expect refusal(book_series(ann, 4, "09:00", price: price, dates: seen)) == "409 dates_changed"
+    }
+
+    expect refusal(book_series(ann, 4, "09:30", dates: seen)) == "409 not_offered"
+    expect refusal(book_series(ann, 4, "09:00", dates: seen[..0])) == "409 dates_changed"
+    expect ann.get("/lessons").int_at("lessons.size") == 0
+
+    dates: List<Text> = ["2030-04-08", "2030-03-18", "2030-04-01"]
+    expect refusal(book_series(ann, 4, "09:00", price: 14000, dates: dates)) == "409 price_changed"
+    expect book_series(ann, 4, "09:00", price: 15000, dates: dates).status() == 201
+  })
+}
+
 test "a series may take a start that its day alone wouldn't offer" {
   with_server(() => {
     (coach, ann) = (coach_with_weeks(1), sign_up("ann"))
