@@ -30,6 +30,7 @@ pub fn book(
   dates: [Date],
   order: Order,
   expected_cents: Int?,
+  expected_dates: [Date]? = none,
 ) -> Series {
   proved require are_in_order(dates)
 
@@ -57,7 +58,23 @@ pub fn book(
   }
 
   claim if succeeds and expected_cents is some(cents) { result.price_cents == cents }
-  claim if expected_cents is none and can_book(local, weeks, order, now) { succeeds }
+
+  // A student who says which dates they expect has a new lesson on each of those, and on no other.
+  claim if succeeds and expected_dates is some(expected) {
+    (every date in expected {
+      any id in result.lesson_ids { state.booking_at(id)?.date == date }
+    })
+      and every id in result.lesson_ids {
+        state.booking_at(id) is some(made) and expected.has(made.date)
+      }
+  }
+
+  claim if expected_cents is none
+      and can_book(local, weeks, order, now)
+      and (if expected_dates is some(expected) { are_dates_of(weeks, expected) }) {
+    succeeds
+  }
+
   claim if fails { identical(state, old state) }
 
   sales = plan(local, calendar.find_weeks(state, dates), order, minute_of(tx.now))
@@ -251,6 +268,13 @@ spec fn can_book(local: Zone, weeks: [Week], order: Order, now: Minute) -> Bool 
           now,
         )
     }
+}
+
+// They're just the weeks' dates, in any order and any number of times.
+spec fn are_dates_of(weeks: [Week], dates: [Date]) -> Bool {
+  (every week in weeks { dates.has(week.date) }) and every date in dates {
+    any week in weeks { week.date == date }
+  }
 }
 
 // There's one sale for each week, at the time that was ordered, under that day's own terms.

@@ -100,7 +100,8 @@ data NewSeries is Json {
   place: Place,
   skip: List<Date>? = none,
   shift_minutes: ShiftMinutes? = none,
-  price_cents: Int? = none,  // What the student expects to pay in all, after any discount.
+  price_cents: Int? = none,   // What the student expects to pay in all, after any discount.
+  dates: List<Date>? = none,  // The dates that they expect, in any order.
 }
 
 data SeriesView is Json { series: Text, price_cents: Int, lessons: List<LessonView> }
@@ -111,7 +112,7 @@ fn create(student: SignedIn<Text>, request: Request, date: Date, new: NewSeries)
     dates = wanted_dates(date, new.weeks, new.skip else [])
     time = clock_time(new.time) else fail booking.not_offered()
     order = Order { time, minutes: new.minutes, place: new.place, shift_minutes: new.shift_minutes }
-    booked = series.book(edit state, edit tx, local, dates, order, new.price_cents)
+    booked = series.book(edit state, edit tx, local, dates, order, new.price_cents, new.dates)
     viewer = access.writer_for(tx)
     lessons = booked.lesson_ids.map(id => lesson_view(local, state, viewer, id))
     Created(SeriesView { series: booked.id, price_cents: booked.price_cents, lessons }).respond()
