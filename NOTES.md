@@ -25,6 +25,7 @@
 16. A refused move changes nothing.
 17. A restart never puts a lesson that's still to come in another time zone, once the data has one.
 18. Nobody books while I, the coach, have blocked them.
+19. If I say which dates I expect, my series has just those, or isn't booked.
 
 ## Other rules that a user would notice
 - A date has one stretch of hours, which ends by 23:55. The coach can be at either place when it opens and closes, so there's no trip before the first lesson or after the last.
@@ -50,7 +51,7 @@
 - A series can't take the second of two times that the clocks repeat. A date with room only then isn't `full`, since a single lesson fits.
 - A series' refusals go by kind, and not by date: a length that its last date doesn't sell comes before a cutoff that has passed on its first. As for a single lesson, a time that isn't a multiple of 5 minutes gets `not_offered` before the calendar is looked at.
 - A `skip` that's empty or null skips nothing. It may name a date twice, or a covered date that isn't open.
-- A series' dates are those that are open when it's booked, which may not be those of the offers that the student saw. An expected total guards against that.
+- A series' dates are those that are open when it's booked, which may not be those of the offers that the student saw. Only `dates` guards against that, since other dates may have the same total.
 - A series' discounts are rounded down for each lesson, and then added up.
 - A day after 9998-12-31 that's already stored keeps its hours and lessons. It can be closed once it has no lessons, but its hours can't be changed.
 - Within one date, a student's list is in the order that they booked.

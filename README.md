@@ -86,6 +86,8 @@ curl -s -X POST "$api/lessons/$ninth/cancel?and_later=true" -H "$ann"
 
 `weeks` is 1 to 52, and covers that many dates, seven days apart. A series leaves out those that aren't open, and those in `skip`. Skipping a date that isn't covered gets 400, and a series with no dates gets 404.
 
+The coach may open or close a date after a student has seen the offers. So send the offers' `dates` back with the booking. Unless they're just the series' dates, ignoring order and repeats, it gets 409 `dates_changed` and books nothing. That comes after every other refusal but `price_changed`. Null says nothing.
+
 Times are those of the coach's clock, summer and winter. One that the clocks skip on any date has no room, and one that they repeat means the first. A time has to have room on every date, and not be too near to book. It's offered if no such time wastes less in total, or if every date offers it by itself. So a series may take a start that its day alone wouldn't offer yet.
 
 ## The terms
@@ -121,7 +123,7 @@ Lengths, breaks, trips, shifts and opening hours are multiples of 5 minutes.
 | `POST /days/:date/lessons` | signed in | Books `start`, `minutes` and `place`, with an optional `shift_minutes`. If it has `price_cents`, the price expected after any discount, any other price gets 409 `price_changed` |
 | `PUT /weeks/:date` | coach | Sets `opens` and `closes` for `weeks` dates, and returns the `days`. If any is refused, none changes, and the refusal is the earliest one's, with that date in its message |
 | `GET /weeks/:date/offers?weeks=&minutes=&place=` | signed in | A series' `dates`, those that are `full`, its total `price_cents` and its `offers`, least wasteful and then earliest first. Each has a `time`, its total `wasted_minutes`, and the `discounts` that every date can give. An optional `skip` has dates separated by commas |
-| `POST /weeks/:date/lessons` | signed in | Books `weeks`, `time`, `minutes` and `place`, with an optional `skip` list, `shift_minutes` and expected total `price_cents`. Returns the `series` id, the total and the `lessons`. Its refusals are a single booking's, and refuse it all |
+| `POST /weeks/:date/lessons` | signed in | Books `weeks`, `time`, `minutes` and `place`, with an optional `skip` list, `shift_minutes`, expected `dates` and expected total `price_cents`. Returns the `series` id, the total and the `lessons`. Its refusals are a single booking's or 409 `dates_changed`, and refuse it all |
 | `GET /lessons` | signed in | The caller's lessons by date, from today or from `?from=DATE` |
 | `GET /lessons/:id` | its student, coach | The lesson as it stands now. Its `series` is null if it was booked singly |
 | `POST /lessons/:id/cancel` | its student, coach | Cancels it. A student's cancellation closes the day's gaps, and the coach's does only with `?close_gaps=true`. With `?and_later=true`, the later lessons of its series that still stand are canceled too, in the same way. For either, any value but `true` or `false` gets 400. So does any other name in the query, or any body but `{}`, and nothing is canceled |
@@ -159,7 +161,8 @@ Proved of moving a lesson by hand:
 Proved of a series:
 - Its dates are just those that are covered, open and not skipped.
 - Its offers are exactly the times that have room on every date, aren't too near to book, and either waste the least in total or are offered by every date. Their waste and their order are right. If some time has room on all of the dates and isn't too near, one is offered.
-- It's booked only at a time that's on offer, with a length and a shift that every date can give. If no total is expected, such a booking is accepted.
+- It's booked only at a time that's on offer, with a length and a shift that every date can give. If no total is expected, and no other dates, such a booking is accepted.
+- A student who says which dates they expect gets a lesson on each of those and on no other, or nothing changes.
 - A booking adds one lesson of the caller's on each of its dates, at the chosen time, with the range, cutoff and price of that day's terms. It changes no other lesson or day. Their prices add up to the total, and to any total that was expected. A refused booking changes nothing.
 - Each lesson is booked for the first moment at which the coach's clock shows the chosen time on its date, up to the year 9998.
 - Stopping a series at a lesson, with `and_later`, cancels that one and each later one that still stands, and no other. It's accepted just if each of them could be canceled by itself. Other lessons move only on those days, and not at all if it's the coach who stops it without asking to close gaps.

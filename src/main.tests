@@ -43,8 +43,10 @@ fn set_up_student(name: Str) -> Customer {
   expect student.get("{weeks}/offers?weeks=4&minutes=60&place=club&skip={dates[0]}").status() == 200
   stopped =
     book_series(student, 4, "09:00", "club", shift: 30, price: 9000, skip: dates, path: weeks)
-  expect cancel_lesson(student, stopped.text_at("lessons.0.id"), "?and_later=true").status() == 200
+  options = "?and_later=true&close_gaps=true"
+  expect cancel_lesson(student, stopped.text_at("lessons.0.id"), options).status() == 200
   expect book_series(student, 4, "16:00", path: weeks).status() == 201
+  expect book_series(student, 2, "09:00", path: weeks, dates: dates).status() == 201
   Customer {
     people: [student],
     staff: [coach],

@@ -1,11 +1,12 @@
 // Booking and stopping a series: one lesson a week, at one time. Each is an ordinary lesson.
+import error
 import time { Date }
 import zone { Zone }
 import server/saved_state { Tx }
 import ./access { Viewer }
 import ./booking {
-  Sale, add_lesson, can_cancel, cancel, is_added, is_canceled, is_as_chosen, is_sold, not_offered,
-  price_refusal, quote,
+  Sale, add_lesson, after_quota, can_cancel, cancel, is_added, is_canceled, is_as_chosen, is_sold,
+  not_offered, price_changed, quote,
 }
 import ./calendar { open_weeks }
 import ./day { Lesson, has_room, is_for_sale }
@@ -78,9 +79,14 @@ pub fn book(
   claim if fails { identical(state, old state) }
 
   sales = plan(local, calendar.find_weeks(state, dates), order, minute_of(tx.now))
+  if expected_dates is some(expected) and not are_on(sales, expected) {
+    refusal = error.conflict("that series has other dates", code: "dates_changed")
+    fail after_quota(state, tx.user_id, new_lessons: sales.size, refusal)
+  }
+
   price_cents = sales.sum(sale => Int(sale.quoted.price_cents))
   if expected_cents is some(cents) and cents != price_cents {
-    fail price_refusal(state, tx.user_id, new_lessons: sales.size)
+    fail after_quota(state, tx.user_id, new_lessons: sales.size, price_changed())
   }
 
   id = tx.new_id()
@@ -98,6 +104,11 @@ pub fn book(
   }
 
   Series { id, price_cents, lesson_ids }
+}
+
+fn are_on(sales: [Sale], dates: [Date]) -> Bool {
+  sales.all(sale => dates.has(sale.date))
+    and dates.all(date => sales.any(sale => sale.date == date))
 }
 
 fn add_lessons(edit state: State, edit tx: Tx, sales: [Sale], series: Text) -> List<Text> {

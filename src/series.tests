@@ -2,8 +2,8 @@ import random
 import tasks
 import server/scenarios { TestClient }
 import ./scenes {
-  book_at, book_series, cancel_lesson, coach_with_readme_terms, coach_with_weeks, log_in, refusal,
-  sign_up, skip_to, weekly_hours, with_server,
+  book_at, book_series, cancel_lesson, coach_with_readme_terms, coach_with_weeks, hours, log_in,
+  refusal, sign_up, skip_to, weekly_hours, with_server,
 }
 
 with scenarios
@@ -211,6 +211,26 @@ test "a series that races the closing of a date has all of its open dates, or no
 
     expect statuses == [201, 409] or statuses == [409, 204]
     expect standing(ann) == if statuses[0] == 201 { "09:00 09:00 09:00" } else { "" }
+  })
+}
+
+test "a series that races the coach's changes has the dates that its student expects, or none" {
+  with_server(() => {
+    (coach, ann) = (coach_with_weeks(3), sign_up("ann"))
+    dates: List<Text> = ["2030-03-18", "2030-03-25", "2030-04-01"]
+    replies = simulate(only: [], () => tasks.map_index(3, i => match i {
+      0 => book_series(ann, 4, "09:00", dates: dates)
+      1 => coach.delete("/days/2030-03-25")
+      else => coach.put("/days/2030-04-08", hours("09:00", "11:40"))
+    }))
+
+    list = ann.get("/lessons")
+    booked = List.filled_by(list.int_at("lessons.size"), i => list.text_at("lessons.{i}.date"))
+    if replies[0].status() == 201 {
+      expect booked == dates
+    } else {
+      expect refusal(replies[0]) == "409 dates_changed" and booked.is_empty()
+    }
   })
 }
 

@@ -72,6 +72,30 @@ test "a series isn't booked on other dates than its student expects, even at the
   })
 }
 
+test "the dates that are expected are all of the series' and no others, with any repeats" {
+  with_server(() => {
+    _ = coach_with_weeks(3)
+    ann = sign_up("ann")
+    (first, skipped, last, closed) = ("2030-03-18", "2030-03-25", "2030-04-01", "2030-04-08")
+    wrong: List<List<Text>> = [
+      [first],
+      [first, first],
+      [first, skipped],
+      [first, skipped, last],
+      [first, last, closed],
+      [first, last, "2030-03-19"],
+    ]
+    for dates in wrong {
+      expect refusal(book_series(ann, 4, "09:00", skip: [skipped], dates: dates))
+        == "409 dates_changed"
+    }
+
+    expect book_series(ann, 4, "09:00", skip: [skipped], dates: [first, "soon"]).status() == 400
+    booked = book_series(ann, 4, "09:00", skip: [skipped], dates: [last, first, last])
+    expect booked.status() == 201 and ann.get("/lessons").int_at("lessons.size") == 2
+  })
+}
+
 test "a series may take a start that its day alone wouldn't offer" {
   with_server(() => {
     (coach, ann) = (coach_with_weeks(1), sign_up("ann"))
@@ -267,6 +291,8 @@ test "a series' refusals come in a single booking's order, whichever dates they'
     ] {
       expect refusal(book_series(ann, 2, time, "home", minutes, shift, price: 1, path: path))
         == expected
+      expect refusal(book_series(ann, 2, time, "home", minutes, shift, path: path, dates: []))
+        == expected
     }
 
     expect refusal(book_series(ann, 2, "11:20", price: 1, path: near_weeks)) == "409 price_changed"
@@ -275,7 +301,7 @@ test "a series' refusals come in a single booking's order, whichever dates they'
     }
 
     expect ann.get("/lessons").int_at("lessons.size") == 2
-    nulls = `{"weeks": 2, "time": "11:20", "minutes": 60, "place": "home", "skip": null, "price_cents": null}`
+    nulls = `{"weeks": 2, "time": "11:20", "minutes": 60, "place": "home", "skip": null, "price_cents": null, "dates": null}`
     expect ann.post("{near_weeks}/lessons", nulls).status() == 201
   })
 }

@@ -249,12 +249,14 @@ test "a student at that limit gets the store's refusal, even if their price is w
   panic("the booking wasn't refused")
 }
 
-test "each lesson of a series counts toward that limit, which comes before its price" {
+test "each lesson of a series counts toward that limit, which comes before its dates and price" {
+  (dates, mismatch) =
+    each((none, "that lesson has another price"), (some([date(1)]), "that series has other dates"))
   var state = with_empty_day(), tx = saved_state.fake_tx("ann", Moment.epoch(), 0)
   open(edit state, 8, at(7 * 24 + 9), at(7 * 24 + 17))
   for i in 2..10_000 { put_booking(edit state, "{i}", "ann") }
   order = Order { time: at(9), minutes: 60, place: :home, shift_minutes: none }
-  for expected in ["that lesson has another price", "You have made too many bookings."] {
+  for expected in [mismatch, "You have made too many bookings."] {
     _ = series.book(
       edit state,
       edit tx,
@@ -262,6 +264,7 @@ test "each lesson of a series counts toward that limit, which comes before its p
       [date(1), date(8)],
       order,
       1,
+      dates,
     ) catch refusal {
       expect refusal.public_message() == expected
       put_booking(edit state, "a", "ann")

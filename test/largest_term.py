@@ -48,6 +48,7 @@ def book(token, minute):
     clock = f"{minute // 60:02}:{minute % 60:02}"
     series = {"weeks": 52, "time": clock, "minutes": 15, "place": "home", "shift_minutes": 60}
     series["price_cents"] = 52 * 880_000_000
+    series["dates"] = DATES[::-1] * 88  # As many repeats as a request has room for.
     return call(token, "POST", f"{WEEKS}/lessons", series, key=clock)
 
 
