@@ -25,8 +25,6 @@ fn set_up_student(name: Str) -> Customer {
   day = "/days/2027-03-{15 + (access_test.names.find(name) else 2)}"
   coach = coach_with_terms()
   expect coach.put(day, hours("09:00", "17:00")).status() == 200
-  expect coach.put("/days/2027-04-01", hours("09:00", "17:00")).status() == 200
-  expect coach.delete("/days/2027-04-01").status() == 204
   dates = [10, 17].map(first => "2027-05-{first + (access_test.names.find(name) else 2)}")
   weeks = "/weeks/{dates[0]}"
   expect coach.put(weeks, weekly_hours(4, "09:00", "17:00")).status() == 200
@@ -40,13 +38,25 @@ fn set_up_student(name: Str) -> Customer {
   (student, spare) = (log_in(name), log_in(name))
   _ = book_first_offer(student, day, "home")
   expect cancel_lesson(student, book_first_offer(student, day, "club")).status() == 200
-  expect student.get("{weeks}/offers?weeks=4&minutes=60&place=club&skip={dates[0]}").status() == 200
-  stopped =
-    book_series(student, 4, "09:00", "club", shift: 30, price: 9000, skip: dates, path: weeks)
-  options = "?and_later=true&close_gaps=true"
-  expect cancel_lesson(student, stopped.text_at("lessons.0.id"), options).status() == 200
+  expect cancel_lesson(student, book_first_offer(student, day, "club"), "?close_gaps=true").status()
+    == 200
+  offers = student.get("{weeks}/offers?weeks=4&minutes=60&place=club&skip={dates[0]}")
+  rest = [1, 2].map(at => offers.text_at("dates.{at}"))
+  stopped = book_series(
+    student,
+    4,
+    "09:00",
+    "club",
+    shift: 30,
+    price: 9000,
+    skip: dates,
+    path: weeks,
+    dates: rest,
+  )
+  expect cancel_lesson(student, stopped.text_at("lessons.0.id"), "?and_later=true").status() == 200
   expect book_series(student, 4, "16:00", path: weeks).status() == 201
-  expect book_series(student, 2, "09:00", path: weeks, dates: dates).status() == 201
+  expect coach.put("/days/2027-04-01", hours("09:00", "17:00")).status() == 200
+  expect coach.delete("/days/2027-04-01").status() == 204
   Customer {
     people: [student],
     staff: [coach],
