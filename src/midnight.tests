@@ -1,0 +1,84 @@
+// The coach moves lessons by hand toward those of another day, on the real server.
+import json
+import server/scenarios { TestClient }
+import ./scenes {
+  cancel_lesson, coach_with_readme_terms, hours, move_to, readme_terms, refusal, sign_up,
+  with_server,
+}
+
+with scenarios
+
+// An evening's time is on 03-18, and a morning's on 03-19.
+fn that_night(clock: Str) -> Text {
+  "2030-03-{if clock > "12" { 18 } else { 19 }}T{clock}:00+01:00"
+}
+
+// The evening closes at 23:30, and the morning opens at 00:10.
+fn coach_with_night(opens: Str, closes: Str) -> TestClient {
+  coach = coach_with_readme_terms()
+  expect coach.put("/days/2030-03-18", hours(opens, "23:30")).status() == 200
+  expect coach.put("/days/2030-03-19", hours("00:10", closes)).status() == 200
+  coach
+}
+
+// Returns the lesson's id.
+fn book(student: TestClient, clock: Str, place: Str, shift: Int? = none) -> Text {
+  start = that_night(clock)
+  var lesson = json.object().put("start", start).put("minutes", 60).put("place", place)
+  if shift is some(allowed) { lesson = lesson.put("shift_minutes", allowed) }
+  student.post("/days/{start[..10]}/lessons", lesson.finish()).text_at("id")
+}
+
+fn raise_trip(coach: TestClient, minutes: Int) {
+  terms = readme_terms().replace(`"trip_minutes": 30`, "\"trip_minutes\": {minutes}")
+  expect coach.put("/terms", terms).int_at("days_keeping_old_terms.size") == 2
+}
+
+fn expect_stays(coach: TestClient, id: Str, clock: Str) {
+  before = coach.get("/lessons/{id}")
+  expect refusal(move_to(coach, id, that_night(clock))) == "409 cannot_move"
+  expect coach.get("/lessons/{id}").body == before.body
+}
+
+fn expect_moves(coach: TestClient, id: Str, clock: Str) {
+  expect move_to(coach, id, that_night(clock)).text_at("start") == that_night(clock)
+}
+
+test "a move keeps the current break before the next day's lesson, and any trip" {
+  bobs_place = each("club", "home")
+  with_server(() => {
+    coach = coach_with_night("22:00", "01:10")
+    anns = book(sign_up("ann"), "22:00", "home", shift: 30)
+    _ = book(sign_up("bob"), "00:10", bobs_place)
+    raise_trip(coach, 60)
+    if bobs_place == "club" {
+      for clock in ["22:05", "22:30"] { expect_stays(coach, anns, clock) }
+    } else {
+      expect_moves(coach, anns, "22:30")
+    }
+  })
+}
+
+test "and after the last lesson of the day before, for as long as that stands" {
+  with_server(() => {
+    (coach, ann) = (coach_with_night("22:30", "01:40"), sign_up("ann"))
+    anns = book(ann, "22:30", "home")
+    bobs = book(sign_up("bob"), "00:40", "club", shift: 30)
+    raise_trip(coach, 60)
+    expect_stays(coach, bobs, "00:35")
+    expect cancel_lesson(ann, anns).status() == 200
+    expect_moves(coach, bobs, "00:10")
+  })
+}
+
+test "lessons that are too close across midnight can be moved apart, but not back" {
+  with_server(() => {
+    coach = coach_with_night("22:00", "01:10")
+    anns = book(sign_up("ann"), "22:30", "home", shift: 30)
+    _ = book(sign_up("bob"), "00:10", "club")
+    raise_trip(coach, 120)
+    expect_moves(coach, anns, "22:15")
+    expect_stays(coach, anns, "22:20")
+    expect_moves(coach, anns, "22:15")
+  })
+}
