@@ -66,6 +66,24 @@ pub fn State.has_time_around(self, date: Date, day: Day, terms: Terms) -> Bool {
   @is_clear_of_other_days(date, hours)
 }
 
+// The last lesson of the nearest earlier day that has any.
+pub fn State.lesson_before(self, date: Date) -> Slot? {
+  for row in @days.all().before(date).reversed() {
+    if row.value().lessons.last() is some(lesson) { return lesson.slot }
+  }
+
+  none
+}
+
+// The first lesson of the nearest later day that has any.
+pub fn State.lesson_after(self, date: Date) -> Slot? {
+  for row in @days.all().after(date) {
+    if row.value().lessons.first() is some(lesson) { return lesson.slot }
+  }
+
+  none
+}
+
 // Whether some day's hours aren't over.
 pub fn State.has_hours_left(self, now: Minute) -> Bool {
   @days.all().values().any(day => now <= day.closes)
@@ -118,6 +136,27 @@ fn keeps_breaks(terms: Terms, was: Day, lessons: [Lesson]) -> Bool {
 
   for at in 1..lessons.size {
     if not keeps_break(terms, was, lessons[at - 1], lessons[at]) { return false }
+  }
+
+  true
+}
+
+// If the day's first lesson has moved earlier, or its last one later, it has left the break and
+// trip that the terms require beside the nearest lesson of another day.
+fn State.keeps_breaks_around(self, terms: Terms, date: Date, was: Day, lessons: [Lesson]) -> Bool {
+  first = lessons.first() else return true
+  last = lessons.last() else return true
+  if was.lesson(first.id) is some(unmoved)
+      and first.slot.start < unmoved.slot.start
+      and @lesson_before(date) is some(previous)
+      and not can_follow(terms, previous, first.slot) {
+    return false
+  }
+
+  if was.lesson(last.id) is some(unmoved)
+      and last.slot.start > unmoved.slot.start
+      and @lesson_after(date) is some(next) {
+    return can_follow(terms, last.slot, next)
   }
 
   true
@@ -220,6 +259,17 @@ pub State is saved_state.Stored {
     kept_breaks =
       tx.keeps_rule("a move takes nothing from the break that the coach requires", breaks_kept)
     proved require kept_breaks
+
+    nights_kept = days.all_changes(before.days, (date, was, now) => {
+      after.keeps_breaks_around(
+        terms else return true,
+        date,
+        was else return true,
+        now?.lessons else [],
+      )
+    })
+
+    tx.guard_rule("a move takes nothing from the break beside another day's lesson", nights_kept)
 
     are_booked = days.all_changes(before.days, (date, was, now) => {
       (now?.lessons else []).all(lesson => {

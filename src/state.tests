@@ -342,3 +342,67 @@ test "a move keeps the break and trip of the current terms, or what it had of th
   expect may_move_up(required, at(12, 20), each(at(12, 20), at(12, 25)))
   expect not may_move_up(required, at(12, 20), at(12, 15))
 }
+
+// An hour at home ends the 1st, and one at `place` begins the 3rd, with only an empty day
+// between. Each pair is a lesson's start before and after the change. The coach requires a break of
+// 10 minutes, and a trip of 120.
+fn may_move_overnight(
+  evening: (Minute, Minute),
+  morning: (Minute, Minute),
+  place: Place = :club,
+) -> Bool {
+  leeway = Leeway { earliest: at(20), latest: at(28), cutoff: 0 }
+  states = [(evening.0, morning.0), (evening.1, morning.1)].map(((late, early)) => {
+    var state = State { terms: Terms { ..sample_terms, trip_minutes: 120 } }
+    first = [Lesson { id: "0", slot: slot(at(9)) }, Lesson { id: "1", slot: slot(late), leeway }]
+    second = [
+      Lesson { id: "2", slot: slot(early, 60, place), leeway },
+      Lesson { id: "3", slot: slot(at(36)) },
+    ]
+    state.days.put(date(1), Day.of(sample_terms, at(9), at(23), first) else panic("they fit"))
+    open(edit state, 2, at(23, 40), at(23, 45))
+    state.days.put(date(3), Day.of(sample_terms, at(24, 25), at(40), second) else panic("they fit"))
+    state
+  })
+
+  broken = broken_rule(states[0], "coach", state => {
+    for (changed, day) in states[1].days.all().to_list() { state.days.put(changed, day) }
+  })
+
+  expect broken is none
+    or broken == "a move takes nothing from the break beside another day's lesson"
+  broken is none
+}
+
+test "so does a move toward another day's lesson" {
+  expect may_move_overnight((at(21), at(21, 50)), (at(25), at(25)))
+  expect not may_move_overnight((at(21), at(21, 55)), (at(25), at(25)))
+  expect may_move_overnight((at(21), at(22)), (at(25), at(25)), :home)
+  expect may_move_overnight((at(22), at(22)), (at(26), at(25, 10)))
+  expect not may_move_overnight((at(22), at(22)), (at(26), at(25, 5)))
+  expect not may_move_overnight((at(21, 30), at(22)), (at(25, 30), at(25)))
+  expect may_move_overnight((at(22), each(at(22), at(21, 55))), (at(24, 30), at(24, 35)))
+}
+
+// A day that's closed, or open with that many lessons.
+type DrawnCount = Int where -1 <= it <= 2
+
+test "the nearest lessons of other days are found, past any that are closed or empty" (
+  counts: [DrawnCount; 6],
+) {
+  var state = State {}, all = List<Slot>()
+  for i, count in counts {
+    if count < 0 { continue }
+    lessons =
+      List.filled_by(count, n => Lesson { id: "{i} {n}", slot: slot(at(24 * i + 9 + 2 * n)) })
+    day = Day.of(sample_terms, at(24 * i + 9), at(24 * i + 17), lessons) else panic("they fit")
+    state.days.put(date(i + 1), day)
+    all.extend(lessons.map(lesson => lesson.slot))
+  }
+
+  for i in 0..counts.size {
+    expect state.lesson_before(date(i + 1)) == all.last_where(other => other.start < at(24 * i))
+    expect state.lesson_after(date(i + 1))
+      == all.first_where(other => other.start > at(24 * i + 24))
+  }
+}
