@@ -2,14 +2,12 @@
 
 ## Open questions
 - **Should data from before zones were remembered be protected from a wrong first `TIME_ZONE`?** It isn't: nothing says which zone its hours were set in, so it runs in UTC and then takes the first that it's given, even with lessons to come. That's as the ticket asks, and is the one exception to rule 17.
-- **May the coach move a lesson by hand after its cutoff?** No: that gets `cannot_move`. The ticket for moves doesn't mention the cutoff, and SPEC.md says that a lesson never moves after it (rule 2). Students get no messages, and take their start as final by then.
-- **Which break does a move by hand need, on a day that kept its old terms?** The day's own, and it may not take from a longer break or trip that the coach has required since (rule 3). The alternative is to go by the day's terms alone, as a new booking there does.
 - **Should the other routes refuse what they don't read, as a cancellation does?** They still ignore a name in the query that they don't know, and a body if they take none. So a series that's booked with `?skip=…` in the query, where its offers take it, gets 201 and skips nothing. The ticket names only cancellations.
 
 ## Rules that must always hold
 1. My lesson moves only within the range that I allowed.
-2. My lesson never moves after its notice cutoff.
-3. The coach always has the day's break between two lessons, and time for the trip if they are in different places. Closing gaps never takes from that, or from a longer break or trip that the coach has required since. Nor does a move by hand, between the lessons of one day. No time is sold twice.
+2. My lesson never moves after its notice cutoff, even by the coach's hand.
+3. The coach always has the day's break between two lessons, and time for the trip if they are in different places. No move takes from that, or from a longer break or trip that the coach has required since, even across midnight. That goes for closing gaps and for a move by hand. No time is sold twice.
 4. The count of lessons that still fit in a gap is exact: that many fit, and one more doesn't.
 5. I can book a single lesson only at a start that its day offers. The least wasteful starts are always on offer, and more are released as the day nears.
 6. Only I and the coach can see or cancel my lesson, and its price never changes.
@@ -34,6 +32,7 @@
 - Gaps are closed only after a cancellation, and only if that wins teachable time. Lessons keep their order. Among equally good plans, the fewest lessons move, and then by the least.
 - A lesson may move several times before its cutoff, or at the cutoff exactly. Its range stays the one that was booked.
 - A move by hand to the start that a lesson already has gets 200 even after its cutoff, or once it has begun. An unknown id or a canceled lesson is refused as such, whatever time is asked for.
+- A new booking goes by its day's terms alone. So on a day that kept its old ones, it can leave less than the current break and trip, also beside another day's lesson.
 - A move by hand doesn't pin a lesson: closing gaps after a later cancellation may shift it again, even back to where it was.
 - The service sends no messages. Students read their lessons, whose starts are final once their cutoffs have passed.
 - The discount is earned by allowing a shift, whether or not the lesson moves. It isn't offered once the cutoff has passed. Discounted prices round down.

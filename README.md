@@ -59,7 +59,7 @@ lesson=$(curl -s $api/lessons -H "$ann" | grep -o '"id":"[^"]*"' | head -1 | cut
 curl -s $api/lessons/$lesson/move -H "$coach" --json '{'"$(echo "$start" | sed s/T09:00/T09:20/)"'}'
 ```
 
-The new start is a multiple of 5 minutes, in the range that the student allowed, and the lesson's cutoff mustn't have passed. The lesson has to lie within its day's hours, with the break and any trip beside its neighbors, and lessons keep their order. On a day that kept its old terms, it can't take from a longer break or trip in the current ones either, between that day's lessons.
+The new start is a multiple of 5 minutes, in the range that the student allowed, and the lesson's cutoff mustn't have passed. The lesson has to lie within its day's hours, with the break and any trip beside its neighbors, and lessons keep their order. It comes closer to a neighbor only if that leaves the break and any trip of the current terms, even if its day kept older ones, or the neighbor is across midnight. Moving two lessons apart takes nothing from those.
 
 The start needn't be on offer, and `lead_hours` doesn't apply. No gaps are closed, and the rest of a series stays put. Asking for the start that a lesson already has changes nothing, and gets 200 even without a shift.
 
@@ -154,7 +154,7 @@ Proved of booking and canceling a single lesson:
 - Looking up a lesson by its id shows a student nothing from anyone else's booking record, not even whether there is one.
 
 Proved of moving a lesson by hand:
-- The coach's move is accepted just if the lesson isn't canceled, and the start is the one that it has or meets the conditions under "Moving a lesson by hand".
+- The coach's move is accepted just if the lesson isn't canceled, and the start is the one that it has or meets the conditions under "Moving a lesson by hand". Finding its neighbors on other days is only tested.
 - The lesson then starts just when the coach asked. Nothing else changes about it, or about any other lesson, booking or day.
 - A refused move changes nothing.
 
@@ -191,11 +191,12 @@ Where the proofs stop:
 - They trust sign-in, the machine's clock, the time zone's rules and the store. The rules for every route are about changes, so they don't go back over rows that were saved earlier.
 - Where they say that a request is accepted, the store may still refuse to save it, as when the disk is full or a student has made 10,000 bookings.
 - They don't rule out a panic, which fails its request and saves nothing.
-- Their breaks and trips are those between the lessons of one day.
+- Their breaks and trips are those between the lessons of one day, except for a move by hand.
 - They begin after a request has been read, and end before its reply is written.
 
 Only checked at every change, which is refused if it fails:
-- Days leave time for a break and a trip between them, by those days' own terms. If both kept old terms, a booking or a move by hand can leave less than the current ones require.
+- Days leave time for a break and a trip between them, by those days' own terms. If both kept old terms, a booking can leave less than the current ones require.
+- No move, by hand or in closing gaps, takes from the break and trip that the current terms require beside another day's lesson.
 - A student makes at most 10,000 bookings.
 - No lesson joins a series that's already booked, so a series is one student's. The proof of when stopping is accepted relies on this.
 

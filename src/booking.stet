@@ -11,7 +11,7 @@ import ./day { Day, Lesson, has_room, with_lesson }
 import ./gaps { Slot }
 import ./leeway { Leeway, discounted, is_agreed, leeway_for }
 import ./minutes { Minute, minute_of, on_step }
-import ./moving { Obstacle, may_move, move_lesson, with_start }
+import ./moving { Around, Obstacle, may_move, move_lesson, with_start }
 import ./offers { is_on_offer, offers }
 import ./state {
   Booking, Canceler, Cancellation, State, coach_role, is_sold_under, keeps_break,
@@ -246,11 +246,22 @@ pub fn move(edit state: State, tx: Tx, id: Str, to: Moment) {
   start = on_step(to) else fail cannot_move("a start has to be a multiple of 5 minutes")
   day = calendar.find_day(state, date)
   required = state.terms else panic("the terms are set before a day is opened")
-  moved = move_lesson(day, required, id, start, minute_of(tx.now)) catch obstacle {
+  moved = move_lesson(
+    day,
+    around(state, date),
+    required,
+    id,
+    start,
+    minute_of(tx.now),
+  ) catch obstacle {
     fail cannot_move(reason(obstacle))
   }
 
   state.days.put(date, moved)
+}
+
+fn around(state: State, date: Date) -> Around {
+  Around { previous: state.lesson_before(date), next: state.lesson_after(date) }
 }
 
 fn cannot_move(take why: error.Sentence) -> error.Error { error.conflict(why, code: "cannot_move") }
@@ -383,7 +394,7 @@ spec fn can_move(state: State, id: Str, to: Moment, now: Minute) -> Bool {
     and state.days.row(booking.date) is some(day)
     and state.terms is some(required)
     and to.micros() % 300_000_000 == 0
-    and may_move(day, required, id, minute_of(to), now)
+    and may_move(day, around(state, booking.date), required, id, minute_of(to), now)
 }
 
 // The lesson has left its day, whose others have moved only as they may. Its booking keeps it as it

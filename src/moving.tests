@@ -17,15 +17,16 @@ fn obstacle(
   start: Minute,
   now: Minute = 0,
   required: Terms = sample_terms,
+  around: Around = Around {},
 ) -> Obstacle? {
-  moved = move_lesson(day, required, id, start, now) catch found { return found }
+  moved = move_lesson(day, around, required, id, start, now) catch found { return found }
   expect moved.lesson(id)?.slot.start == start
   none
 }
 
 test "a move changes only that lesson's start" {
   day = day_of([slot(at(10)), slot(at(12), 90, :club), slot(at(15))])
-  expect move_lesson(day, sample_terms, "1", at(12, 30), 0)
+  expect move_lesson(day, Around {}, sample_terms, "1", at(12, 30), 0)
     == day_of([slot(at(10)), slot(at(12, 30), 90, :club), slot(at(15))])
 }
 
@@ -39,7 +40,7 @@ test "a lesson moves only within its range, and by its cutoff" {
 
 test "any lesson may stay where it is, at any time" {
   day = day_of([slot(at(12))], each(some(wide), none))
-  expect move_lesson(day, sample_terms, "0", at(12), each(0, at(13))) == day
+  expect move_lesson(day, Around {}, sample_terms, "0", at(12), each(0, at(13))) == day
 }
 
 test "a lesson stays within its day's hours" {
@@ -79,4 +80,13 @@ test "a day's own break holds, even if the current one is shorter" {
   required = Terms { ..sample_terms, break_minutes: 0 }
   day = day_of([slot(at(10)), slot(at(12))])
   expect obstacle(day, "1", at(11, 5), required: required) == :too_close
+}
+
+test "the first and last lessons keep the current break and trip beside other days' lessons" {
+  required = Terms { ..sample_terms, trip_minutes: 120 }
+  around = Around { previous: slot(at(6, 30), 60, :club), next: slot(at(18), 60, :club) }
+  day = day_of([slot(at(10)), slot(at(14))])
+  (id, allowed, refused) = each(("0", at(9, 40), at(9, 35)), ("1", at(14, 50), at(14, 55)))
+  expect obstacle(day, id, allowed, required: required, around: around) is none
+  expect obstacle(day, id, refused, required: required, around: around) == :too_close_for_new_terms
 }
