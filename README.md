@@ -59,7 +59,7 @@ lesson=$(curl -s $api/lessons -H "$ann" | grep -o '"id":"[^"]*"' | head -1 | cut
 curl -s $api/lessons/$lesson/move -H "$coach" --json '{'"$(echo "$start" | sed s/T09:00/T09:20/)"'}'
 ```
 
-The new start is a multiple of 5 minutes, in the range that the student allowed, and the lesson's cutoff mustn't have passed. The lesson has to lie within its day's hours, with the break and any trip beside its neighbors, and lessons keep their order. It comes closer to a neighbor only if that leaves the break and any trip of the current terms, even if its day kept older ones, or the neighbor is across midnight. Moving two lessons apart takes nothing from those.
+The new start is a multiple of 5 minutes, in the range that the student allowed, and the lesson's cutoff mustn't have passed. The lesson has to lie within its day's hours, with the break and any trip beside its neighbors, and lessons keep their order. It comes closer to a neighbor only if that leaves the break and any trip of the current terms, even if its day kept older ones, or the neighbor is across midnight. Moving two lessons apart is allowed, even if they're still too close for those.
 
 The start needn't be on offer, and `lead_hours` doesn't apply. No gaps are closed, and the rest of a series stays put. Asking for the start that a lesson already has changes nothing, and gets 200 even without a shift.
 

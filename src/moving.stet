@@ -110,14 +110,13 @@ spec fn spares_breaks_around(
   was: [Lesson],
   moved: [Lesson],
 ) -> Bool {
-  (if around.previous is some(previous)
-      and was.first() is some(before)
-      and moved.first() is some(after) {
-    leaves_time(required, previous, after.slot) or after.slot.start >= before.slot.start
-  })
-    and (if around.next is some(next)
-        and was.last() is some(before)
-        and moved.last() is some(after) {
-          leaves_time(required, after.slot, next) or after.slot.start <= before.slot.start
-        })
+  moved.size == was.size
+    and (if around.previous is some(previous) and not moved.is_empty() {
+      leaves_time(required, previous, moved[0].slot) or moved[0].slot.start >= was[0].slot.start
+    })
+    and if around.next is some(next) and not moved.is_empty() {
+      last = moved.size - 1
+      leaves_time(required, moved[last].slot, next)
+        or moved[last].slot.start <= was[last].slot.start
+    }
 }

@@ -31,7 +31,7 @@ pub fn book(
   dates: [Date],
   order: Order,
   expected_cents: Int?,
-  expected_dates: [Date]? = none,
+  expected_dates: [Date]?,
 ) -> Series {
   proved require are_in_order(dates)
 
