@@ -95,14 +95,18 @@ test "a start that's refused changes nothing, and adds no coach" {
   })
 }
 
-test "the service starts on a full disk, and whatever fails, the zone that it runs in is saved" {
+test "the service still starts on a full disk" {
   with_server(() => {
     coach = coach_with_readme_terms()
     set_disk_fault(:full)
     start([each("TIME_ZONE=", "TIME_ZONE=Europe/Berlin")])
     expect coach.get("/days").status() == 200
-    set_disk_fault(:ok)
+  })
+}
 
+test "whatever fails, the zone that the service runs in has been saved" {
+  with_server(() => {
+    coach = coach_with_readme_terms()
     simulate(() => start(["TIME_ZONE=America/New_York"]))
     expect coach.put("/days/2030-03-18", hours("09:00", "11:40")).status() == 200
     power_loss()
