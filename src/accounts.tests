@@ -1,7 +1,7 @@
 import json
 import tasks
 import server/scenarios { Reply, anonymous, as_user, checkpoint, kill, start }
-import ./scenes { new_password, sign_up, usual_terms, with_server }
+import ./scenes { new_password, put_terms, sign_up, usual_terms, with_server }
 
 with scenarios
 
@@ -112,7 +112,7 @@ test "a new password ends that account's earlier sessions, and outlasts a restar
     changed = new_password(first, "coach password", "a newer password")
     expect changed.status() == 200
     coach = as_user("coach").with_login(changed)
-    expect coach.put("/terms", usual_terms).status() == 200
+    expect put_terms(coach, usual_terms).status() == 200
     expect [first, second, ann].map(client => client.get("/days").status()) == [401, 401, 200]
 
     for setting in ["coach password", "yet another password", "short"] {

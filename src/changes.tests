@@ -8,7 +8,7 @@ import ./minutes { moment_of }
 import ./model
 import ./samples { at }
 import ./scenes {
-  cancel_lesson, hours, log_in, move_to, refusal, sign_up, skip_to, the_day, with_server,
+  cancel_lesson, hours, log_in, move_to, put_terms, refusal, sign_up, skip_to, the_day, with_server,
 }
 import ./terms { Product, Release, Shift, Terms }
 
@@ -84,7 +84,7 @@ fn Play.fit(self, terms: Terms, opens: Int, closes: Int) -> Bool {
 fn Play.change_terms(edit self) {
   @newest_terms = any_terms(edit @rng)
   applies = @fit(@newest_terms, @opens, @closes)
-  expect @coach.put("/terms", json.encode(@newest_terms)).json_at("days_keeping_old_terms")
+  expect put_terms(@coach, @newest_terms).json_at("days_keeping_old_terms")
     == if applies { "[]" } else { `["2027-03-15"]` }
   if applies { @apply_newest_terms() } else { @seen.add(:old_terms_kept) }
 }
@@ -330,7 +330,7 @@ fn play(seed: u32) -> Set<Event> {
     terms,
   }
 
-  expect game.coach.put("/terms", json.encode(terms)).status() == 200
+  expect put_terms(game.coach, terms).status() == 200
   expect game.coach.put(the_day, hours(clock(game.opens), clock(game.closes))).status() == 200
   for _ in 0..48 {
     // The server rounds the time up, so the whole of this step happens in one minute.

@@ -1,7 +1,7 @@
 import server/scenarios { start }
 import ./scenes {
-  book_at, coach_with_day, coach_with_readme_terms, coach_with_terms, coach_with_weeks, hours,
-  log_in, on_the_day, refusal, sign_up, skip_to, the_day, the_weeks, weekly_hours, with_server,
+  book_at, coach_with_day, coach_with_terms, coach_with_weeks, hours, log_in, on_the_day,
+  readme_terms, refusal, sign_up, skip_to, the_day, the_weeks, weekly_hours, with_server,
 }
 
 with scenarios
@@ -98,7 +98,7 @@ test "a time that the clocks repeat means the first" {
 
 test "the coach opens several weeks at once, by their own clock" {
   with_server(() => {
-    coach = coach_with_readme_terms()
+    coach = coach_with_terms(readme_terms)
     opened = coach.put(the_weeks, weekly_hours(4, "09:00", "11:40"))
     expect opened.status() == 200 and opened.int_at("days.size") == 4
     expect opened.text_at("days.0.opens") == "2030-03-18T09:00:00+01:00"
@@ -140,7 +140,7 @@ test "the refusal of some weeks' hours is the earliest date's, whatever its kind
   with_server(() => {
     (sundays, skipped) = ("/weeks/2030-03-24", weekly_hours(2, "02:30", "05:00"))
     expect_refused_on("2030-03-24", "409 no_terms", log_in("coach").put(sundays, skipped))
-    coach = coach_with_readme_terms()
+    coach = coach_with_terms(readme_terms)
     expect_refused_on("2030-03-31", "400 bad_hours", coach.put(sundays, skipped))
     expect coach.get("/days/2030-03-24").status() == 404
 
@@ -159,7 +159,7 @@ test "the refusal of some weeks' hours is the earliest date's, whatever its kind
 
 test "whatever fails, all of the weeks are opened or none is" {
   with_server(() => {
-    coach = coach_with_readme_terms()
+    coach = coach_with_terms(readme_terms)
     reply = simulate(() => coach.put(the_weeks, weekly_hours(3, "09:00", "11:40")))
     opened = coach.get("/days").int_at("days.size")
     expect opened == 3 or (opened == 0 and reply.end is not :status(200))

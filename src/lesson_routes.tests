@@ -2,8 +2,8 @@ import tasks
 import time { Date }
 import server/scenarios { TestClient }
 import ./scenes {
-  book, cancel_lesson, coach_with_day, hours, log_in, on_the_day, sign_up, skip_to, the_day,
-  usual_terms, with_server,
+  book, cancel_lesson, coach_with_day, hours, log_in, on_the_day, put_terms, sign_up, skip_to,
+  the_day, usual_terms, with_hour_at, with_server,
 }
 
 with scenarios
@@ -174,7 +174,7 @@ test "a student who says what they expect to pay is booked at that price, or not
     expect offered.int_at("price_cents") == 5000
     expect offered.int_at("offers.0.discounts.1.price_cents") == 4500
 
-    expect coach.put("/terms", usual_terms.replace("5000", "6000")).status() == 200
+    expect put_terms(coach, with_hour_at(usual_terms, 6000)).status() == 200
     for price in [4500, 6000, 5399, 5401, 0, -5400, 1 << 40] {
       refused = book(ann, "09:00", shift: 30, price: price)
       expect refused.status() == 409 and refused.text_at("error") == "price_changed"
@@ -209,7 +209,7 @@ test "a booking that races new terms doesn't get their price unseen" {
       if i == 0 {
         book(ann, "09:00", price: 5000)
       } else {
-        coach.put("/terms", usual_terms.replace("5000", "6000"))
+        put_terms(coach, with_hour_at(usual_terms, 6000))
       }
     }))
 

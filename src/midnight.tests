@@ -2,9 +2,10 @@
 import json
 import server/scenarios { TestClient }
 import ./scenes {
-  cancel_lesson, coach_with_readme_terms, hours, move_to, readme_terms, refusal, sign_up,
+  cancel_lesson, coach_with_terms, hours, move_to, put_terms, readme_terms, refusal, sign_up,
   with_server,
 }
+import ./terms { Terms }
 
 with scenarios
 
@@ -15,7 +16,7 @@ fn that_night(clock: Str) -> Text {
 
 // The evening closes at 23:30, and the morning opens at 00:10.
 fn coach_with_night(opens: Str, closes: Str) -> TestClient {
-  coach = coach_with_readme_terms()
+  coach = coach_with_terms(readme_terms)
   expect coach.put("/days/2030-03-18", hours(opens, "23:30")).status() == 200
   expect coach.put("/days/2030-03-19", hours("00:10", closes)).status() == 200
   coach
@@ -30,8 +31,8 @@ fn book(student: TestClient, clock: Str, place: Str, shift: Int? = none) -> Text
 }
 
 fn raise_trip(coach: TestClient, minutes: Int) {
-  terms = readme_terms().replace(`"trip_minutes": 30`, "\"trip_minutes\": {minutes}")
-  expect coach.put("/terms", terms).int_at("days_keeping_old_terms.size") == 2
+  terms = Terms { ..readme_terms, trip_minutes: minutes }
+  expect put_terms(coach, terms).int_at("days_keeping_old_terms.size") == 2
 }
 
 fn expect_stays(coach: TestClient, id: Str, clock: Str) {

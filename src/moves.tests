@@ -2,10 +2,12 @@
 import json
 import tasks
 import server/scenarios { Reply, TestClient, anonymous, kill, start }
+import ./samples { selling, shifting }
 import ./scenes {
-  book_series, cancel_lesson, coach_with_weeks, hours, log_in, move_to, readme_terms, refusal,
-  sign_up, skip_to, with_server,
+  book_series, cancel_lesson, coach_with_terms, coach_with_weeks, hours, log_in, move_to, put_terms,
+  readme_terms, refusal, sign_up, skip_to, with_server,
 }
+import ./terms { Terms }
 
 with scenarios
 
@@ -135,11 +137,15 @@ test "one lesson of a series moves alone, and stays in it" {
 
 test "a lesson can't pass another, even if there's room beyond it" {
   with_server(() => {
-    (coach, ann, bob) = (log_in("coach"), sign_up("ann"), sign_up("bob"))
-    terms = `{"lessons": [{"minutes": 15, "price_cents": 1500}], "break_minutes": 0, `
-      + `"trip_minutes": 30, "lead_hours": 2, "releases": [], "notice_hours": 24, `
-      + `"shifts": [{"minutes": 60, "discount_percent": 10}]}`
-    expect coach.put("/terms", terms).status() == 200
+    terms = Terms {
+      ..readme_terms,
+      lessons: selling([(15, 1500)]),
+      break_minutes: 0,
+      releases: [],
+      shifts: shifting([(60, 10)]),
+    }
+
+    (coach, ann, bob) = (coach_with_terms(terms), sign_up("ann"), sign_up("bob"))
     expect coach.put(monday, hours("09:00", "10:00")).status() == 200
     anns = book(ann, "09:00", 15, shift: 60)
     day = Monday { coach, ann, bob, anns, bobs: book(bob, "09:15", 15, shift: none) }
@@ -201,8 +207,8 @@ test "a lesson isn't moved after its cutoff, but may be asked to stay" {
 test "a start that's too near to book can be moved to" {
   with_server(() => {
     day = usual_day()
-    far_ahead = readme_terms().replace(`"lead_hours": 2`, `"lead_hours": 100`)
-    expect day.coach.put("/terms", far_ahead).json_at("days_keeping_old_terms") == "[]"
+    far_ahead = Terms { ..readme_terms, lead_hours: 100 }
+    expect put_terms(day.coach, far_ahead).json_at("days_keeping_old_terms") == "[]"
     skip_to("2030-03-16T09:00:00+01:00")
     late = Monday { ..day, coach: log_in("coach") }
     _ = late.moves(late.bobs, "11:05")
@@ -212,8 +218,8 @@ test "a start that's too near to book can be moved to" {
 test "on a day that kept its old terms, a move can only add to a break that's now too short" {
   with_server(() => {
     day = usual_day()
-    longer = readme_terms().replace(`"break_minutes": 10`, `"break_minutes": 30`)
-    expect day.coach.put("/terms", longer).json_at("days_keeping_old_terms") == `["2030-03-18"]`
+    longer = Terms { ..readme_terms, break_minutes: 30 }
+    expect put_terms(day.coach, longer).json_at("days_keeping_old_terms") == `["2030-03-18"]`
     _ = day.moves(day.bobs, "10:50")
     expect day.why_not(day.bobs, "10:45").contains("current terms")
     _ = day.moves(day.bobs, "11:10")

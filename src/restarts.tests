@@ -14,8 +14,8 @@ import ./minutes { minute_of }
 import ./samples { sample_terms }
 import ./state { database }
 import ./scenes {
-  log_in, book_at, book_series, coach_with_readme_terms, coach_with_weeks, hours, sign_up, times_in,
-  weekly_offers, with_server,
+  book_at, book_series, coach_with_terms, coach_with_weeks, hours, log_in, readme_terms, sign_up,
+  times_in, weekly_offers, with_server,
 }
 
 with scenarios
@@ -97,7 +97,7 @@ test "a start that's refused changes nothing, and adds no coach" {
 
 test "the service still starts on a full disk" {
   with_server(() => {
-    coach = coach_with_readme_terms()
+    coach = coach_with_terms(readme_terms)
     set_disk_fault(:full)
     start([each("TIME_ZONE=", "TIME_ZONE=Europe/Berlin")])
     expect coach.get("/days").status() == 200
@@ -106,7 +106,7 @@ test "the service still starts on a full disk" {
 
 test "whatever fails, the zone that the service runs in has been saved" {
   with_server(() => {
-    coach = coach_with_readme_terms()
+    coach = coach_with_terms(readme_terms)
     simulate(() => start(["TIME_ZONE=America/New_York"]))
     expect coach.put("/days/2030-03-18", hours("09:00", "11:40")).status() == 200
     power_loss()
@@ -170,7 +170,7 @@ test "however it's restarted, a lesson that's still to come stays in the zone it
   var rng = random.new(seed)
   settings: List<Text> = ["", "", "UTC", "Europe/Berlin", "Europe/Paris", "Pacific/Auckland"]
   with_server(() => {
-    coach = coach_with_readme_terms()
+    coach = coach_with_terms(readme_terms)
     var zone_name = "Europe/Berlin", booked = List<Booked>()
     for _ in 0..4 {
       local = tzdata.load(zone_name) else panic("that's a zone")

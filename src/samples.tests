@@ -1,7 +1,7 @@
 // Sample values for the tests that need no server. Their times count from one midnight.
 import ./day { Day, Lesson }
 import ./gaps { Place, Slot }
-import ./terms { Length, Product, Release, Terms }
+import ./terms { Length, Product, Release, Shift, Terms }
 
 pub fn at(hour: Int, minute: Int = 0) -> Int { hour * 60 + minute }
 
@@ -9,8 +9,18 @@ pub fn slot(start: Int, minutes: Length = 60, place: Place = :home) -> Slot {
   Slot { start, minutes, place }
 }
 
+// The terms' `lessons`, from each one's minutes and price.
+pub fn selling(prices: [(Int, Int)]) -> List<Product> {
+  prices.map(((minutes, price_cents)) => Product { minutes, price_cents })
+}
+
+// The terms' `shifts`, from each one's minutes and discount.
+pub fn shifting(discounts: [(Int, Int)]) -> List<Shift> {
+  discounts.map(((minutes, discount_percent)) => Shift { minutes, discount_percent })
+}
+
 pub const sample_terms = Terms {
-  lessons: [Product { minutes: 60, price_cents: 5000 }, Product { minutes: 90, price_cents: 6999 }],
+  lessons: selling([(60, 5000), (90, 6999)]),
   break_minutes: 10,
   trip_minutes: 30,
   lead_hours: 1,

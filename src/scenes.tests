@@ -3,6 +3,8 @@ import json
 import time
 import server/scenarios { Reply, TestClient, anonymous, as_user }
 import ./main
+import ./samples { sample_terms, selling, shifting }
+import ./terms { Cents, Terms }
 
 // It starts on 1 March 2027, just after 10:00 by the coach's clock.
 pub fn with_server(scene: fn()) {
@@ -27,25 +29,35 @@ pub fn new_password(caller: TestClient, from: Str, to: Str) -> Reply {
   caller.post("/password", json.object().put("old_password", from).put("new_password", to).finish())
 }
 
-pub const usual_terms = """
-  \{
-    "lessons": [\{"minutes": 60, "price_cents": 5000}, \{"minutes": 90, "price_cents": 6999}],
-    "break_minutes": 10,
-    "trip_minutes": 30,
-    "lead_hours": 1,
-    "releases": [
-      \{"hours_before": 72, "extra_waste_minutes": 30},
-      \{"hours_before": 24, "extra_waste_minutes": 1440}
-    ],
-    "shifts": [\{"minutes": 15, "discount_percent": 5}, \{"minutes": 30, "discount_percent": 10}],
-    "notice_hours": 12
-  }
-  """
+pub const usual_terms = Terms {
+  ..sample_terms,
+  shifts: shifting([(15, 5), (30, 10)]),
+  notice_hours: 12,
+}
 
-// Logs the coach in, and sets the usual terms.
-pub fn coach_with_terms() -> TestClient {
+pub const readme_terms = Terms {
+  ..usual_terms,
+  lessons: selling([(60, 5000), (90, 7000)]),
+  lead_hours: 2,
+  notice_hours: 24,
+}
+
+// The same terms, with another price for an hour.
+pub fn with_hour_at(terms: Terms, price_cents: Cents) -> Terms {
+  var changed = copy terms
+  expect changed.lessons[0].minutes == 60
+  changed.lessons[0].price_cents = price_cents
+  changed
+}
+
+pub fn put_terms(caller: TestClient, terms: Terms) -> Reply {
+  caller.put("/terms", json.encode(terms))
+}
+
+// Logs the coach in, and sets the terms.
+pub fn coach_with_terms(terms: Terms = usual_terms) -> TestClient {
   coach = log_in("coach")
-  expect coach.put("/terms", usual_terms).status() == 200
+  expect put_terms(coach, terms).status() == 200
   coach
 }
 
@@ -99,25 +111,12 @@ pub fn move_to(caller: TestClient, id: Str, start: Str) -> Reply {
 // release. That year, the clocks go forward on 03-31 and back on 10-27.
 pub const the_weeks = "/weeks/2030-03-18"
 
-pub fn readme_terms() -> Text {
-  usual_terms
-    .replace("6999", "7000")
-    .replace(`"lead_hours": 1`, `"lead_hours": 2`)
-    .replace(`"notice_hours": 12`, `"notice_hours": 24`)
-}
-
-pub fn coach_with_readme_terms() -> TestClient {
-  coach = log_in("coach")
-  expect coach.put("/terms", readme_terms()).status() == 200
-  coach
-}
-
 pub fn weekly_hours(weeks: Int, opens: Str, closes: Str) -> Text {
   json.object().put("weeks", weeks).put("opens", opens).put("closes", closes).finish()
 }
 
 pub fn coach_with_weeks(weeks: Int, opens: Str = "09:00", closes: Str = "11:40") -> TestClient {
-  coach = coach_with_readme_terms()
+  coach = coach_with_terms(readme_terms)
   expect coach.put(the_weeks, weekly_hours(weeks, opens, closes)).status() == 200
   coach
 }

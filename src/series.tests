@@ -2,8 +2,8 @@ import random
 import tasks
 import server/scenarios { TestClient }
 import ./scenes {
-  book_at, book_series, cancel_lesson, coach_with_readme_terms, coach_with_weeks, hours, log_in,
-  refusal, sign_up, skip_to, weekly_hours, with_server,
+  book_at, book_series, cancel_lesson, coach_with_terms, coach_with_weeks, hours, log_in,
+  readme_terms, refusal, sign_up, skip_to, weekly_hours, with_server,
 }
 
 with scenarios
@@ -154,7 +154,8 @@ test "a series can't be stopped at a canceled lesson, but can be from before one
 test "nor can it be stopped at a lesson that has begun" {
   with_server(() => {
     path = "/weeks/2027-03-15"
-    expect coach_with_readme_terms().put(path, weekly_hours(3, "09:00", "11:40")).status() == 200
+    expect coach_with_terms(readme_terms).put(path, weekly_hours(3, "09:00", "11:40")).status()
+      == 200
     ids = ids_in(book_series(sign_up("ann"), 3, "09:00", path: path))
     skip_to("2027-03-15T09:00:01+01:00")
     ann = log_in("ann")

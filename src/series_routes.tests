@@ -1,7 +1,9 @@
 import server/scenarios { TestClient, anonymous, kill, start }
+import ./samples { selling, shifting }
 import ./scenes {
-  book_at, book_series, coach_with_readme_terms, coach_with_weeks, hours, log_in, readme_terms,
-  refusal, sign_up, skip_to, the_weeks, times_in, weekly_hours, weekly_offers, with_server,
+  book_at, book_series, coach_with_terms, coach_with_weeks, hours, log_in, put_terms, readme_terms,
+  refusal, sign_up, skip_to, the_weeks, times_in, weekly_hours, weekly_offers, with_hour_at,
+  with_server,
 }
 import ./terms { Release, Terms }
 
@@ -160,19 +162,19 @@ test "offers need weeks, an open date, a length that's sold and dates to skip th
 }
 
 // Bob's lessons leave no time for a longer break on 03-25, so that day keeps its old terms.
-fn set_terms_for_first_week(terms: Str) {
+fn set_terms_for_first_week(terms: Terms) {
   (coach, bob) = (coach_with_weeks(2, "09:00", "12:20"), sign_up("bob"))
   for clock in ["09:00", "10:10"] {
     expect book_at(bob, "2030-03-25T{clock}:00+01:00").status() == 201
   }
 
-  longer_break = terms.replace(`"break_minutes": 10`, `"break_minutes": 15`)
-  expect coach.put("/terms", longer_break).json_at("days_keeping_old_terms") == `["2030-03-25"]`
+  longer_break = Terms { ..terms, break_minutes: 15 }
+  expect put_terms(coach, longer_break).json_at("days_keeping_old_terms") == `["2030-03-25"]`
 }
 
 test "each date goes by its own terms" {
   with_server(() => {
-    set_terms_for_first_week(readme_terms().replace("5000", "6000"))
+    set_terms_for_first_week(with_hour_at(readme_terms, 6000))
     ann = sign_up("ann")
     offers = weekly_offers(ann, 2)
     expect times_in(offers) == "11:20 30" and offers.int_at("price_cents") == 11000
@@ -185,12 +187,12 @@ test "each date goes by its own terms" {
 
 test "a length or a shift has to be sold on every date" {
   with_server(() => {
-    set_terms_for_first_week(
-      readme_terms()
-        .replace(`"minutes": 90`, `"minutes": 45`)
-        .replace(`"minutes": 15`, `"minutes": 20`)
-        .replace(`"discount_percent": 10`, `"discount_percent": 50`)
-    )
+    set_terms_for_first_week(Terms {
+      ..readme_terms,
+      lessons: selling([(60, 5000), (45, 7000)]),
+      shifts: shifting([(20, 5), (30, 50)]),
+    })
+
     ann = sign_up("ann")
     expect weekly_offers(ann, 2).json_at("offers.0.discounts")
       == `[{"shift_minutes":30,"price_cents":7000}]`
@@ -210,7 +212,7 @@ test "a length or a shift has to be sold on every date" {
 
 // Opens two weeks from 2027-03-15, and moves the clock to a time before the first.
 fn ann_near_the_weeks(now: Str) -> TestClient {
-  expect coach_with_readme_terms().put(near_weeks, weekly_hours(2, "09:00", "11:40")).status()
+  expect coach_with_terms(readme_terms).put(near_weeks, weekly_hours(2, "09:00", "11:40")).status()
     == 200
   skip_to(now)
   sign_up("ann")
@@ -235,7 +237,7 @@ test "a shift whose first cutoff has passed isn't offered, and a date that's too
 
 test "a time that the clocks skip has no room, and one that they repeat means the first" {
   with_server(() => {
-    (coach, ann) = (coach_with_readme_terms(), sign_up("ann"))
+    (coach, ann) = (coach_with_terms(readme_terms), sign_up("ann"))
     (spring, autumn) = ("/weeks/2030-03-24", "/weeks/2030-10-20")
     expect coach.put(spring, weekly_hours(2, "01:00", "04:20")).status() == 200
     expect times_in(weekly_offers(ann, 2, path: spring)) == "01:00 0, 03:20 0"
@@ -250,10 +252,10 @@ test "a time that the clocks skip has no room, and one that they repeat means th
 
 test "a time that every date has released is offered, after those that waste less" {
   with_server(() => {
-    (coach, ann) = (coach_with_readme_terms(), sign_up("ann"))
+    (coach, ann) = (coach_with_terms(readme_terms), sign_up("ann"))
     releases: List<Release> = [Release { hours_before: 10_000, extra_waste_minutes: 30 }]
-    terms = Terms { ..json.decode<Terms>(readme_terms()), releases }
-    expect coach.put("/terms", json.encode(terms)).status() == 200
+    terms = Terms { ..readme_terms, releases }
+    expect put_terms(coach, terms).status() == 200
     expect coach.put(near_weeks, weekly_hours(2, "09:00", "11:40")).status() == 200
     released = "09:05 09:10 09:15 09:20 09:25 09:30 10:10 10:15 10:20 10:25 10:30 10:35"
     expect times_in(weekly_offers(ann, 2, path: near_weeks))
@@ -273,11 +275,14 @@ test "a series' refusals come in a single booking's order, whichever dates they'
 
     coach = log_in("coach")
     expect coach.put(near_weeks, weekly_hours(2, "09:00", "12:20")).status() == 200
-    terms = readme_terms()
-      .replace(`"break_minutes": 10`, `"break_minutes": 15`)
-      .replace(`"minutes": 90`, `"minutes": 45`)
-      .replace(`"minutes": 30`, `"minutes": 20`)
-    expect coach.put("/terms", terms).json_at("days_keeping_old_terms") == `["2027-03-15"]`
+    terms = Terms {
+      ..readme_terms,
+      lessons: selling([(60, 5000), (45, 7000)]),
+      break_minutes: 15,
+      shifts: shifting([(15, 5), (20, 10)]),
+    }
+
+    expect put_terms(coach, terms).json_at("days_keeping_old_terms") == `["2027-03-15"]`
     skip_to("2027-03-15T08:00:00+01:00")
 
     for (path, time, minutes, shift, expected) in [

@@ -6,8 +6,7 @@ import ./booking as bookings
 import ./gaps { Place }
 import ./leeway { Leeway }
 import ./series { Order }
-import ./terms { Shift }
-import ./samples { at, day_with, sample_terms, slot }
+import ./samples { at, day_with, sample_terms, shifting, slot }
 
 // Returns the name of the rule that this edit breaks, if any.
 fn broken_rule(before: State, user: Str, make_edit: fn(edit State)) -> Text? {
@@ -178,10 +177,7 @@ test "a booking can't be made without its lesson, or canceled and keep it" {
 
 // Ann books noon at minute 0. The day's shifts are 15 minutes for 5% off, and 30 for 10%.
 fn may_sell(new_slot: Slot, leeway: Leeway?, price_cents: Cents, notice_hours: Int = 2) -> Bool {
-  shifts: List<Shift> = [
-    Shift { minutes: 15, discount_percent: 5 },
-    Shift { minutes: 30, discount_percent: 10 },
-  ]
+  shifts = shifting([(15, 5), (30, 10)])
   var day = day_with([], Terms { ..sample_terms, shifts, notice_hours }), before = State {}
   before.days.put(date(1), day)
   expect day.add(Lesson { id: "0", slot: new_slot, leeway })

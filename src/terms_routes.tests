@@ -1,21 +1,38 @@
 import server/scenarios { anonymous, kill, start }
 import ./scenes {
-  book, cancel_lesson, coach_with_day, coach_with_terms, hours, log_in, on_the_day, sign_up,
-  skip_to, the_day, usual_terms, with_server,
+  book, cancel_lesson, coach_with_day, hours, log_in, on_the_day, put_terms, sign_up, skip_to,
+  the_day, usual_terms, with_hour_at, with_server,
 }
 
 with scenarios
+
+// `usual_terms` as a coach would write them, for the tests of how terms are read.
+const usual_json = """
+  \{
+    "lessons": [\{"minutes": 60, "price_cents": 5000}, \{"minutes": 90, "price_cents": 6999}],
+    "break_minutes": 10,
+    "trip_minutes": 30,
+    "lead_hours": 1,
+    "releases": [
+      \{"hours_before": 72, "extra_waste_minutes": 30},
+      \{"hours_before": 24, "extra_waste_minutes": 1440}
+    ],
+    "shifts": [\{"minutes": 15, "discount_percent": 5}, \{"minutes": 30, "discount_percent": 10}],
+    "notice_hours": 12
+  }
+  """
 
 test "the coach sets the terms, and students read them after a crash" {
   with_server(() => {
     ann = sign_up("ann")
     expect ann.get("/terms").status() == 404
-    expect ann.put("/terms", usual_terms).status() == 403
-    _ = coach_with_terms()
+    expect ann.put("/terms", usual_json).status() == 403
+    expect log_in("coach").put("/terms", usual_json).status() == 200
 
     kill()
     start([])
     expect ann.get("/terms").int_at("lessons.1.price_cents") == 6999
+    expect ann.get("/terms").body == json.encode(usual_terms)
     expect anonymous().get("/terms").status() == 401
   })
 }
@@ -34,7 +51,8 @@ test "terms that make no sense are refused" {
       (`"minutes": 30`, `"minutes": 65`),
       (`"discount_percent": 10`, `"discount_percent": 101`),
     ] {
-      expect coach.put("/terms", usual_terms.replace(good, bad)).status() == 400
+      expect usual_json.count(good) == 1
+      expect coach.put("/terms", usual_json.replace(good, bad)).status() == 400
     }
   })
 }
@@ -46,14 +64,14 @@ test "new terms apply to the open days whose lessons leave room for them" {
     booked = book(ann, "09:00", shift: 15)
     expect book(ann, "10:10").status() == 201
 
-    longer_break = usual_terms.replace(`"break_minutes": 10`, `"break_minutes": 15`)
-    expect coach.put("/terms", longer_break).json_at("days_keeping_old_terms") == `["2027-03-15"]`
+    longer_break = Terms { ..usual_terms, break_minutes: 15 }
+    expect put_terms(coach, longer_break).json_at("days_keeping_old_terms") == `["2027-03-15"]`
     expect ann.get("/days").int_at("days.0.terms.break_minutes") == 10
     expect ann.get("/days").int_at("days.1.terms.break_minutes") == 15
 
     // What Ann agreed to stays as it was.
-    dearer = usual_terms.replace("5000", "9000").replace(`"notice_hours": 12`, `"notice_hours": 1`)
-    expect coach.put("/terms", dearer).int_at("days_keeping_old_terms.size") == 0
+    dearer = Terms { ..with_hour_at(usual_terms, 9000), notice_hours: 1 }
+    expect put_terms(coach, dearer).int_at("days_keeping_old_terms.size") == 0
     expect ann.get("/days").int_at("days.0.terms.lessons.0.price_cents") == 9000
     expect ann.get("/lessons").json_at("lessons.0") == booked.body
   })
@@ -63,8 +81,8 @@ test "a longer trip isn't applied to days that are too close for it" {
   with_server(() => {
     coach = coach_with_day("09:00", "23:30")
     expect coach.put("/days/2027-03-16", hours("00:10", "03:00")).status() == 200
-    longer_trip = usual_terms.replace(`"trip_minutes": 30`, `"trip_minutes": 35`)
-    expect coach.put("/terms", longer_trip).int_at("days_keeping_old_terms.size") == 2
+    longer_trip = Terms { ..usual_terms, trip_minutes: 35 }
+    expect put_terms(coach, longer_trip).int_at("days_keeping_old_terms.size") == 2
   })
 }
 
@@ -72,7 +90,7 @@ test "new terms leave past days as they were" {
   with_server(() => {
     coach = coach_with_day()
     skip_to("2027-03-16T00:00:01+01:00")
-    expect coach.put("/terms", usual_terms.replace("5000", "9000")).status() == 200
+    expect put_terms(coach, with_hour_at(usual_terms, 9000)).status() == 200
     expect coach.get(the_day).int_at("day.terms.lessons.0.price_cents") == 5000
   })
 }
@@ -89,8 +107,8 @@ test "closing gaps keeps a break that the coach has lengthened" {
     expect book(bo, "10:30", shift: 30).status() == 201
     cys = book(cy, "11:40").text_at("id")
 
-    longer_break = usual_terms.replace(`"break_minutes": 10`, "\"break_minutes\": {required}")
-    expect coach.put("/terms", longer_break).json_at("days_keeping_old_terms") == `["2027-03-15"]`
+    longer_break = Terms { ..usual_terms, break_minutes: required }
+    expect put_terms(coach, longer_break).json_at("days_keeping_old_terms") == `["2027-03-15"]`
     expect cancel_lesson(cy, cys).status() == 200
     expect bo.get("/lessons").text_at("lessons.0.start") == on_the_day(start)
   })
@@ -107,8 +125,8 @@ test "closing gaps keeps a trip that the coach has lengthened, around midnight t
     anns = book(ann, "20:50").text_at("id")
     expect book(bo, "22:00", shift: 30).status() == 201
 
-    new_terms = usual_terms.replace(`"trip_minutes": 30`, "\"trip_minutes\": {trip}")
-    expect coach.put("/terms", new_terms).status() == 200
+    new_terms = Terms { ..usual_terms, trip_minutes: trip }
+    expect put_terms(coach, new_terms).status() == 200
     expect cancel_lesson(ann, anns).status() == 200
     expect bo.get("/lessons").text_at("lessons.0.start") == on_the_day(start)
   })
@@ -118,8 +136,8 @@ test "a day that kept its old terms can be shortened, but not lengthened" {
   with_server(() => {
     (coach, ann) = (coach_with_day(), sign_up("ann"))
     for clock in ["09:00", "10:10"] { expect book(ann, clock).status() == 201 }
-    longer_break = usual_terms.replace(`"break_minutes": 10`, `"break_minutes": 15`)
-    expect coach.put("/terms", longer_break).json_at("days_keeping_old_terms") == `["2027-03-15"]`
+    longer_break = Terms { ..usual_terms, break_minutes: 15 }
+    expect put_terms(coach, longer_break).json_at("days_keeping_old_terms") == `["2027-03-15"]`
 
     shortened = coach.put(the_day, hours("09:00", "11:10"))
     expect shortened.status() == 200 and shortened.int_at("terms.break_minutes") == 10
@@ -134,8 +152,8 @@ test "so can a day that kept them for being too close to the next" {
   with_server(() => {
     coach = coach_with_day("09:00", "23:30")
     expect coach.put("/days/2027-03-16", hours("00:10", "03:00")).status() == 200
-    longer_trip = usual_terms.replace(`"trip_minutes": 30`, `"trip_minutes": 35`)
-    expect coach.put("/terms", longer_trip).status() == 200
+    longer_trip = Terms { ..usual_terms, trip_minutes: 35 }
+    expect put_terms(coach, longer_trip).status() == 200
 
     expect coach.put(the_day, hours("20:00", "23:30")).int_at("terms.trip_minutes") == 30
     expect coach.put(the_day, hours("19:00", "23:30")).text_at("error") == "too_close"
