@@ -4,8 +4,8 @@ import tasks
 import unicode
 import server/scenarios { Reply, TestClient, anonymous, as_user, kill, start }
 import ./scenes {
-  book_at, book_series, cancel_lesson, coach_with_weeks, log_in, new_password, refusal, sign_up,
-  with_server,
+  book_lesson, book_series, cancel_lesson, coach_with_weeks, log_in, new_password, on_monday,
+  refusal, sign_up, with_server,
 }
 
 with scenarios
@@ -21,7 +21,7 @@ fn send_login(path: Str, name: Str, password: Str = "ann password") -> Reply {
 test "a blocked student is shut out until they're unblocked, and keeps their name and lessons" {
   with_server(() => {
     (coach, ann, bob) = (coach_with_weeks(3), sign_up("ann"), sign_up("bob"))
-    lesson = book_at(ann, "2030-03-18T09:00:00+01:00")
+    lesson = book_lesson(ann, on_monday("09:00"))
     for action in ["block", "unblock"] {
       for name in ["ann", "nobody"] { expect send_name(bob, action, name).status() == 403 }
       for name in ["nobody", "coach"] { expect send_name(coach, action, name).status() == 404 }
@@ -29,7 +29,7 @@ test "a blocked student is shut out until they're unblocked, and keeps their nam
 
     for _ in 0..2 { expect send_name(coach, "block", "Ann").status() == 200 }
     expect ann.get("/lessons").status() == 401
-    expect book_at(ann, "2030-03-25T09:00:00+01:00").status() == 401
+    expect book_lesson(ann, "2030-03-25T09:00:00+01:00").status() == 401
     expect bob.get("/lessons").status() == 200
     expect refusal(send_login("/join", "ann")) == "409 taken"
 
@@ -43,7 +43,7 @@ test "a blocked student is shut out until they're unblocked, and keeps their nam
     expect ann.get("/lessons").status() == 401
     back = log_in("ann")
     expect back.get("/lessons").json_at("lessons.0") == lesson.body
-    expect book_at(back, "2030-03-25T09:00:00+01:00").status() == 201
+    expect book_lesson(back, "2030-03-25T09:00:00+01:00").status() == 201
   })
 }
 
@@ -105,7 +105,7 @@ test "no booking or session that races a block outlasts it" {
         expect send_name(coach, "block", "ann").status() == 200
         coach.get("/days/2030-03-18")
       }
-      1 => book_at(ann, "2030-03-18T09:00:00+01:00")
+      1 => book_lesson(ann, on_monday("09:00"))
       2 => book_series(ann, 2, "10:40")
       3 => send_login("/login", "ann")
       else => new_password(ann, "ann password", "ann password")

@@ -8,7 +8,8 @@ import ./minutes { moment_of }
 import ./model
 import ./samples { at }
 import ./scenes {
-  cancel_lesson, hours, log_in, move_to, put_terms, refusal, sign_up, skip_to, the_day, with_server,
+  book_lesson, cancel_lesson, hours, log_in, move_to, put_terms, refusal, sign_up, skip_to, the_day,
+  with_server,
 }
 import ./terms { Product, Release, Shift, Terms }
 
@@ -151,17 +152,14 @@ fn Play.book(edit self) {
   expect offer.discounts.has(Discount { shift_minutes: shift, price_cents })
     == (shift > 0 and @now <= cutoff)
 
-  var wanted =
-    json.object().put("start", offer.start).put("minutes", minutes).put("place", place.name)
-  if shift > 0 { wanted = wanted.put("shift_minutes", shift) }
   expected: Int? = match @rng.below(8) {
     0..=2 => none
     3 => @newest_terms.lessons[0].price_cents
     else => price_cents
   }
 
-  if expected is some(cents) { wanted = wanted.put("price_cents", cents) }
-  booked = @students[student].post("{the_day}/lessons", wanted.finish())
+  booked =
+    book_lesson(@students[student], "{offer.start}", place.name, minutes, chosen?.minutes, expected)
   if shift > 0 and @now > cutoff {
     expect booked.text_at("error") == "past_cutoff"
     @seen.add(:cutoff_passed)

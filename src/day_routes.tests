@@ -1,6 +1,6 @@
 import server/scenarios { start }
 import ./scenes {
-  book_at, coach_with_day, coach_with_terms, coach_with_weeks, hours, log_in, on_the_day,
+  book_lesson, coach_with_day, coach_with_terms, coach_with_weeks, hours, log_in, on_the_day,
   readme_terms, refusal, sign_up, skip_to, the_day, the_weeks, weekly_hours, with_server,
 }
 
@@ -65,8 +65,7 @@ test "hours are refused after 9998-12-31, and that date can be booked" {
     offers = ann.get("/days/9998-12-31/offers?minutes=60&place=home")
     expect offers.int_at("offers.size") == 1
     expect offers.text_at("offers.0.start") == "9998-12-31T20:00:00-05:00"
-    lesson = `{"start": "9998-12-31T20:00:00-05:00", "minutes": 60, "place": "home"}`
-    expect ann.post("/days/9998-12-31/lessons", lesson).status() == 201
+    expect book_lesson(ann, "9998-12-31T20:00:00-05:00").status() == 201
   })
 }
 
@@ -112,7 +111,7 @@ test "the coach opens several weeks at once, by their own clock" {
 test "if one of the weeks is refused, none changes" {
   with_server(() => {
     (coach, ann) = (coach_with_weeks(3), sign_up("ann"))
-    expect book_at(sign_up("bob"), "2030-04-01T09:00:00+02:00").status() == 201
+    expect book_lesson(sign_up("bob"), "2030-04-01T09:00:00+02:00").status() == 201
     before = coach.get("/days")
 
     refused = coach.put(the_weeks, weekly_hours(4, "10:00", "12:00"))
@@ -145,7 +144,7 @@ test "the refusal of some weeks' hours is the earliest date's, whatever its kind
     expect coach.get("/days/2030-03-24").status() == 404
 
     expect coach.put(sundays, weekly_hours(2, "01:00", "04:20")).status() == 200
-    expect book_at(sign_up("bob"), "2030-03-24T01:00:00+01:00").status() == 201
+    expect book_lesson(sign_up("bob"), "2030-03-24T01:00:00+01:00").status() == 201
     expect_refused_on("2030-03-24", "409 has_lessons", coach.put(sundays, skipped))
 
     late = weekly_hours(52, "20:00", "23:55")

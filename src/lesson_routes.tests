@@ -2,8 +2,8 @@ import tasks
 import time { Date }
 import server/scenarios { TestClient }
 import ./scenes {
-  book, cancel_lesson, coach_with_day, hours, log_in, on_the_day, put_terms, sign_up, skip_to,
-  the_day, usual_terms, with_hour_at, with_server,
+  book_lesson, cancel_lesson, coach_with_day, hours, log_in, on_the_day, put_terms, sign_up,
+  skip_to, the_day, usual_terms, with_hour_at, with_server,
 }
 
 with scenarios
@@ -44,7 +44,7 @@ test "offers need an open day, a length that's sold and a place" {
 test "a student books an offered start, and only they and the coach see it" {
   with_server(() => {
     (coach, ann, bo) = (coach_with_day("09:00", "11:40"), sign_up("ann"), sign_up("bo"))
-    booked = book(ann, "09:00")
+    booked = book_lesson(ann, on_the_day("09:00"))
     expect booked.status() == 201 and booked.int_at("price_cents") == 5000
 
     path = "/lessons/{booked.text_at("id")}"
@@ -64,7 +64,7 @@ test "a student's list begins with today, unless they ask for earlier" {
   with_server(() => {
     _ = coach_with_day()
     ann = sign_up("ann")
-    expect book(ann, "09:00").status() == 201
+    expect book_lesson(ann, on_the_day("09:00")).status() == 201
     skip_to(on_the_day("23:59"))
     expect ann.get("/lessons").int_at("lessons.size") == 1
     skip_to("2027-03-16T00:00:01+01:00")
@@ -78,19 +78,19 @@ test "a start that isn't on offer can't be booked" {
     _ = coach_with_day("09:00", "11:40")
     ann = sign_up("ann")
     for clock in ["08:00", "09:01", "09:30", "10:45"] {
-      expect book(ann, clock).text_at("error") == "not_offered"
+      expect book_lesson(ann, on_the_day(clock)).text_at("error") == "not_offered"
     }
 
     skip_to(on_the_day("08:01"))
-    expect book(ann, "09:00").text_at("error") == "not_offered"
-    expect book(ann, "09:30").status() == 201
+    expect book_lesson(ann, on_the_day("09:00")).text_at("error") == "not_offered"
+    expect book_lesson(ann, on_the_day("09:30")).status() == 201
   })
 }
 
 test "a day can't be closed or shortened under its lessons" {
   with_server(() => {
     coach = coach_with_day("09:00", "11:40")
-    expect book(sign_up("ann"), "09:00").status() == 201
+    expect book_lesson(sign_up("ann"), on_the_day("09:00")).status() == 201
     expect coach.delete(the_day).text_at("error") == "has_lessons"
     expect coach.put(the_day, hours("09:05", "17:00")).text_at("error") == "has_lessons"
     expect coach.put(the_day, hours("08:00", "10:00")).status() == 200
@@ -102,8 +102,10 @@ test "of three students who want the same start at once, one gets it" {
   with_server(() => {
     coach = coach_with_day("09:00", "11:40")
     students = [sign_up("ann"), sign_up("bo"), sign_up("cy")]
-    statuses =
-      simulate(only: [], () => tasks.map_index(3, i => book(students[i], "09:00").status()))
+    statuses = simulate(
+      only: [],
+      () => tasks.map_index(3, i => book_lesson(students[i], on_the_day("09:00")).status()),
+    )
     expect statuses.sorted() == [201, 409, 409]
     expect coach.get(the_day).int_at("lessons.size") == 1
   })
@@ -112,11 +114,11 @@ test "of three students who want the same start at once, one gets it" {
 test "a lesson is canceled by its student or the coach, and its time is sold again" {
   with_server(() => {
     (coach, ann, bo) = (coach_with_day("09:00", "10:00"), sign_up("ann"), sign_up("bo"))
-    first = book(ann, "09:00").text_at("id")
+    first = book_lesson(ann, on_the_day("09:00")).text_at("id")
     expect cancel_lesson(bo, first).status() == 404
     expect cancel_lesson(ann, first).text_at("canceled.by") == "student"
 
-    second = book(bo, "09:00").text_at("id")
+    second = book_lesson(bo, on_the_day("09:00")).text_at("id")
     expect cancel_lesson(ann, first).text_at("error") == "already_canceled"
     expect cancel_lesson(coach, second).status() == 200
 
@@ -130,7 +132,10 @@ test "a lesson is canceled by its student or the coach, and its time is sold aga
 test "a lesson that has begun can't be canceled" {
   with_server(() => {
     (coach, ann) = (coach_with_day("09:00", "11:10"), sign_up("ann"))
-    (first, second) = (book(ann, "09:00").text_at("id"), book(ann, "10:10").text_at("id"))
+    (first, second) = (
+      book_lesson(ann, on_the_day("09:00")).text_at("id"),
+      book_lesson(ann, on_the_day("10:10")).text_at("id"),
+    )
     skip_to("2027-03-15T10:09:58+01:00")
     expect cancel_lesson(ann, first).text_at("error") == "too_late"
     expect cancel_lesson(ann, second).status() == 200
@@ -144,9 +149,9 @@ test "a student who allows a shift gets its discount, and is told its range and 
     ann = sign_up("ann")
     expect hour_offers(ann).json_at("offers.0.discounts.1")
       == `{"shift_minutes":30,"price_cents":4500}`
-    expect book(ann, "09:00", shift: 20).text_at("error") == "no_such_shift"
+    expect book_lesson(ann, on_the_day("09:00"), shift: 20).text_at("error") == "no_such_shift"
 
-    lesson = book(ann, "09:00", shift: 30)
+    lesson = book_lesson(ann, on_the_day("09:00"), shift: 30)
     expect lesson.int_at("price_cents") == 4500
     expect lesson.text_at("shift.earliest") == on_the_day("08:30")
     expect lesson.text_at("shift.latest") == on_the_day("09:30")
@@ -161,8 +166,8 @@ test "there's no discount for a shift whose cutoff has passed" {
     skip_to("2027-03-14T20:30:01+01:00")
     expect hour_offers(ann).json_at("offers.0.discounts")
       == `[{"shift_minutes":15,"price_cents":4750}]`
-    expect book(ann, "09:00", shift: 30).text_at("error") == "past_cutoff"
-    expect book(ann, "09:00", shift: 15).int_at("price_cents") == 4750
+    expect book_lesson(ann, on_the_day("09:00"), shift: 30).text_at("error") == "past_cutoff"
+    expect book_lesson(ann, on_the_day("09:00"), shift: 15).int_at("price_cents") == 4750
   })
 }
 
@@ -176,14 +181,14 @@ test "a student who says what they expect to pay is booked at that price, or not
 
     expect put_terms(coach, with_hour_at(usual_terms, 6000)).status() == 200
     for price in [4500, 6000, 5399, 5401, 0, -5400, 1 << 40] {
-      refused = book(ann, "09:00", shift: 30, price: price)
+      refused = book_lesson(ann, on_the_day("09:00"), shift: 30, price: price)
       expect refused.status() == 409 and refused.text_at("error") == "price_changed"
     }
 
     expect ann.get("/lessons").int_at("lessons.size") == 0
-    refused = book(ann, "09:30", shift: 30, price: 4500)
+    refused = book_lesson(ann, on_the_day("09:30"), shift: 30, price: 4500)
     expect refused.status() == 409 and refused.text_at("error") == "not_offered"
-    booked = book(ann, "09:00", shift: 30, price: 5400)
+    booked = book_lesson(ann, on_the_day("09:00"), shift: 30, price: 5400)
     expect booked.status() == 201 and booked.int_at("price_cents") == 5400
   })
 }
@@ -192,13 +197,16 @@ test "a booking's other refusals come before that of its price" {
   with_server(() => {
     (coach, ann) = (coach_with_day(), sign_up("ann"))
     skip_to("2027-03-14T20:30:01+01:00")
-    expect book(ann, "09:00", minutes: 45, price: 1).text_at("error") == "no_such_length"
-    expect book(ann, "09:01", price: 1).text_at("error") == "not_offered"
-    expect book(ann, "09:00", shift: 20, price: 1).text_at("error") == "no_such_shift"
-    expect book(ann, "09:00", shift: 30, price: 1).text_at("error") == "past_cutoff"
-    expect book(ann, "09:00", price: 1).text_at("error") == "price_changed"
+    expect book_lesson(ann, on_the_day("09:00"), minutes: 45, price: 1).text_at("error")
+      == "no_such_length"
+    expect book_lesson(ann, on_the_day("09:01"), price: 1).text_at("error") == "not_offered"
+    expect book_lesson(ann, on_the_day("09:00"), shift: 20, price: 1).text_at("error")
+      == "no_such_shift"
+    expect book_lesson(ann, on_the_day("09:00"), shift: 30, price: 1).text_at("error")
+      == "past_cutoff"
+    expect book_lesson(ann, on_the_day("09:00"), price: 1).text_at("error") == "price_changed"
     expect coach.delete(the_day).status() == 204
-    expect book(ann, "09:00", price: 1).status() == 404
+    expect book_lesson(ann, on_the_day("09:00"), price: 1).status() == 404
   })
 }
 
@@ -207,7 +215,7 @@ test "a booking that races new terms doesn't get their price unseen" {
     (coach, ann) = (coach_with_day(), sign_up("ann"))
     replies = simulate(only: [], () => tasks.map_index(2, i => {
       if i == 0 {
-        book(ann, "09:00", price: 5000)
+        book_lesson(ann, on_the_day("09:00"), price: 5000)
       } else {
         put_terms(coach, with_hour_at(usual_terms, 6000))
       }
@@ -227,8 +235,8 @@ test "a booking that races new terms doesn't get their price unseen" {
 fn bos_start_if_ann_cancels(at: Str, shift: Int?) -> Text {
   coach = coach_with_day("09:00", "11:40")
   (ann, bo) = (sign_up("ann"), sign_up("bo"))
-  anns = book(ann, "09:00").text_at("id")
-  bos = book(bo, "10:10", shift: shift)
+  anns = book_lesson(ann, on_the_day("09:00")).text_at("id")
+  bos = book_lesson(bo, on_the_day("10:10"), shift: shift)
 
   skip_to(at)
   expect cancel_lesson(ann, anns).status() == 200
@@ -255,11 +263,11 @@ test "a booking that races a cancellation can't crowd the lesson that shifts" {
   with_server(() => {
     coach = coach_with_day("09:00", "11:40")
     (ann, bo, cy) = (sign_up("ann"), sign_up("bo"), sign_up("cy"))
-    anns = book(ann, "09:00").text_at("id")
-    expect book(bo, "10:10", shift: 30).status() == 201
+    anns = book_lesson(ann, on_the_day("09:00")).text_at("id")
+    expect book_lesson(bo, on_the_day("10:10"), shift: 30).status() == 201
 
     statuses = simulate(only: [], () => tasks.map_index(3, i => {
-      (if i < 2 { cancel_lesson(ann, anns) } else { book(cy, "09:00") }).status()
+      (if i < 2 { cancel_lesson(ann, anns) } else { book_lesson(cy, on_the_day("09:00")) }).status()
     }))
 
     expect statuses[..2].sorted() == [200, 409] and statuses[2] is 201 | 409
@@ -271,8 +279,8 @@ test "a booking that races a cancellation can't crowd the lesson that shifts" {
 // Ann has 90 minutes at 09:00, and Bob has 10:40 and allows a shift. Without Ann, closing gaps
 // would move him to 10:10. Returns the id of her lesson.
 fn book_ann_and_bob(ann: TestClient, bob: TestClient) -> Text {
-  anns = book(ann, "09:00", minutes: 90).text_at("id")
-  expect book(bob, "10:40", shift: 30).status() == 201
+  anns = book_lesson(ann, on_the_day("09:00"), minutes: 90).text_at("id")
+  expect book_lesson(bob, on_the_day("10:40"), shift: 30).status() == 201
   anns
 }
 
@@ -332,7 +340,8 @@ test "any other value of close_gaps is refused, and cancels nothing" {
 fn book_101(student: TestClient) -> List<Text> {
   List.filled_by(
     101,
-    _ => cancel_lesson(student, book(student, "09:00").text_at("id")).text_at("id"),
+    _ => cancel_lesson(student, book_lesson(student, on_the_day("09:00")).text_at("id"))
+      .text_at("id"),
   )
 }
 

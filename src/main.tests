@@ -5,19 +5,13 @@ import server/access_test { Customer }
 import server/request_search
 import server/scenarios { TestClient }
 import ./scenes {
-  book, book_series, cancel_lesson, coach_with_day, coach_with_terms, hours, log_in, new_password,
-  on_the_day, sign_up, the_day, weekly_hours, with_server,
+  book_lesson, book_series, cancel_lesson, coach_with_day, coach_with_terms, hours, log_in,
+  new_password, on_the_day, sign_up, the_day, weekly_hours, with_server,
 }
 
 fn book_first_offer(student: TestClient, day: Str, place: Str) -> Text {
   offered = student.get("{day}/offers?minutes=60&place={place}").text_at("offers.0.start")
-  lesson = json.object()
-    .put("start", offered)
-    .put("minutes", 60)
-    .put("place", place)
-    .put("shift_minutes", 30)
-    .put("price_cents", 4500)
-  student.post("{day}/lessons", lesson.finish()).text_at("id")
+  book_lesson(student, offered, place, shift: 30, price: 4500).text_at("id")
 }
 
 fn set_up_student(name: Str) -> Customer {
@@ -95,8 +89,8 @@ test "whatever fails, a cancellation and its shifts are saved together, and once
   with_server(() => {
     coach = coach_with_day("09:00", "11:40")
     (ann, bo) = (sign_up("ann"), sign_up("bo"))
-    anns = book(ann, "09:00").text_at("id")
-    expect book(bo, "10:10", shift: 30).status() == 201
+    anns = book_lesson(ann, on_the_day("09:00")).text_at("id")
+    expect book_lesson(bo, on_the_day("10:10"), shift: 30).status() == 201
 
     retrying = ann.with_header("idempotency-key", "cancel")
     reply = simulate(() => cancel_lesson(retrying, anns))
@@ -116,12 +110,16 @@ test "whatever fails, an acknowledged booking is kept and a retry doesn't repeat
     ann = sign_up("ann")
     clocks = ["09:00", "10:10"]
     clients = clocks.map(clock => ann.with_header("idempotency-key", clock))
-    replies = simulate(() => tasks.map_index(2, i => book(clients[i], clocks[i])))
+    replies =
+      simulate(() => tasks.map_index(2, i => book_lesson(clients[i], on_the_day(clocks[i]))))
     for reply in replies {
       if reply.end is :status(201) { expect coach.get(the_day).contains(reply.text_at("id")) }
     }
 
-    for i in 0..2 { expect book(clients[i], clocks[i]).status() == 201 }
+    for i in 0..2 {
+      expect book_lesson(clients[i], on_the_day(clocks[i])).status() == 201
+    }
+
     expect ann.get("/lessons").int_at("lessons.size") == 2
   })
 }

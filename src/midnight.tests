@@ -1,9 +1,8 @@
 // The coach moves lessons by hand toward those of another day, on the real server.
-import json
 import server/scenarios { TestClient }
 import ./scenes {
-  cancel_lesson, coach_with_terms, hours, move_to, put_terms, readme_terms, refusal, sign_up,
-  with_server,
+  book_lesson, cancel_lesson, coach_with_terms, hours, move_to, put_terms, readme_terms, refusal,
+  sign_up, with_server,
 }
 import ./terms { Terms }
 
@@ -20,14 +19,6 @@ fn coach_with_night(opens: Str, closes: Str) -> TestClient {
   expect coach.put("/days/2030-03-18", hours(opens, "23:30")).status() == 200
   expect coach.put("/days/2030-03-19", hours("00:10", closes)).status() == 200
   coach
-}
-
-// Returns the lesson's id.
-fn book(student: TestClient, clock: Str, place: Str, shift: Int? = none) -> Text {
-  start = that_night(clock)
-  var lesson = json.object().put("start", start).put("minutes", 60).put("place", place)
-  if shift is some(allowed) { lesson = lesson.put("shift_minutes", allowed) }
-  student.post("/days/{start[..10]}/lessons", lesson.finish()).text_at("id")
 }
 
 fn raise_trip(coach: TestClient, minutes: Int) {
@@ -49,8 +40,8 @@ test "a move keeps the current break before the next day's lesson, and any trip"
   bobs_place = each("club", "home")
   with_server(() => {
     coach = coach_with_night("22:00", "01:10")
-    anns = book(sign_up("ann"), "22:00", "home", shift: 30)
-    _ = book(sign_up("bob"), "00:10", bobs_place)
+    anns = book_lesson(sign_up("ann"), that_night("22:00"), "home", shift: 30).text_at("id")
+    expect book_lesson(sign_up("bob"), that_night("00:10"), bobs_place).status() == 201
     raise_trip(coach, 60)
     if bobs_place == "club" {
       for clock in ["22:05", "22:30"] { expect_stays(coach, anns, clock) }
@@ -63,8 +54,8 @@ test "a move keeps the current break before the next day's lesson, and any trip"
 test "and after the last lesson of the day before, for as long as that stands" {
   with_server(() => {
     (coach, ann) = (coach_with_night("22:30", "01:40"), sign_up("ann"))
-    anns = book(ann, "22:30", "home")
-    bobs = book(sign_up("bob"), "00:40", "club", shift: 30)
+    anns = book_lesson(ann, that_night("22:30"), "home").text_at("id")
+    bobs = book_lesson(sign_up("bob"), that_night("00:40"), "club", shift: 30).text_at("id")
     raise_trip(coach, 60)
     expect_stays(coach, bobs, "00:35")
     expect cancel_lesson(ann, anns).status() == 200
@@ -75,8 +66,8 @@ test "and after the last lesson of the day before, for as long as that stands" {
 test "lessons that are too close across midnight can be moved apart, but not back" {
   with_server(() => {
     coach = coach_with_night("22:00", "01:10")
-    anns = book(sign_up("ann"), "22:30", "home", shift: 30)
-    _ = book(sign_up("bob"), "00:10", "club")
+    anns = book_lesson(sign_up("ann"), that_night("22:30"), "home", shift: 30).text_at("id")
+    expect book_lesson(sign_up("bob"), that_night("00:10"), "club").status() == 201
     raise_trip(coach, 120)
     expect_moves(coach, anns, "22:15")
     expect_stays(coach, anns, "22:20")

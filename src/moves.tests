@@ -1,27 +1,14 @@
 // The coach moves lessons by hand, on the real server.
-import json
 import tasks
 import server/scenarios { Reply, TestClient, anonymous, kill, start }
 import ./samples { selling, shifting }
 import ./scenes {
-  book_series, cancel_lesson, coach_with_terms, coach_with_weeks, hours, log_in, move_to, put_terms,
-  readme_terms, refusal, sign_up, skip_to, with_server,
+  book_lesson, book_series, cancel_lesson, coach_with_terms, coach_with_weeks, hours, log_in,
+  monday, move_to, on_monday, put_terms, readme_terms, refusal, sign_up, skip_to, with_server,
 }
 import ./terms { Terms }
 
 with scenarios
-
-const monday = "/days/2030-03-18"
-
-fn on_monday(clock: Str) -> Text { "2030-03-18T{clock}:00+01:00" }
-
-// Returns the lesson's id.
-fn book(student: TestClient, clock: Str, minutes: Int, shift: Int?, place: Str = "home") -> Text {
-  var lesson =
-    json.object().put("start", on_monday(clock)).put("minutes", minutes).put("place", place)
-  if shift is some(allowed) { lesson = lesson.put("shift_minutes", allowed) }
-  student.post("{monday}/lessons", lesson.finish()).text_at("id")
-}
 
 // `anns` and `bobs` are the ids of their lessons.
 data Monday { coach: TestClient, ann: TestClient, bob: TestClient, anns: Text, bobs: Text }
@@ -29,8 +16,9 @@ data Monday { coach: TestClient, ann: TestClient, bob: TestClient, anns: Text, b
 // Ann has 90 minutes at 09:00 without a shift, and Bob has an hour with a shift of 30.
 fn usual_day(bobs_start: Str = "10:40", bobs_place: Str = "home") -> Monday {
   (coach, ann, bob) = (coach_with_weeks(1, "09:00", "12:20"), sign_up("ann"), sign_up("bob"))
-  anns = book(ann, "09:00", 90, shift: none)
-  Monday { coach, ann, bob, anns, bobs: book(bob, bobs_start, 60, shift: 30, bobs_place) }
+  anns = book_lesson(ann, on_monday("09:00"), minutes: 90).text_at("id")
+  bobs = book_lesson(bob, on_monday(bobs_start), bobs_place, shift: 30).text_at("id")
+  Monday { coach, ann, bob, anns, bobs }
 }
 
 fn Monday.start_of(self, id: Str) -> Text { @coach.get("/lessons/{id}").text_at("start") }
@@ -147,8 +135,9 @@ test "a lesson can't pass another, even if there's room beyond it" {
 
     (coach, ann, bob) = (coach_with_terms(terms), sign_up("ann"), sign_up("bob"))
     expect coach.put(monday, hours("09:00", "10:00")).status() == 200
-    anns = book(ann, "09:00", 15, shift: 60)
-    day = Monday { coach, ann, bob, anns, bobs: book(bob, "09:15", 15, shift: none) }
+    anns = book_lesson(ann, on_monday("09:00"), minutes: 15, shift: 60).text_at("id")
+    bobs = book_lesson(bob, on_monday("09:15"), minutes: 15).text_at("id")
+    day = Monday { coach, ann, bob, anns, bobs }
     expect day.why_not(anns, "09:30").contains("order")
   })
 }
@@ -248,13 +237,11 @@ test "of a move and a booking that want the same time at once, one gets it" {
   with_server(() => {
     day = usual_day()
     expect cancel_lesson(day.coach, day.anns).status() == 200
-    wanted = json.object().put("start", on_monday("09:00")).put("minutes", 90).put("place", "home")
-    body = wanted.finish()
     statuses = simulate(only: [], () => tasks.map_index(2, i => {
       if i == 0 {
         move_to(day.coach, day.bobs, on_monday("10:10")).status()
       } else {
-        day.ann.post("{monday}/lessons", body).status()
+        book_lesson(day.ann, on_monday("09:00"), minutes: 90).status()
       }
     }))
 

@@ -2,8 +2,8 @@
 import server/scenarios { anonymous }
 import server/two_worlds
 import ./scenes {
-  book, book_at, book_series, cancel_lesson, coach_with_day, coach_with_weeks, new_password,
-  sign_up, the_day, the_weeks, with_server,
+  book_lesson, book_series, cancel_lesson, coach_with_day, coach_with_weeks, new_password,
+  on_monday, on_the_day, sign_up, the_day, the_weeks, with_server,
 }
 
 with scenarios
@@ -22,15 +22,15 @@ test "Bo can't tell who has a lesson, or what they allowed and paid" {
       .secretly_either(
         owner: ann,
         outsiders: [bo, anonymous()],
-        () => book(ann, "09:00", shift: 30),
-        () => book(cy, "09:00"),
+        () => book_lesson(ann, on_the_day("09:00"), shift: 30),
+        () => book_lesson(cy, on_the_day("09:00")),
       )
       .text_at("id")
 
     expect cancel_lesson(bo, id).status() == 404
     expect new_password(bo, "ann password", "a newer password").status() == 403
-    expect book(bo, "09:00").text_at("error") == "not_offered"
-    expect book(bo, "10:10").status() == 201
+    expect book_lesson(bo, on_the_day("09:00")).text_at("error") == "not_offered"
+    expect book_lesson(bo, on_the_day("10:10")).status() == 201
     worlds.also_get(offers)
   })
 }
@@ -44,7 +44,7 @@ test "Bo can't tell that Ann booked a lesson and canceled it" {
       .secretly(
         owner: ann,
         outsiders: [bo, anonymous()],
-        () => cancel_lesson(ann, book(ann, "09:00", shift: 30).text_at("id")),
+        () => cancel_lesson(ann, book_lesson(ann, on_the_day("09:00"), shift: 30).text_at("id")),
       )
       .text_at("id")
 
@@ -63,7 +63,7 @@ test "Bo can't tell whose lessons narrow his series, or that they're a series to
       owner: ann,
       outsiders: [bo, anonymous()],
       () => book_series(ann, 2, "09:00", shift: 30),
-      () => book_at(cy, "2030-03-18T09:00:00+01:00"),
+      () => book_lesson(cy, on_monday("09:00")),
     )
 
     expect new_password(bo, "ann password", "a newer password").status() == 403

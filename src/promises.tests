@@ -4,7 +4,9 @@ import json { Json }
 import random
 import time
 import server/scenarios { TestClient, checkpoint, kill, move_clock, start }
-import ./scenes { book, cancel_lesson, coach_with_day, sign_up, skip_to, the_day, with_server }
+import ./scenes {
+  book_lesson, cancel_lesson, coach_with_day, sign_up, skip_to, the_day, with_server,
+}
 
 data Listed is Json { id: Text, start: Moment, minutes: Int, place: Text }
 
@@ -32,7 +34,7 @@ fn book_any(student: TestClient, edit rng: random.Rng, edit promises: Map<Text, 
 
   offered = offers.text_at("{offer}.start")
   booked = time.parse(offered) else panic("that's a timestamp")
-  id = book(student, offered[11..16], place, shift).text_at("id")
+  id = book_lesson(student, offered, place, shift: shift).text_at("id")
   promises[id] = Promise { booked, shift: 1m * (shift else 0), start: booked }
 }
 

@@ -14,8 +14,8 @@ import ./minutes { minute_of }
 import ./samples { sample_terms }
 import ./state { database }
 import ./scenes {
-  book_at, book_series, coach_with_terms, coach_with_weeks, hours, log_in, readme_terms, sign_up,
-  times_in, weekly_offers, with_server,
+  book_lesson, book_series, coach_with_terms, coach_with_weeks, hours, log_in, readme_terms,
+  sign_up, times_in, weekly_offers, with_server,
 }
 
 with scenarios
@@ -156,7 +156,7 @@ data Booked { id: Text, start: Text, ends: Moment }
 // The coach opens an hour in a few days, and books it.
 fn book_an_hour(coach: TestClient, date: Date, hour: Int) -> Booked {
   day = coach.put("/days/{date}", hours("{hour.zero_pad(2)}:00", "{(hour + 1).zero_pad(2)}:00"))
-  lesson = book_at(coach, day.text_at("opens"))
+  lesson = book_lesson(coach, day.text_at("opens"))
   ends = time.parse(day.text_at("closes")) else panic("that's a timestamp")
   Booked { id: lesson.text_at("id"), start: lesson.text_at("start"), ends }
 }

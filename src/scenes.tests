@@ -83,20 +83,19 @@ pub fn skip_to(timestamp: Str) {
   scenarios.move_clock(target - Moment.from_ms(scenarios.checkpoint().at))
 }
 
-// Asks for a lesson on the day.
-pub fn book(
+// Asks for one lesson, at a time such as 2030-04-01T09:00:00+02:00, on the date that it shows.
+pub fn book_lesson(
   student: TestClient,
-  clock: Str,
+  start: Str,
   place: Str = "home",
-  shift: Int? = none,
   minutes: Int = 60,
+  shift: Int? = none,
   price: Int? = none,
 ) -> Reply {
-  var lesson =
-    json.object().put("start", on_the_day(clock)).put("minutes", minutes).put("place", place)
+  var lesson = json.object().put("start", start).put("minutes", minutes).put("place", place)
   if shift is some(allowed) { lesson = lesson.put("shift_minutes", allowed) }
   if price is some(cents) { lesson = lesson.put("price_cents", cents) }
-  student.post("{the_day}/lessons", lesson.finish())
+  student.post("/days/{start[..10]}/lessons", lesson.finish())
 }
 
 pub fn cancel_lesson(caller: TestClient, id: Str, query: Str = "") -> Reply {
@@ -110,6 +109,9 @@ pub fn move_to(caller: TestClient, id: Str, start: Str) -> Reply {
 // The weekly scenes use README.md's terms, and begin on a Monday that's too far off for any
 // release. That year, the clocks go forward on 03-31 and back on 10-27.
 pub const the_weeks = "/weeks/2030-03-18"
+pub const monday = "/days/2030-03-18"
+
+pub fn on_monday(clock: Str) -> Text { "2030-03-18T{clock}:00+01:00" }
 
 pub fn weekly_hours(weeks: Int, opens: Str, closes: Str) -> Text {
   json.object().put("weeks", weeks).put("opens", opens).put("closes", closes).finish()
@@ -119,12 +121,6 @@ pub fn coach_with_weeks(weeks: Int, opens: Str = "09:00", closes: Str = "11:40")
   coach = coach_with_terms(readme_terms)
   expect coach.put(the_weeks, weekly_hours(weeks, opens, closes)).status() == 200
   coach
-}
-
-// Asks for a single hour at home, at a time such as 2030-04-01T09:00:00+02:00.
-pub fn book_at(student: TestClient, start: Str) -> Reply {
-  lesson = json.object().put("start", start).put("minutes", 60).put("place", "home")
-  student.post("/days/{start[..10]}/lessons", lesson.finish())
 }
 
 // The status and the code, as in "409 not_offered".

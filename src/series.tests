@@ -2,8 +2,8 @@ import random
 import tasks
 import server/scenarios { TestClient }
 import ./scenes {
-  book_at, book_series, cancel_lesson, coach_with_terms, coach_with_weeks, hours, log_in,
-  readme_terms, refusal, sign_up, skip_to, weekly_hours, with_server,
+  book_lesson, book_series, cancel_lesson, coach_with_terms, coach_with_weeks, hours, log_in,
+  on_monday, readme_terms, refusal, sign_up, skip_to, weekly_hours, with_server,
 }
 
 with scenarios
@@ -172,8 +172,8 @@ test "stopping leaves the student's other series and single lessons alone" {
     ann = sign_up("ann")
     ids = ids_in(book_series(ann, 2, "09:00"))
     expect book_series(ann, 2, "10:10").status() == 201
-    single = book_at(ann, "2030-03-18T11:20:00+01:00").text_at("id")
-    expect book_at(ann, "2030-03-25T11:20:00+01:00").status() == 201
+    single = book_lesson(ann, on_monday("11:20")).text_at("id")
+    expect book_lesson(ann, "2030-03-25T11:20:00+01:00").status() == 201
 
     expect cancel_lesson(ann, single, "?and_later=true").status() == 200
     expect standing(ann) == "09:00 10:10 student 09:00 10:10 11:20"
@@ -189,7 +189,7 @@ test "of two series and a single lesson that race for one start, one is booked, 
     replies = simulate(only: [], () => tasks.map_index(3, i => match i {
       0 => book_series(students[0], 3, "09:00")
       1 => book_series(students[1], 2, "09:00", path: "/weeks/2030-03-25")
-      else => book_at(students[2], "2030-04-01T09:00:00+02:00")
+      else => book_lesson(students[2], "2030-04-01T09:00:00+02:00")
     }))
 
     expect replies.map(reply => reply.status()).sorted() == [201, 409, 409]

@@ -1,9 +1,9 @@
 import server/scenarios { TestClient, anonymous, kill, start }
 import ./samples { selling, shifting }
 import ./scenes {
-  book_at, book_series, coach_with_terms, coach_with_weeks, hours, log_in, put_terms, readme_terms,
-  refusal, sign_up, skip_to, the_weeks, times_in, weekly_hours, weekly_offers, with_hour_at,
-  with_server,
+  book_lesson, book_series, coach_with_terms, coach_with_weeks, hours, log_in, on_monday, put_terms,
+  readme_terms, refusal, sign_up, skip_to, the_weeks, times_in, weekly_hours, weekly_offers,
+  with_hour_at, with_server,
 }
 import ./terms { Release, Terms }
 
@@ -106,7 +106,7 @@ test "a series may take a start that its day alone wouldn't offer" {
     expect times_in(weekly_offers(ann, 1, path: "/weeks/2030-03-25")) == "09:30 0, 11:10 0"
     expect times_in(weekly_offers(ann, 2)) == "09:30 30, 10:40 30"
     expect refusal(book_series(ann, 2, "10:00")) == "409 not_offered"
-    expect refusal(book_at(ann, "2030-03-18T09:30:00+01:00")) == "409 not_offered"
+    expect refusal(book_lesson(ann, on_monday("09:30"))) == "409 not_offered"
     expect refusal(book_series(ann, 1, "09:30")) == "409 not_offered"
     expect book_series(ann, 2, "09:30").status() == 201
   })
@@ -117,12 +117,12 @@ test "other lessons narrow the offers, and a full date can be skipped" {
     _ = coach_with_weeks(3)
     (ann, bob) = (sign_up("ann"), sign_up("bob"))
     expect times_in(weekly_offers(ann, 3)) == "09:00 0, 10:40 0"
-    expect book_at(bob, "2030-04-01T09:00:00+02:00").json_at("series") == "null"
+    expect book_lesson(bob, "2030-04-01T09:00:00+02:00").json_at("series") == "null"
     expect refusal(book_series(ann, 3, "09:00")) == "409 not_offered"
     expect ann.get("/lessons").int_at("lessons.size") == 0
     expect times_in(weekly_offers(ann, 3)) == "10:40 30"
 
-    expect book_at(bob, "2030-04-01T10:40:00+02:00").status() == 201
+    expect book_lesson(bob, "2030-04-01T10:40:00+02:00").status() == 201
     offers = weekly_offers(ann, 3)
     expect offers.json_at("offers") == "[]" and offers.json_at("full") == `["2030-04-01"]`
     expect weekly_offers(ann, 3, "&skip=2030-04-02").status() == 400
@@ -165,7 +165,7 @@ test "offers need weeks, an open date, a length that's sold and dates to skip th
 fn set_terms_for_first_week(terms: Terms) {
   (coach, bob) = (coach_with_weeks(2, "09:00", "12:20"), sign_up("bob"))
   for clock in ["09:00", "10:10"] {
-    expect book_at(bob, "2030-03-25T{clock}:00+01:00").status() == 201
+    expect book_lesson(bob, "2030-03-25T{clock}:00+01:00").status() == 201
   }
 
   longer_break = Terms { ..terms, break_minutes: 15 }
@@ -270,7 +270,7 @@ test "a series' refusals come in a single booking's order, whichever dates they'
     // The first week is past its cutoffs. The second sells neither 90 minutes nor a shift of 30.
     ann = ann_near_the_weeks("2027-03-14T12:00:00+01:00")
     for clock in ["09:00", "10:10"] {
-      expect book_at(ann, "2027-03-15T{clock}:00+01:00").status() == 201
+      expect book_lesson(ann, "2027-03-15T{clock}:00+01:00").status() == 201
     }
 
     coach = log_in("coach")

@@ -1,7 +1,7 @@
 import server/scenarios { anonymous, kill, start }
 import ./scenes {
-  book, cancel_lesson, coach_with_day, hours, log_in, on_the_day, put_terms, sign_up, skip_to,
-  the_day, usual_terms, with_hour_at, with_server,
+  book_lesson, cancel_lesson, coach_with_day, hours, log_in, on_the_day, put_terms, sign_up,
+  skip_to, the_day, usual_terms, with_hour_at, with_server,
 }
 
 with scenarios
@@ -61,8 +61,8 @@ test "new terms apply to the open days whose lessons leave room for them" {
   with_server(() => {
     (coach, ann) = (coach_with_day("09:00", "11:10"), sign_up("ann"))
     expect coach.put("/days/2027-03-16", hours("09:00", "17:00")).status() == 200
-    booked = book(ann, "09:00", shift: 15)
-    expect book(ann, "10:10").status() == 201
+    booked = book_lesson(ann, on_the_day("09:00"), shift: 15)
+    expect book_lesson(ann, on_the_day("10:10")).status() == 201
 
     longer_break = Terms { ..usual_terms, break_minutes: 15 }
     expect put_terms(coach, longer_break).json_at("days_keeping_old_terms") == `["2027-03-15"]`
@@ -103,9 +103,9 @@ test "closing gaps keeps a break that the coach has lengthened" {
     coach = coach_with_day("09:00", "13:00")
     (ann, bo, cy) = (sign_up("ann"), sign_up("bo"), sign_up("cy"))
     skip_to("2027-03-14T12:00:00+01:00")
-    expect book(ann, "09:00").status() == 201
-    expect book(bo, "10:30", shift: 30).status() == 201
-    cys = book(cy, "11:40").text_at("id")
+    expect book_lesson(ann, on_the_day("09:00")).status() == 201
+    expect book_lesson(bo, on_the_day("10:30"), shift: 30).status() == 201
+    cys = book_lesson(cy, on_the_day("11:40")).text_at("id")
 
     longer_break = Terms { ..usual_terms, break_minutes: required }
     expect put_terms(coach, longer_break).json_at("days_keeping_old_terms") == `["2027-03-15"]`
@@ -120,10 +120,9 @@ test "closing gaps keeps a trip that the coach has lengthened, around midnight t
   with_server(() => {
     (coach, ann, bo) = (coach_with_day("20:50", "23:30"), sign_up("ann"), sign_up("bo"))
     expect coach.put("/days/2027-03-16", hours("00:10", "01:10")).status() == 200
-    at_club = `{"start": "2027-03-16T00:10:00+01:00", "minutes": 60, "place": "club"}`
-    expect ann.post("/days/2027-03-16/lessons", at_club).status() == 201
-    anns = book(ann, "20:50").text_at("id")
-    expect book(bo, "22:00", shift: 30).status() == 201
+    expect book_lesson(ann, "2027-03-16T00:10:00+01:00", "club").status() == 201
+    anns = book_lesson(ann, on_the_day("20:50")).text_at("id")
+    expect book_lesson(bo, on_the_day("22:00"), shift: 30).status() == 201
 
     new_terms = Terms { ..usual_terms, trip_minutes: trip }
     expect put_terms(coach, new_terms).status() == 200
@@ -135,7 +134,7 @@ test "closing gaps keeps a trip that the coach has lengthened, around midnight t
 test "a day that kept its old terms can be shortened, but not lengthened" {
   with_server(() => {
     (coach, ann) = (coach_with_day(), sign_up("ann"))
-    for clock in ["09:00", "10:10"] { expect book(ann, clock).status() == 201 }
+    for clock in ["09:00", "10:10"] { expect book_lesson(ann, on_the_day(clock)).status() == 201 }
     longer_break = Terms { ..usual_terms, break_minutes: 15 }
     expect put_terms(coach, longer_break).json_at("days_keeping_old_terms") == `["2027-03-15"]`
 
