@@ -1,38 +1,30 @@
-import json
+import json { Json }
 import tasks
 import server/scenarios { Reply, anonymous, as_user, checkpoint, kill, start }
-import ./scenes { new_password, put_terms, sign_up, usual_terms, with_server }
+import ./scenes {
+  credentials, new_password, put_terms, send_join, send_login, sign_up, usual_terms, with_server,
+}
 
 with scenarios
 
 const club_code = "knight-to-f3-club"
 
-fn credentials(name: Str) -> json.Writer {
-  json.object().put("name", name).put("password", "{name} password")
-}
-
-fn join_with(name: Str, code: Str) -> Reply {
-  anonymous().post("/join", credentials(name).put("code", code).finish())
-}
-
-fn login_status(name: Str, password: Str) -> Int {
-  anonymous()
-    .post("/login", json.object().put("name", name).put("password", password).finish())
-    .status()
+fn join_with<T: Json>(name: Str, code: T) -> Reply {
+  anonymous().post("/join", credentials(name, "{name} password").put("code", code).finish())
 }
 
 test "joining needs the join code, and a new code affects only new sign-ups" {
   with_server(() => {
     since = checkpoint()
     start(["JOIN_CODE={club_code}"])
-    refused = anonymous().post("/join", credentials("ann").finish())
+    refused = send_join("ann", "ann password")
     expect refused.status() == 403 and refused.text_at("error") == "bad_code"
     for name in ["ann", "coach"] {
       wrong = join_with(name, "Knight-to-f3-club")
       expect wrong.status() == 403 and wrong.body == refused.body
     }
 
-    expect login_status("ann", "ann password") == 401
+    expect send_login("ann", "ann password").status() == 401
     joined = join_with("ann", club_code)
     expect joined.status() == 200
     expect as_user("ann").with_login(joined).get("/lessons").status() == 200
@@ -40,7 +32,7 @@ test "joining needs the join code, and a new code affects only new sign-ups" {
     expect taken.text_at("error") == "taken"
 
     start(["JOIN_CODE=bishop-to-c4"])
-    expect login_status("ann", "ann password") == 200
+    expect send_login("ann", "ann password").status() == 200
     stale = join_with("bob", club_code)
     expect stale.status() == 403 and stale.text_at("error") == "bad_code"
     expect anonymous()
@@ -77,14 +69,14 @@ test "anything but the exact code gets the same refusal, whatever else is wrong"
       expect refused.status() == 403 and refused.text_at("error") == "bad_code"
     }
 
-    expect login_status("ann", "ann password") == 401
+    expect send_login("ann", "ann password").status() == 401
   })
 }
 
 test "without the setting, anyone may join, whatever code they send" {
   with_server(() => {
     expect join_with("ann", club_code).status() == 200
-    expect anonymous().post("/join", credentials("bob").put("code", 12).finish()).status() == 200
+    expect join_with("bob", 12).status() == 200
   })
 }
 
@@ -117,8 +109,8 @@ test "a new password ends that account's earlier sessions, and outlasts a restar
 
     for setting in ["coach password", "yet another password", "short"] {
       start(["COACH_PASSWORD={setting}"])
-      expect login_status("coach", setting) == 401
-      expect login_status("coach", "a newer password") == 200
+      expect send_login("coach", setting).status() == 401
+      expect send_login("coach", "a newer password").status() == 200
       expect [first, coach, ann].map(client => client.get("/days").status()) == [401, 200, 200]
     }
   })
@@ -142,19 +134,15 @@ test "a new password is refused just if joining would refuse it" {
     ("Élodie Roux", "elodie roux", 200),
     ("Élodie Roux", "e\u{301}lodie roux", 400),
   )
-  with_server(() => {
-    joined =
-      anonymous().post("/join", json.object().put("name", name).put("password", password).finish())
-    expect joined.status() == status
-  })
+  with_server(() => { expect send_join(name, password).status() == status })
 
   with_server(() => {
-    student = as_user("student").with_login(anonymous().post("/join", credentials(name).finish()))
+    student = as_user("student").with_login(send_join(name, "{name} password"))
     changed = new_password(student, "{name} password", password)
     expect changed.status() == status
     if status == 400 { expect changed.text_at("error") == "bad_password" }
     expect student.get("/days").status() == if status == 400 { 200 } else { 401 }
-    expect login_status(name, "{name} password") == if status == 400 { 200 } else { 401 }
+    expect send_login(name, "{name} password").status() == if status == 400 { 200 } else { 401 }
   })
 }
 
@@ -166,13 +154,13 @@ test "of two changes at once, one wins, and a login that races them doesn't outl
         return new_password(clients[i], "ann password", "new password {i}")
       }
 
-      anonymous().post("/login", credentials("ann").finish())
+      send_login("ann", "ann password")
     }))
 
     expect replies[..2].count(reply => reply.status() == 200) == 1
     for i in 0..2 {
       expect clients[i].get("/days").status() == 401
-      expect (login_status("ann", "new password {i}") == 200) == (replies[i].status() == 200)
+      expect (send_login("ann", "new password {i}").status() == 200) == (replies[i].status() == 200)
     }
 
     if replies[2].status() == 200 {
@@ -185,9 +173,9 @@ test "whatever fails, a password and its sessions end together" {
   with_server(() => {
     ann = sign_up("ann")
     reply = simulate(() => new_password(ann, "ann password", "a newer password"))
-    is_changed = login_status("ann", "a newer password") == 200
+    is_changed = send_login("ann", "a newer password").status() == 200
     if reply.end is :status(200) { expect is_changed }
-    expect login_status("ann", "ann password") == if is_changed { 401 } else { 200 }
+    expect send_login("ann", "ann password").status() == if is_changed { 401 } else { 200 }
     expect ann.get("/days").status() == if is_changed { 401 } else { 200 }
   })
 }

@@ -2,20 +2,16 @@
 import json
 import tasks
 import unicode
-import server/scenarios { Reply, TestClient, anonymous, as_user, kill, start }
+import server/scenarios { Reply, TestClient, as_user, kill, start }
 import ./scenes {
   book_lesson, book_series, cancel_lesson, coach_with_weeks, log_in, new_password, on_monday,
-  refusal, sign_up, with_server,
+  refusal, send_join, send_login, sign_up, with_server,
 }
 
 with scenarios
 
 fn send_name(caller: TestClient, action: Str, name: Str) -> Reply {
   caller.post("/students/{action}", json.object().put("name", name).finish())
-}
-
-fn send_login(path: Str, name: Str, password: Str = "ann password") -> Reply {
-  anonymous().post(path, json.object().put("name", name).put("password", password).finish())
 }
 
 test "a blocked student is shut out until they're unblocked, and keeps their name and lessons" {
@@ -31,12 +27,12 @@ test "a blocked student is shut out until they're unblocked, and keeps their nam
     expect ann.get("/lessons").status() == 401
     expect book_lesson(ann, "2030-03-25T09:00:00+01:00").status() == 401
     expect bob.get("/lessons").status() == 200
-    expect refusal(send_login("/join", "ann")) == "409 taken"
+    expect refusal(send_join("ann", "ann password")) == "409 taken"
 
     kill()
     start([])
-    expect refusal(send_login("/login", "ann")) == "403 shut_out"
-    expect refusal(send_login("/login", "ann", "a wrong password")) == "401 bad_password"
+    expect refusal(send_login("ann", "ann password")) == "403 shut_out"
+    expect refusal(send_login("ann", "a wrong password")) == "401 bad_password"
     expect coach.get("/days/2030-03-18").json_at("lessons.0") == lesson.body
 
     for _ in 0..2 { expect send_name(coach, "unblock", "ann").status() == 200 }
@@ -51,7 +47,7 @@ test "a name blocks a student just if it logs them in" {
   name = each("ann", "ann@example.com", "Élodie Weiß", "İpek", "Σίσυφος")
   with_server(() => {
     coach = log_in("coach")
-    expect send_login("/join", name).status() == 200
+    expect send_join(name, "ann password").status() == 200
     for typed in [
       name,
       unicode.upper(name),
@@ -67,9 +63,9 @@ test "a name blocks a student just if it logs them in" {
       "",
       name.repeat(3000),
     ] {
-      logs_in = send_login("/login", typed).status() == 200
+      logs_in = send_login(typed, "ann password").status() == 200
       expect send_name(coach, "block", typed).status() == if logs_in { 200 } else { 404 }
-      expect send_login("/login", name).status() == if logs_in { 403 } else { 200 }
+      expect send_login(name, "ann password").status() == if logs_in { 403 } else { 200 }
       expect send_name(coach, "unblock", typed).status() == if logs_in { 200 } else { 404 }
     }
   })
@@ -107,7 +103,7 @@ test "no booking or session that races a block outlasts it" {
       }
       1 => book_lesson(ann, on_monday("09:00"))
       2 => book_series(ann, 2, "10:40")
-      3 => send_login("/login", "ann")
+      3 => send_login("ann", "ann password")
       else => new_password(ann, "ann password", "ann password")
     }))
 
@@ -124,7 +120,7 @@ test "whatever fails, an acknowledged block is kept, along with the end of the s
   with_server(() => {
     (coach, ann) = (log_in("coach"), sign_up("ann"))
     reply = simulate(() => send_name(coach, "block", "ann"))
-    is_blocked = send_login("/login", "ann").status() == 403
+    is_blocked = send_login("ann", "ann password").status() == 403
     if reply.end is :status(200) { expect is_blocked }
     expect ann.get("/lessons").status() == if is_blocked { 401 } else { 200 }
   })

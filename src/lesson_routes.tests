@@ -3,7 +3,7 @@ import time { Date }
 import server/scenarios { TestClient }
 import ./scenes {
   book_lesson, cancel_lesson, coach_with_day, hours, log_in, on_the_day, put_terms, sign_up,
-  skip_to, the_day, usual_terms, with_hour_at, with_server,
+  skip_to, texts_in, the_day, usual_terms, with_hour_at, with_server,
 }
 
 with scenarios
@@ -380,14 +380,10 @@ test "a list's pages hold each row once, however they're asked for, and even pas
       for i, (name, key, query, rows) in lists {
         next = firsts[i].text_at("next")
         for last in [ann.get("/{name}?cursor={next}"), ann.get("/{name}?cursor={next}&{query}")] {
-          expect keys_in(firsts[i], name, key) + keys_in(last, name, key) == rows
+          expect texts_in(firsts[i], name, key) + texts_in(last, name, key) == rows
           expect last.json_at("next") == "null"
         }
       }
     }
   })
-}
-
-fn keys_in(page: scenarios.Reply, list: Str, key: Str) -> List<Text> {
-  List.filled_by(page.int_at("{list}.size"), i => page.text_at("{list}.{i}.{key}"))
 }

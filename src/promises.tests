@@ -3,9 +3,9 @@
 import json { Json }
 import random
 import time
-import server/scenarios { TestClient, checkpoint, kill, move_clock, start }
+import server/scenarios { TestClient, kill, move_clock, start }
 import ./scenes {
-  book_lesson, cancel_lesson, coach_with_day, sign_up, skip_to, the_day, with_server,
+  book_lesson, cancel_lesson, coach_with_day, now, sign_up, skip_to, the_day, with_server,
 }
 
 data Listed is Json { id: Text, start: Moment, minutes: Int, place: Text }
@@ -17,8 +17,6 @@ data Promise { booked: Moment, shift: Duration, start: Moment }
 const rest = 10m
 const trip = 30m
 const notice = 12h
-
-fn now() -> Moment { Moment.from_ms(checkpoint().at) }
 
 fn book_any(student: TestClient, edit rng: random.Rng, edit promises: Map<Text, Promise>) {
   place = if rng.below(4) == 0 { "club" } else { "home" }

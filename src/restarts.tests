@@ -14,8 +14,8 @@ import ./minutes { minute_of }
 import ./samples { sample_terms }
 import ./state { database }
 import ./scenes {
-  book_lesson, book_series, coach_with_terms, coach_with_weeks, hours, log_in, readme_terms,
-  sign_up, times_in, weekly_offers, with_server,
+  book_lesson, book_series, coach_with_terms, coach_with_weeks, hours, log_in, now, readme_terms,
+  sign_up, texts_in, times_in, weekly_offers, with_server,
 }
 
 with scenarios
@@ -29,11 +29,6 @@ fn expect_no_start(given: Str, remembered: Str) {
   expect since.log_lines().any(line => line.contains(given) and line.contains(remembered))
 }
 
-fn starts(student: TestClient) -> List<Text> {
-  list = student.get("/lessons")
-  List.filled_by(list.int_at("lessons.size"), i => list.text_at("lessons.{i}.start"))
-}
-
 test "a restart keeps the data's zone, and another is refused while days are open" {
   with_server(() => {
     _ = coach_with_weeks(3)
@@ -41,7 +36,7 @@ test "a restart keeps the data's zone, and another is refused while days are ope
     start(["TIME_ZONE="])
     expect times_in(weekly_offers(ann, 3)) == "09:00 0, 10:40 0"
     expect book_series(ann, 3, "09:00").status() == 201
-    expect starts(ann)
+    expect texts_in(ann.get("/lessons"), "lessons", "start")
       == ["2030-03-18T09:00:00+01:00", "2030-03-25T09:00:00+01:00", "2030-04-01T09:00:00+02:00"]
 
     before = ann.get("/lessons")
@@ -160,8 +155,6 @@ fn book_an_hour(coach: TestClient, date: Date, hour: Int) -> Booked {
   ends = time.parse(day.text_at("closes")) else panic("that's a timestamp")
   Booked { id: lesson.text_at("id"), start: lesson.text_at("start"), ends }
 }
-
-fn now() -> Moment { Moment.from_ms(checkpoint().at) }
 
 test "however it's restarted, a lesson that's still to come stays in the zone it was booked in" (
   seed: u32,

@@ -1,6 +1,7 @@
 // Sample values for the tests that need no server. Their times count from one midnight.
 import ./day { Day, Lesson }
 import ./gaps { Place, Slot }
+import ./leeway { Leeway }
 import ./terms { Length, Product, Release, Shift, Terms }
 
 pub fn at(hour: Int, minute: Int = 0) -> Int { hour * 60 + minute }
@@ -49,8 +50,8 @@ pub fn DrawnTerms.terms(self) -> Terms {
 }
 
 // A day from 9:00 to 17:00, whose lessons are named "0", "1" and so on.
-pub fn day_with(slots: [Slot], terms: Terms = sample_terms) -> Day {
-  lessons = List.filled_by(slots.size, i => Lesson { id: "{i}", slot: slots[i] })
+pub fn day_with(slots: [Slot], terms: Terms = sample_terms, leeway: Leeway? = none) -> Day {
+  lessons = List.filled_by(slots.size, i => Lesson { id: "{i}", slot: slots[i], leeway })
   Day.of(terms, at(9), at(17), lessons) else panic("the sample's lessons fit")
 }
 

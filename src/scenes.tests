@@ -25,6 +25,19 @@ pub fn log_in(name: Str) -> TestClient {
     .with_login(anonymous().post("/login", "name={name}&password={name}+password", :form))
 }
 
+// These two return the reply, for tests that may expect a refusal.
+pub fn send_join(name: Str, password: Str) -> Reply {
+  anonymous().post("/join", credentials(name, password).finish())
+}
+
+pub fn send_login(name: Str, password: Str) -> Reply {
+  anonymous().post("/login", credentials(name, password).finish())
+}
+
+pub fn credentials(name: Str, password: Str) -> json.Writer {
+  json.object().put("name", name).put("password", password)
+}
+
 pub fn new_password(caller: TestClient, from: Str, to: Str) -> Reply {
   caller.post("/password", json.object().put("old_password", from).put("new_password", to).finish())
 }
@@ -77,10 +90,13 @@ pub fn coach_with_day(opens: Str = "09:00", closes: Str = "17:00") -> TestClient
   coach
 }
 
+// The time on the server's clock.
+pub fn now() -> Moment { Moment.from_ms(scenarios.checkpoint().at) }
+
 // Moves the clock forward to an RFC 3339 time.
 pub fn skip_to(timestamp: Str) {
   target = time.parse(timestamp) else panic("that's a timestamp")
-  scenarios.move_clock(target - Moment.from_ms(scenarios.checkpoint().at))
+  scenarios.move_clock(target - now())
 }
 
 // Asks for one lesson, at a time such as 2030-04-01T09:00:00+02:00, on the date that it shows.
@@ -121,6 +137,11 @@ pub fn coach_with_weeks(weeks: Int, opens: Str = "09:00", closes: Str = "11:40")
   coach = coach_with_terms(readme_terms)
   expect coach.put(the_weeks, weekly_hours(weeks, opens, closes)).status() == 200
   coach
+}
+
+// One field of each item in one of a reply's lists.
+pub fn texts_in(reply: Reply, list: Str, field: Str) -> List<Text> {
+  List.filled_by(reply.int_at("{list}.size"), i => reply.text_at("{list}.{i}.{field}"))
 }
 
 // The status and the code, as in "409 not_offered".

@@ -3,14 +3,10 @@ import tasks
 import server/scenarios { TestClient }
 import ./scenes {
   book_lesson, book_series, cancel_lesson, coach_with_terms, coach_with_weeks, hours, log_in,
-  on_monday, readme_terms, refusal, sign_up, skip_to, weekly_hours, with_server,
+  on_monday, readme_terms, refusal, sign_up, skip_to, texts_in, weekly_hours, with_server,
 }
 
 with scenarios
-
-fn ids_in(booked: scenarios.Reply) -> List<Text> {
-  List.filled_by(booked.int_at("lessons.size"), i => booked.text_at("lessons.{i}.id"))
-}
 
 // Each of the student's lessons by date: its time, or who canceled it.
 fn standing(student: TestClient) -> Text {
@@ -32,7 +28,7 @@ fn book_ann_and_bob(ann: TestClient, bob: TestClient) -> List<Text> {
   _ = coach_with_weeks(3, "09:00", "12:20")
   anns = book_series(ann, 3, "09:00", minutes: 90)
   expect book_series(bob, 3, "10:40", shift: 30).status() == 201
-  ids_in(anns)
+  texts_in(anns, "lessons", "id")
 }
 
 test "stopping a series closes each day's gaps as that caller's single cancellation would" {
@@ -68,7 +64,7 @@ test "another student can't stop a series, and nor can any other value of and_la
 test "a cancellation whose options are in its body or misspelled is refused, and told how to ask" {
   with_server(() => {
     (coach, ann) = (coach_with_weeks(3), sign_up("ann"))
-    path = "/lessons/{ids_in(book_series(ann, 3, "09:00"))[0]}/cancel"
+    path = "/lessons/{book_series(ann, 3, "09:00").text_at("lessons.0.id")}/cancel"
     for refused in [
       ann.post(path, `{"and_later": true}`),
       ann.post(path, "nonsense"),
@@ -156,7 +152,7 @@ test "nor can it be stopped at a lesson that has begun" {
     path = "/weeks/2027-03-15"
     expect coach_with_terms(readme_terms).put(path, weekly_hours(3, "09:00", "11:40")).status()
       == 200
-    ids = ids_in(book_series(sign_up("ann"), 3, "09:00", path: path))
+    ids = texts_in(book_series(sign_up("ann"), 3, "09:00", path: path), "lessons", "id")
     skip_to("2027-03-15T09:00:01+01:00")
     ann = log_in("ann")
     expect refusal(cancel_lesson(ann, ids[0], "?and_later=true")) == "409 too_late"
@@ -170,7 +166,7 @@ test "stopping leaves the student's other series and single lessons alone" {
   with_server(() => {
     _ = coach_with_weeks(2, "09:00", "12:20")
     ann = sign_up("ann")
-    ids = ids_in(book_series(ann, 2, "09:00"))
+    ids = texts_in(book_series(ann, 2, "09:00"), "lessons", "id")
     expect book_series(ann, 2, "10:10").status() == 201
     single = book_lesson(ann, on_monday("11:20")).text_at("id")
     expect book_lesson(ann, "2030-03-25T11:20:00+01:00").status() == 201
@@ -225,8 +221,7 @@ test "a series that races the coach's changes has the dates that its student exp
       else => coach.put("/days/2030-04-08", hours("09:00", "11:40"))
     }))
 
-    list = ann.get("/lessons")
-    booked = List.filled_by(list.int_at("lessons.size"), i => list.text_at("lessons.{i}.date"))
+    booked = texts_in(ann.get("/lessons"), "lessons", "date")
     if replies[0].status() == 201 {
       expect booked == dates
     } else {
