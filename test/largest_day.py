@@ -1,44 +1,11 @@
 #!/usr/bin/env python3
 # Runs the built server on its hardest input: the longest day, the most lengths of lesson, and as
 # many lessons as fit, each with the widest shift. Then checks that a kill loses none of them.
-import datetime, http.client, json, os, subprocess, time
+import datetime
+from largest_setup import TERMS, call, coach_and_student, kill_and_restart
 
-SETTINGS = {"COACH_NAME": "coach", "COACH_PASSWORD": "a long password", "TIME_ZONE": "UTC"}
-TERMS = {
-    "lessons": [{"minutes": 15 + 5 * i, "price_cents": 1_000_000_000} for i in range(24)],
-    "break_minutes": 0,
-    "trip_minutes": 5,
-    "lead_hours": 0,
-    "releases": [{"hours_before": 10_000, "extra_waste_minutes": 1440}] * 24,
-    "shifts": [{"minutes": 5 * i, "discount_percent": i} for i in range(1, 13)],
-    "notice_hours": 1,
-}
 DATE = datetime.date.today() + datetime.timedelta(days=30)
 DAY = f"/days/{DATE}"
-slowest = 0
-
-
-def start():
-    server = subprocess.Popen([os.environ["PROGRAM"]], env=os.environ | SETTINGS, stdout=subprocess.PIPE)
-    assert server.stdout.readline(), "the server didn't start"
-    return server
-
-
-def call(token, method, path, body=None):
-    global slowest
-    headers = {"Content-Type": "application/json"}
-    if token:
-        headers["Authorization"] = f"Bearer {token}"
-    connection = http.client.HTTPConnection("127.0.0.1", int(os.environ["PORT"]), timeout=30)
-    began = time.monotonic()
-    connection.request(method, path, body and json.dumps(body), headers)
-    response = connection.getresponse()
-    text = response.read()
-    connection.close()
-    if token:
-        slowest = max(slowest, time.monotonic() - began)
-    assert response.status < 300, (method, path, response.status, text)
-    return json.loads(text)
 
 
 def book(token, minute):
@@ -48,11 +15,7 @@ def book(token, minute):
     return call(token, "POST", f"{DAY}/lessons", lesson)["id"]
 
 
-server = start()
-try:
-    coach = call(None, "POST", "/login", {"name": "coach", "password": "a long password"})["token"]
-    ann = call(None, "POST", "/join", {"name": "ann", "password": "another password"})["token"]
-    call(coach, "PUT", "/terms", TERMS)
+with coach_and_student() as (coach, ann):
     call(coach, "PUT", DAY, {"opens": "00:00", "closes": "23:55"})
     assert len(call(ann, "GET", f"{DAY}/offers?minutes=15&place=home")["offers"]) == 285
 
@@ -68,9 +31,7 @@ try:
     assert call(coach, "PUT", "/terms", TERMS)["days_keeping_old_terms"] == []
     assert len(call(ann, "GET", "/lessons")["lessons"]) == 95
 
-    server.kill()
-    server.wait()
-    server = start()
+    kill_and_restart()
     assert call(coach, "GET", DAY) == day, "the day changed in a restart"
 
     # The coach's cancellation moves nobody, until they ask.
@@ -88,9 +49,3 @@ try:
         assert moved == lesson | {"start": earlier.isoformat()}, moved
         before[at] = moved
     assert call(coach, "GET", DAY)["lessons"] == before
-
-    server.terminate()
-    assert server.wait(30) == 0, "the server didn't stop cleanly"
-    print(f"the slowest request took {slowest * 1000:.0f} ms")
-finally:
-    server.kill()

@@ -1,47 +1,13 @@
 #!/usr/bin/env python3
 # Runs the built server on its largest term: 52 of the longest days, filled with as many series as
 # fit, each with the widest shift. Then stops one, so that every day's lessons all move at once.
-import datetime, http.client, json, os, subprocess, time
+import datetime
+from largest_setup import call, coach_and_student, kill_and_restart
 
-SETTINGS = {"COACH_NAME": "coach", "COACH_PASSWORD": "a long password", "TIME_ZONE": "UTC"}
-TERMS = {
-    "lessons": [{"minutes": 15 + 5 * i, "price_cents": 1_000_000_000} for i in range(24)],
-    "break_minutes": 0,
-    "trip_minutes": 5,
-    "lead_hours": 0,
-    "releases": [{"hours_before": 10_000, "extra_waste_minutes": 1440}] * 24,
-    "shifts": [{"minutes": 5 * i, "discount_percent": i} for i in range(1, 13)],
-    "notice_hours": 1,
-}
 DATES = [str(datetime.date.today() + datetime.timedelta(days=30, weeks=i)) for i in range(52)]
 WEEKS = f"/weeks/{DATES[0]}"
 OFFERS = f"{WEEKS}/offers?weeks=52&minutes=15&place=home"
 HOURS = {"weeks": 52, "opens": "00:00", "closes": "23:55"}
-slowest = {}
-
-
-def start():
-    server = subprocess.Popen([os.environ["PROGRAM"]], env=os.environ | SETTINGS, stdout=subprocess.PIPE)
-    assert server.stdout.readline(), "the server didn't start"
-    return server
-
-
-def call(token, method, path, body=None, key=None):
-    headers = {"Content-Type": "application/json"}
-    if token:
-        headers["Authorization"] = f"Bearer {token}"
-    if key:
-        headers["Idempotency-Key"] = key
-    connection = http.client.HTTPConnection("127.0.0.1", int(os.environ["PORT"]), timeout=30)
-    began = time.monotonic()
-    connection.request(method, path, body and json.dumps(body), headers)
-    response = connection.getresponse()
-    text = response.read()
-    connection.close()
-    route = f"{method} /{path.split('/')[1]}"
-    slowest[route] = max(slowest.get(route, 0), time.monotonic() - began)
-    assert response.status < 300, (method, path, response.status, text)
-    return json.loads(text)
 
 
 def book(token, minute):
@@ -52,11 +18,7 @@ def book(token, minute):
     return call(token, "POST", f"{WEEKS}/lessons", series, key=clock)
 
 
-server = start()
-try:
-    coach = call(None, "POST", "/login", {"name": "coach", "password": "a long password"})["token"]
-    ann = call(None, "POST", "/join", {"name": "ann", "password": "another password"})["token"]
-    call(coach, "PUT", "/terms", TERMS)
+with coach_and_student() as (coach, ann):
     assert [day["date"] for day in call(coach, "PUT", WEEKS, HOURS)["days"]] == DATES
     offers = call(ann, "GET", OFFERS)["offers"]
     assert len(offers) == 285 and all(len(offer["discounts"]) == 12 for offer in offers)
@@ -76,19 +38,10 @@ try:
         assert len(day["lessons"]) == 94 and day["teachable_minutes"] == 25 and len(day["gaps"]) == 1
         assert all(lesson["start"] != lesson["shift"]["booked_start"] for lesson in day["lessons"])
 
-    server.kill()
-    server.wait()
-    server = start()
+    kill_and_restart()
     assert [call(coach, "GET", f"/days/{date}") for date in DATES] == days, "a restart changed a day"
 
     # The more room the other lessons have, the more arrangements there are to compare.
     for series in booked[:-1:2]:
         call(ann, "POST", f"/lessons/{series['lessons'][0]['id']}/cancel?and_later=true")
     assert all(len(call(coach, "GET", f"/days/{date}")["lessons"]) == 47 for date in DATES)
-
-    server.terminate()
-    assert server.wait(30) == 0, "the server didn't stop cleanly"
-    for route, seconds in slowest.items():
-        print(f"the slowest {route} took {seconds * 1000:.0f} ms")
-finally:
-    server.kill()
