@@ -295,7 +295,7 @@ test "the coach's cancellation moves nobody, so its time can be taken off sale" 
   })
 }
 
-test "nor does it move anyone if the coach booked that lesson too" {
+test "the coach's cancellation moves nobody, even if they booked that lesson themselves" {
   with_server(() => {
     (coach, bob) = (coach_with_day("09:00", "12:20"), sign_up("bob"))
     expect cancel_lesson(coach, book_ann_and_bob(coach, bob)).status() == 200

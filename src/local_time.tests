@@ -30,7 +30,7 @@ test "in every zone, a day's first and last times are refused or shown right, to
   }
 }
 
-test "so is any time to come" (seed: u32) {
+test "in any zone, any time to come is refused or shown right" (seed: u32) {
   var rng = random.new(seed)
   names = tzdata.names()
   local = tzdata.load(names[rng.below(names.size)]) else panic("that's one of its names")

@@ -1,3 +1,4 @@
+// Which moves a day allows, with no server. move_routes.tests makes moves on the real one.
 import ./gaps { Place }
 import ./leeway { Leeway }
 import ./samples { at, day_with, sample_terms, slot }

@@ -147,7 +147,7 @@ test "a series can't be stopped at a canceled lesson, but can be from before one
   })
 }
 
-test "nor can it be stopped at a lesson that has begun" {
+test "a series can't be stopped at a lesson that has begun" {
   with_server(() => {
     path = "/weeks/2027-03-15"
     expect coach_with_terms(readme_terms).put(path, weekly_hours(3, "09:00", "11:40")).status()

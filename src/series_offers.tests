@@ -74,7 +74,10 @@ fn wastes(day: Day, place: Place, now: Minute) -> Map<Int, Int> {
   found
 }
 
-test "the offers are those that the ticket's words give" (seed: u32, place: Place) {
+test "a time with room is offered just if it wastes the least in total, or every date offers it" (
+  seed: u32,
+  place: Place,
+) {
   var rng = random.new(seed)
   weeks = List.filled_by(1 + rng.below(3), number => any_week(edit rng, number))
   now = at(7, rng.below(24) * 5)

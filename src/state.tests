@@ -222,7 +222,7 @@ test "a student has at most 10,000 bookings" {
   expect broken_rule(before, "bo", state => book(edit state, "b", "bo")) is none
 }
 
-test "a student at that limit gets the store's refusal, even if their price is wrong too" {
+test "a student with 10,000 bookings gets the store's refusal, even if their price is wrong too" {
   var state = with_empty_day(), tx = saved_state.fake_tx("ann", Moment.epoch(), 0)
   for i in 1..10_000 { put_booking(edit state, "{i}", "ann") }
   expect bookings.book(edit state, edit tx, date(1), slot(at(9)), none, 1) fails error.Error {
@@ -245,7 +245,7 @@ test "a student at that limit gets the store's refusal, even if their price is w
   panic("the booking wasn't refused")
 }
 
-test "each lesson of a series counts toward that limit, which comes before its dates and price" {
+test "each lesson of a series counts toward the 10,000, a limit that comes before dates and price" {
   (dates, mismatch) =
     each((none, "that lesson has another price"), (some([date(1)]), "that series has other dates"))
   var state = with_empty_day(), tx = saved_state.fake_tx("ann", Moment.epoch(), 0)
@@ -370,7 +370,7 @@ fn may_move_overnight(
   broken is none
 }
 
-test "so does a move toward another day's lesson" {
+test "a move toward another day's lesson keeps the current break and trip, or what it had of them" {
   expect may_move_overnight((at(21), at(21, 50)), (at(25), at(25)))
   expect not may_move_overnight((at(21), at(21, 55)), (at(25), at(25)))
   expect may_move_overnight((at(21), at(22)), (at(25), at(25)), :home)

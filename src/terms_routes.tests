@@ -147,7 +147,7 @@ test "a day that kept its old terms can be shortened, but not lengthened" {
   })
 }
 
-test "so can a day that kept them for being too close to the next" {
+test "a day that kept its old terms for being too close to the next can be shortened" {
   with_server(() => {
     coach = coach_with_day("09:00", "23:30")
     expect coach.put("/days/2027-03-16", hours("00:10", "03:00")).status() == 200
