@@ -1,8 +1,10 @@
 import json { Json }
 import tasks
 import server/scenarios { Reply, anonymous, as_user, checkpoint, kill, start }
+import ./main
 import ./scenes {
-  credentials, new_password, put_terms, send_join, send_login, sign_up, usual_terms, with_server,
+  credentials, new_password, put_terms, readme_terms, send_join, send_login, sign_up, usual_terms,
+  with_server,
 }
 
 with scenarios
@@ -113,6 +115,26 @@ test "a new password ends that account's earlier sessions, and outlasts a restar
       expect send_login("coach", "a newer password").status() == 200
       expect [first, coach, ann].map(client => client.get("/days").status()) == [401, 200, 200]
     }
+  })
+}
+
+test "a new COACH_NAME makes a second coach, and the first stays" {
+  settings: List<Text> = [
+    "COACH_NAME=coach",
+    "COACH_PASSWORD=a long password",
+    "TIME_ZONE=Europe/Berlin",
+  ]
+  scenarios.run(main.main, settings: settings, () => {
+    first = as_user("coach").with_login(send_login("coach", "a long password"))
+    expect new_password(first, "a long password", "a newer password").status() == 200
+
+    start(["COACH_NAME=magnus"])
+    for (name, password) in [("magnus", "a long password"), ("coach", "a newer password")] {
+      coach = as_user(name).with_login(send_login(name, password))
+      expect put_terms(coach, readme_terms).status() == 200
+    }
+
+    expect send_login("coach", "a long password").status() == 401
   })
 }
 

@@ -4,8 +4,8 @@ import tasks
 import unicode
 import server/scenarios { Reply, TestClient, as_user, kill, start }
 import ./scenes {
-  book_lesson, book_series, cancel_lesson, coach_with_weeks, log_in, new_password, on_monday,
-  refusal, send_join, send_login, sign_up, with_server,
+  book_lesson, book_series, cancel_lesson, coach_with_weeks, log_in, move_to, new_password,
+  on_monday, refusal, send_join, send_login, sign_up, with_server,
 }
 
 with scenarios
@@ -90,6 +90,19 @@ test "the coach can cancel a blocked student's series" {
     expect send_name(coach, "block", "ann").body == `{"name":"ann","blocked":true}`
     expect cancel_lesson(coach, first, "?and_later=true").status() == 200
     expect coach.get("/days/2030-04-01").int_at("lessons.size") == 0
+  })
+}
+
+test "a blocked student's lesson still moves as they allowed" {
+  with_server(() => {
+    (coach, ann) = (coach_with_weeks(1, "09:00", "12:20"), sign_up("ann"))
+    anns = book_lesson(ann, on_monday("09:00"), minutes: 90).text_at("id")
+    bobs = book_lesson(sign_up("bob"), on_monday("10:40"), shift: 30).text_at("id")
+    expect send_name(coach, "block", "bob").status() == 200
+
+    expect cancel_lesson(ann, anns).status() == 200
+    expect coach.get("/lessons/{bobs}").text_at("start") == on_monday("10:10")
+    expect move_to(coach, bobs, on_monday("11:10")).status() == 200
   })
 }
 

@@ -1,4 +1,5 @@
-// The real server is restarted with other values of TIME_ZONE. In a scene, an empty one is unset.
+// The real server is restarted with other settings. In a scene, an empty one is unset.
+import json
 import random
 import time { Date }
 import tzdata
@@ -87,6 +88,19 @@ test "a start that's refused changes nothing, and adds no coach" {
     start(["COACH_NAME=magnus", "TIME_ZONE=America/New_York"])
     expect since.exit_codes() == [2]
     expect stored_rows() == before
+  })
+}
+
+test "with DATA_THERE, the service starts only on data that's already there" {
+  with_server(() => {
+    coach = coach_with_terms(readme_terms)
+    kill()
+    since = checkpoint()
+    start(["DATA_THERE=1", "DATA=data/mistyped"])
+    expect since.exit_codes() == [2]
+
+    start(["DATA=data"])
+    expect coach.get("/terms").body == json.encode(readme_terms)
   })
 }
 

@@ -2,8 +2,8 @@ import server/scenarios { TestClient, anonymous, kill, start }
 import ./samples { selling, shifting }
 import ./scenes {
   book_lesson, book_series, coach_with_terms, coach_with_weeks, hours, log_in, on_monday, put_terms,
-  readme_terms, refusal, sign_up, skip_to, the_weeks, times_in, weekly_hours, weekly_offers,
-  with_hour_at, with_server,
+  readme_terms, refusal, sign_up, skip_to, texts_in, the_weeks, times_in, weekly_hours,
+  weekly_offers, with_hour_at, with_server,
 }
 import ./terms { Release, Terms }
 
@@ -95,6 +95,35 @@ test "the dates that are expected are all of the series' and no others, with any
     expect book_series(ann, 4, "09:00", skip: [skipped], dates: [first, "soon"]).status() == 400
     booked = book_series(ann, 4, "09:00", skip: [skipped], dates: [last, first, last])
     expect booked.status() == 201 and ann.get("/lessons").int_at("lessons.size") == 2
+  })
+}
+
+test "a series' booking ignores a skip in its query, which only its expected dates reveal" {
+  with_server(() => {
+    _ = coach_with_weeks(3)
+    ann = sign_up("ann")
+    path = "{the_weeks}/lessons?skip=2030-03-25"
+    order =
+      json.object().put("weeks", 3).put("time", "09:00").put("minutes", 60).put("place", "home")
+    dates: List<Text> = ["2030-03-18", "2030-04-01"]
+    expect refusal(ann.post(path, order.put("dates", dates).finish())) == "409 dates_changed"
+    booked = ann.post(path, order.finish())
+    expect booked.status() == 201 and booked.int_at("lessons.size") == 3
+  })
+}
+
+test "a series' discounted prices are rounded down for each lesson, and then added up" {
+  with_server(() => {
+    (coach, ann) = (coach_with_weeks(3), sign_up("ann"))
+    expect put_terms(coach, with_hour_at(readme_terms, 5001)).status() == 200
+    offers = weekly_offers(ann, 3)
+    expect offers.int_at("price_cents") == 15003
+    expect offers.json_at("offers.0.discounts.0") == `{"shift_minutes":15,"price_cents":14250}`
+
+    expect refusal(book_series(ann, 3, "09:00", shift: 15, price: 14252)) == "409 price_changed"
+    booked = book_series(ann, 3, "09:00", shift: 15, price: 14250)
+    expect booked.status() == 201
+    expect [0, 1, 2].map(i => booked.int_at("lessons.{i}.price_cents")) == [4750, 4750, 4750]
   })
 }
 
@@ -247,6 +276,21 @@ test "a time that the clocks skip has no room, and one that they repeat means th
     expect times_in(weekly_offers(ann, 2, path: autumn)) == "02:00 30"
     expect book_series(ann, 2, "02:00", path: autumn).text_at("lessons.1.start")
       == "2030-10-27T02:00:00+02:00"
+  })
+}
+
+test "a date with room only at the second of two repeated times offers no series, and isn't full" {
+  with_server(() => {
+    (coach, ann) = (coach_with_terms(readme_terms), sign_up("ann"))
+    expect coach.put("/days/2030-10-27", hours("02:00", "03:10")).status() == 200
+    expect book_lesson(sign_up("bob"), "2030-10-27T02:00:00+02:00").status() == 201
+    single = ann.get("/days/2030-10-27/offers?minutes=60&place=home")
+    expect texts_in(single, "offers", "start") == ["2030-10-27T02:10:00+01:00"]
+
+    path = "/weeks/2030-10-27"
+    weekly = weekly_offers(ann, 1, path: path)
+    expect weekly.json_at("offers") == "[]" and weekly.json_at("full") == "[]"
+    expect refusal(book_series(ann, 1, "02:10", path: path)) == "409 not_offered"
   })
 }
 

@@ -1,7 +1,8 @@
 import server/scenarios { anonymous, kill, start }
 import ./scenes {
-  book_lesson, cancel_lesson, coach_with_day, hours, log_in, on_the_day, put_terms, sign_up,
-  skip_to, the_day, usual_terms, with_hour_at, with_server,
+  book_lesson, cancel_lesson, coach_with_day, coach_with_weeks, hours, log_in, monday, on_monday,
+  on_the_day, put_terms, readme_terms, sign_up, skip_to, the_day, usual_terms, with_hour_at,
+  with_server,
 }
 
 with scenarios
@@ -77,12 +78,40 @@ test "new terms apply to the open days whose lessons leave room for them" {
   })
 }
 
+test "a day keeps its old terms even once it's empty, until the coach sets them again" {
+  with_server(() => {
+    (coach, ann) = (coach_with_weeks(1, "09:00", "12:20"), sign_up("ann"))
+    ids = ["09:00", "10:10"].map(clock => book_lesson(ann, on_monday(clock)).text_at("id"))
+    newer = Terms { ..with_hour_at(readme_terms, 9000), break_minutes: 30 }
+    expect put_terms(coach, newer).json_at("days_keeping_old_terms") == `["2030-03-18"]`
+
+    for id in ids { expect cancel_lesson(ann, id).status() == 200 }
+    offers = "{monday}/offers?minutes=60&place=home"
+    expect ann.get(offers).int_at("price_cents") == 5000
+    expect put_terms(coach, newer).json_at("days_keeping_old_terms") == "[]"
+    expect ann.get(offers).int_at("price_cents") == 9000
+  })
+}
+
 test "a longer trip isn't applied to days that are too close for it" {
   with_server(() => {
     coach = coach_with_day("09:00", "23:30")
     expect coach.put("/days/2027-03-16", hours("00:10", "03:00")).status() == 200
     longer_trip = Terms { ..usual_terms, trip_minutes: 35 }
     expect put_terms(coach, longer_trip).int_at("days_keeping_old_terms.size") == 2
+  })
+}
+
+test "a booking goes by its day's old terms, even beside another day's lesson" {
+  with_server(() => {
+    coach = coach_with_weeks(1, "22:30", "23:30")
+    expect coach.put("/days/2030-03-19", hours("00:10", "01:10")).status() == 200
+    longer_trip = Terms { ..readme_terms, trip_minutes: 60 }
+    expect put_terms(coach, longer_trip).json_at("days_keeping_old_terms")
+      == `["2030-03-18","2030-03-19"]`
+
+    expect book_lesson(sign_up("ann"), on_monday("22:30")).status() == 201
+    expect book_lesson(sign_up("bob"), "2030-03-19T00:10:00+01:00", "club").status() == 201
   })
 }
 
