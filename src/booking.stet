@@ -12,6 +12,7 @@ import ./gaps { Slot }
 import ./leeway { Leeway, discounted, is_agreed, leeway_for }
 import ./minutes { Minute, minute_of, on_step }
 import ./moving { Around, Obstacle, may_move, move_lesson, with_start }
+import ./neighbors { has_time_around, lesson_after, lesson_before }
 import ./offers { is_on_offer, offers }
 import ./state {
   Booking, Canceler, Cancellation, State, coach_role, is_sold_under, keeps_break,
@@ -174,7 +175,7 @@ pub fn cancel(edit state: State, tx: Tx, id: Str, asks_to_close_gaps: Bool) {
           and rest.lessons == was.lessons.filter(other => other.id != id)
           and day
             == if (tx.role < coach_role or asks_to_close_gaps)
-                and (old state).has_time_around(made.date, rest, required) {
+                and has_time_around(old state, made.date, rest, required) {
                   close_gaps(rest, required, minute_of(tx.now))
                 } else {
                   rest
@@ -199,7 +200,7 @@ pub fn cancel(edit state: State, tx: Tx, id: Str, asks_to_close_gaps: Bool) {
 
   required = state.terms else panic("the terms are set before a day is opened")
   may_shift = (asks_to_close_gaps or not caller.is_coach)
-    and state.has_time_around(booking.date, day, required)
+    and has_time_around(state, booking.date, day, required)
   state.days.put(booking.date, if may_shift { close_gaps(day, required, now) } else { day })
 
   student = state.bookings.get(id)?.owner else panic("the booking was just read")
@@ -261,7 +262,7 @@ pub fn move(edit state: State, tx: Tx, id: Str, to: Moment) {
 }
 
 fn around(state: State, date: Date) -> Around {
-  Around { previous: state.lesson_before(date), next: state.lesson_after(date) }
+  Around { previous: lesson_before(state, date), next: lesson_after(state, date) }
 }
 
 fn cannot_move(take why: error.Sentence) -> error.Error { error.conflict(why, code: "cannot_move") }

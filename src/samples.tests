@@ -1,10 +1,14 @@
 // Sample values for the tests that need no server. Their times count from one midnight.
+import time { Date }
 import ./day { Day, Lesson }
 import ./gaps { Place, Slot }
 import ./leeway { Leeway }
 import ./terms { Length, Product, Release, Shift, Terms }
 
 pub fn at(hour: Int, minute: Int = 0) -> Int { hour * 60 + minute }
+
+// A date in January 1970, whose 1st begins at that midnight.
+pub fn date(day: Int) -> Date { Date.of(1970, 1, day) else panic("that's a date") }
 
 pub fn slot(start: Int, minutes: Length = 60, place: Place = :home) -> Slot {
   Slot { start, minutes, place }

@@ -6,6 +6,7 @@ import server/store
 import ./day { Day, Lesson, can_follow, is_for_sale }
 import ./gaps { Slot }
 import ./minutes { Minute, minute_of, moment_of }
+import ./neighbors { is_clear_of_other_days, lesson_after, lesson_before }
 import ./offers { is_on_offer }
 import ./terms { Cents, Terms }
 
@@ -49,40 +50,6 @@ pub type State {
 pub State is store.Tables
 
 pub const database = saved_state.Database<State>.new()
-
-// Each day is planned by itself, so the last lesson of one mustn't be able to crowd the first of
-// the next.
-pub fn State.is_clear_of_other_days(self, date: Date, day: Day) -> Bool {
-  earlier = @days.all().before(date).reversed().limit(1).values()
-  later = @days.all().after(date).limit(1).values()
-  earlier.all(other => other.ends_well_before(day))
-    and later.all(other => day.ends_well_before(other))
-}
-
-// Whether a lesson could be anywhere in the day's hours, and leave the break and trip of these
-// terms beside the other days. That's false only of a day that kept older terms.
-pub fn State.has_time_around(self, date: Date, day: Day, terms: Terms) -> Bool {
-  hours = Day.of(terms, day.opens, day.closes, []) else panic("any terms fit an empty day")
-  @is_clear_of_other_days(date, hours)
-}
-
-// The last lesson of the nearest earlier day that has any.
-pub fn State.lesson_before(self, date: Date) -> Slot? {
-  for row in @days.all().before(date).reversed() {
-    if row.value().lessons.last() is some(lesson) { return lesson.slot }
-  }
-
-  none
-}
-
-// The first lesson of the nearest later day that has any.
-pub fn State.lesson_after(self, date: Date) -> Slot? {
-  for row in @days.all().after(date) {
-    if row.value().lessons.first() is some(lesson) { return lesson.slot }
-  }
-
-  none
-}
 
 // Whether some day's hours aren't over.
 pub fn State.has_hours_left(self, now: Minute) -> Bool {
@@ -148,14 +115,14 @@ fn State.keeps_breaks_around(self, terms: Terms, date: Date, was: Day, lessons: 
   last = lessons.last() else return true
   if was.lesson(first.id) is some(unmoved)
       and first.slot.start < unmoved.slot.start
-      and @lesson_before(date) is some(previous)
+      and lesson_before(self, date) is some(previous)
       and not can_follow(terms, previous, first.slot) {
     return false
   }
 
   if was.lesson(last.id) is some(unmoved)
       and last.slot.start > unmoved.slot.start
-      and @lesson_after(date) is some(next) {
+      and lesson_after(self, date) is some(next) {
     return can_follow(terms, last.slot, next)
   }
 
@@ -209,7 +176,7 @@ pub State is saved_state.Stored {
     proved require kept_hours
 
     are_apart = days.all_changes(before.days, (date, _, changed) => {
-      if changed is some(day) { after.is_clear_of_other_days(date, day) } else { true }
+      if changed is some(day) { is_clear_of_other_days(after, date, day) } else { true }
     })
 
     tx.guard_rule("there's time for a break and a trip between days", are_apart)

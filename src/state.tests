@@ -6,7 +6,7 @@ import ./booking as bookings
 import ./gaps { Place }
 import ./leeway { Leeway }
 import ./series { Order }
-import ./samples { at, day_with, sample_terms, shifting, slot }
+import ./samples { at, date, day_with, sample_terms, shifting, slot }
 
 // Returns the name of the rule that this edit breaks, if any.
 fn broken_rule(before: State, user: Str, make_edit: fn(edit State)) -> Text? {
@@ -22,8 +22,6 @@ test "only the coach sets the terms" {
   expect broken_rule(State {}, "ann", state => state.terms = sample_terms)
     == "only the coach sets the terms"
 }
-
-fn date(day: Int) -> Date { Date.of(1970, 1, day) else panic("that's a date") }
 
 fn open(edit state: State, day: Int, opens: Int, closes: Int) {
   state.days.put(date(day), Day.of(sample_terms, opens, closes, []) else panic("those are hours"))
@@ -378,27 +376,4 @@ test "a move toward another day's lesson keeps the current break and trip, or wh
   expect not may_move_overnight((at(22), at(22)), (at(26), at(25, 5)))
   expect not may_move_overnight((at(21, 30), at(22)), (at(25, 30), at(25)))
   expect may_move_overnight((at(22), each(at(22), at(21, 55))), (at(24, 30), at(24, 35)))
-}
-
-// A day that's closed, or open with that many lessons.
-type DrawnCount = Int where -1 <= it <= 2
-
-test "the nearest lessons of other days are found, past any that are closed or empty" (
-  counts: [DrawnCount; 6],
-) {
-  var state = State {}, all = List<Slot>()
-  for i, count in counts {
-    if count < 0 { continue }
-    lessons =
-      List.filled_by(count, n => Lesson { id: "{i} {n}", slot: slot(at(24 * i + 9 + 2 * n)) })
-    day = Day.of(sample_terms, at(24 * i + 9), at(24 * i + 17), lessons) else panic("they fit")
-    state.days.put(date(i + 1), day)
-    all.extend(lessons.map(lesson => lesson.slot))
-  }
-
-  for i in 0..counts.size {
-    expect state.lesson_before(date(i + 1)) == all.last_where(other => other.start < at(24 * i))
-    expect state.lesson_after(date(i + 1))
-      == all.first_where(other => other.start > at(24 * i + 24))
-  }
 }
