@@ -103,6 +103,13 @@ test "a booking is its student's, and is kept as it was made" {
   rule = "a booking can only be canceled, by its student or the coach"
   expect broken_rule(before, "ann", state => put_booking(edit state, "0", "ann", 1)) == rule
   expect broken_rule(before, "coach", state => state.bookings.remove("0")) == rule
+
+  // The coach can't take it over as they cancel it.
+  expect rule == broken_rule(with_lesson(), "coach", state => {
+    cancel(edit state)
+    canceled = opened(state.bookings.get("0")) else panic("it was just canceled")
+    state.bookings.put("0", Private("coach", canceled))
+  })
 }
 
 // Ann has the lesson "0", at noon.
