@@ -31,3 +31,13 @@ pub fn read_booking(viewer: Viewer, stored: Private<Booking>) -> Booking? {
 pub fn booking(state: State, viewer: Viewer, id: Str) -> Booking {
   error.found(read_booking(viewer, error.found(state.bookings.get(id))))
 }
+
+// The same, but one that has been canceled is refused.
+pub fn standing_booking(state: State, viewer: Viewer, id: Str) -> Booking {
+  found = booking(state, viewer, id)
+  if found.cancellation is not none {
+    fail error.conflict("that lesson is already canceled", code: "already_canceled")
+  }
+
+  found
+}

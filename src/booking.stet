@@ -1,22 +1,21 @@
-// Booking, canceling and moving a lesson. Its time goes in its day, and who booked it goes in a
+// Booking and moving a lesson. Its time goes in its day, and who booked it goes in a
 // private row.
 import error
 import time { Date }
 import server/private_rows { Private }
 import server/saved_state { Tx }
-import ./access { Viewer }
+import ./access
 import ./calendar
-import ./closing { close_gaps, is_consented }
 import ./day { Day, Lesson, has_room, with_lesson }
 import ./gaps { Slot }
 import ./leeway { Leeway, discounted, is_agreed, leeway_for }
 import ./minutes { Minute, minute_of, on_step }
 import ./moving { Around, Obstacle, may_move, move_lesson, with_start }
-import ./neighbors { has_time_around, lesson_after, lesson_before }
+import ./neighbors { lesson_after, lesson_before }
 import ./offers { is_on_offer, offers }
 import ./state {
-  Booking, Canceler, Cancellation, State, coach_role, is_sold_under, keeps_break,
-  max_bookings_per_student, too_many_bookings,
+  Booking, State, coach_role, is_sold_under, keeps_break, max_bookings_per_student,
+  too_many_bookings,
 }
 import ./terms { Cents, ShiftMinutes, Terms }
 
@@ -152,63 +151,6 @@ pub fn not_offered() -> error.Error {
   error.conflict("that start isn't on offer", code: "not_offered")
 }
 
-// A student's cancellation closes the day's gaps, and the coach's does only if they ask. The other
-// lessons shift in the same change, so nobody can book a gap that's about to close.
-pub fn cancel(edit state: State, tx: Tx, id: Str, asks_to_close_gaps: Bool) {
-  claim succeeds == can_cancel(old state, tx, id)
-
-  // The coach may be canceling because they're away, so nobody is moved into that time.
-  claim if tx.role >= coach_role and not asks_to_close_gaps {
-    leaves_others_alone(old state, state, id)
-  }
-
-  claim if succeeds { is_canceled(old state, state, id, minute_of(tx.now)) }
-
-  // Its day's gaps may then close.
-  claim if succeeds {
-    (old state).booking_at(id) is some(made)
-      and (old state).days.row(made.date) is some(was)
-      and state.days.row(made.date) is some(day)
-      and (old state).terms is some(required)
-      and any rest: Day {
-        rest.has_hours_and_terms_of(was)
-          and rest.lessons == was.lessons.filter(other => other.id != id)
-          and day
-            == if (tx.role < coach_role or asks_to_close_gaps)
-                and has_time_around(old state, made.date, rest, required) {
-                  close_gaps(rest, required, minute_of(tx.now))
-                } else {
-                  rest
-                }
-      }
-  }
-
-  claim if succeeds {
-    (old state).booking_at(id) is some(made)
-      and state.bookings.differs_only_at((old state).bookings, id)
-      and state.days.differs_only_at((old state).days, made.date)
-  }
-
-  caller = access.writer_for(tx)
-  booking = standing_booking(state, caller, id)
-  now = minute_of(tx.now)
-  var day = calendar.find_day(state, booking.date)
-  lesson = day.remove(id) else panic("a booking's lesson is in its day")
-  if now > lesson.slot.start {
-    fail error.conflict("that lesson has begun", code: "too_late")
-  }
-
-  required = state.terms else panic("the terms are set before a day is opened")
-  may_shift = (asks_to_close_gaps or not caller.is_coach)
-    and has_time_around(state, booking.date, day, required)
-  state.days.put(booking.date, if may_shift { close_gaps(day, required, now) } else { day })
-
-  student = state.bookings.get(id)?.owner else panic("the booking was just read")
-  by: Canceler = if student == tx.user_id { :student } else { :coach }
-  cancellation = Cancellation { by, at: tx.now, lesson }
-  state.bookings.put(id, Private(student, Booking { ..booking, cancellation }))
-}
-
 // The coach's move by hand. It closes no gaps, and the start needn't be on offer.
 pub fn move(edit state: State, tx: Tx, id: Str, to: Moment) {
   claim if tx.role >= coach_role { succeeds == can_move(old state, id, to, minute_of(tx.now)) }
@@ -243,7 +185,7 @@ pub fn move(edit state: State, tx: Tx, id: Str, to: Moment) {
     }
   }
 
-  date = standing_booking(state, access.writer_for(tx), id).date
+  date = access.standing_booking(state, access.writer_for(tx), id).date
   start = on_step(to) else fail cannot_move("a start has to be a multiple of 5 minutes")
   day = calendar.find_day(state, date)
   required = state.terms else panic("the terms are set before a day is opened")
@@ -275,21 +217,6 @@ table reason(obstacle: Obstacle) -> error.Sentence {
   :out_of_order            => "the lesson would pass another, and lessons keep their order"
   :too_close               => "that leaves too little time for the break and any trip"
   :too_close_for_new_terms => "that takes from the longer break or trip of the current terms"
-}
-
-fn standing_booking(state: State, caller: Viewer, id: Str) -> Booking {
-  booking = access.booking(state, caller, id)
-  if booking.cancellation is not none {
-    fail error.conflict("that lesson is already canceled", code: "already_canceled")
-  }
-
-  booking
-}
-
-// The booking's lesson as it stands now, or stood when it was canceled.
-pub fn lesson_of(state: State, id: Str, booking: Booking) -> Lesson {
-  if booking.cancellation is some(cancellation) { return cancellation.lesson }
-  state.days.get(booking.date)?.lesson(id) else panic("a booking's lesson is in its day")
 }
 
 // What follows says what a student may expect. It's kept apart from the code above, which it
@@ -379,15 +306,6 @@ pub spec fn is_added(
     and booking.series == series
 }
 
-// The caller is the lesson's student or the coach, and it hasn't been canceled or begun.
-pub spec fn can_cancel(state: State, tx: Tx, id: Str) -> Bool {
-  state.booking_at(id) is some(booking)
-    and (tx.role >= coach_role or state.bookings.row(id)?.owner == tx.user_id)
-    and booking.cancellation is none
-    and state.days.row(booking.date)?.lesson(id) is some(lesson)
-    and tx.now.micros() <= lesson.slot.start * 60_000_000
-}
-
 // The lesson hasn't been canceled, and may move to this time, which is a multiple of 5 minutes.
 spec fn can_move(state: State, id: Str, to: Moment, now: Minute) -> Bool {
   state.booking_at(id) is some(booking)
@@ -396,38 +314,4 @@ spec fn can_move(state: State, id: Str, to: Moment, now: Minute) -> Bool {
     and state.terms is some(required)
     and to.micros() % 300_000_000 == 0
     and may_move(day, around(state, booking.date), required, id, minute_of(to), now)
-}
-
-// The lesson has left its day, whose others have moved only as they may. Its booking keeps it as it
-// last stood.
-pub spec fn is_canceled(before: State, after: State, id: Str, now: Minute) -> Bool {
-  before.booking_at(id) is some(made)
-    and before.days.row(made.date) is some(was)
-    and after.days.row(made.date) is some(day)
-    and after.booking_at(id) is some(booking)
-    and booking.cancellation is some(cancellation)
-    and booking == Booking { ..made, cancellation }
-    and after.bookings.row(id)?.owner == before.bookings.row(id)?.owner
-    and was.lesson(id) == cancellation.lesson
-    and (every lesson in was.lessons {
-      lesson.id == id
-        or (day.lesson(lesson.id) is some(placed) and is_consented(lesson, placed, now))
-    })
-    and (every placed in day.lessons { was.lesson(placed.id) is not none })
-    and day.lesson(id) is none
-    and day.has_hours_and_terms_of(was)
-    and before.terms is some(required)
-    and every at in 1..day.lessons.size {
-      keeps_break(required, was, day.lessons[at - 1], day.lessons[at])
-    }
-}
-
-// Every other lesson, on every day, is just as it was.
-spec fn leaves_others_alone(before: State, after: State, id: Str) -> Bool {
-  every date: Date {
-    if before.days.row(date) is some(was) {
-      after.days.row(date) is some(day)
-        and every lesson in was.lessons { lesson.id == id or day.lesson(lesson.id) == lesson }
-    }
-  }
 }

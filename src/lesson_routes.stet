@@ -8,13 +8,13 @@ import server/verbs { Verbs }
 import ./access
 import ./booking
 import ./calendar
+import ./canceling
 import ./gaps { Place, Slot }
 import ./leeway { discounted, leeway_for }
 import ./lesson_view { LessonView, lesson_view }
 import ./local_time { coach_zone, timestamp }
 import ./minutes { minute_of, on_step }
 import ./offers { offers }
-import ./series
 import ./state { database }
 import ./terms { Length, ShiftMinutes }
 
@@ -146,9 +146,9 @@ fn cancel(
   asks_to_close_gaps = options.close_gaps == "true"
   database.write(request, caller, (state, tx) => {
     if options.and_later == "true" {
-      series.stop(edit state, tx, id, asks_to_close_gaps)
+      canceling.stop_series(edit state, tx, id, asks_to_close_gaps)
     } else {
-      booking.cancel(edit state, tx, id, asks_to_close_gaps)
+      canceling.cancel(edit state, tx, id, asks_to_close_gaps)
     }
 
     http.json_of(200, lesson_view(local, state, access.writer_for(tx), id))

@@ -3,10 +3,10 @@ import json { Json }
 import time { Date }
 import zone { Zone }
 import ./access { Viewer }
-import ./booking { lesson_of }
+import ./day { Lesson }
 import ./gaps { Place }
 import ./local_time { timestamp, timestamp_pattern }
-import ./state { Canceler, State }
+import ./state { Booking, Canceler, State }
 
 pub data LessonView {
   id: Text,
@@ -49,4 +49,10 @@ pub fn lesson_view(local: Zone, state: State, viewer: Viewer, id: Str) -> Lesson
     }),
     series: booking.series,
   }
+}
+
+// The booking's lesson as it stands now, or stood when it was canceled.
+fn lesson_of(state: State, id: Str, booking: Booking) -> Lesson {
+  if booking.cancellation is some(cancellation) { return cancellation.lesson }
+  state.days.get(booking.date)?.lesson(id) else panic("a booking's lesson is in its day")
 }

@@ -1,12 +1,10 @@
-// Booking and stopping a series: one lesson a week, at one time. Each is an ordinary lesson.
+// Booking a series: one lesson a week, at one time. Each is an ordinary lesson.
 import error
 import time { Date }
 import zone { Zone }
 import server/saved_state { Tx }
-import ./access { Viewer }
 import ./booking {
-  Sale, add_lesson, after_quota, can_cancel, cancel, is_added, is_canceled, is_as_chosen, is_sold,
-  not_offered, price_changed, quote,
+  Sale, add_lesson, after_quota, is_added, is_as_chosen, is_sold, not_offered, price_changed, quote,
 }
 import ./calendar { open_weeks }
 import ./day { Lesson, has_room, is_for_sale }
@@ -14,7 +12,7 @@ import ./gaps { Place, Slot }
 import ./local_time { ClockTime, start_at }
 import ./minutes { Minute, minute_of }
 import ./series_offers { is_on_offer_weekly, series_offers }
-import ./state { State, coach_role, is_sold_under }
+import ./state { State, is_sold_under }
 import ./terms { Length, ShiftMinutes }
 import ./weeks { Week, are_in_order }
 
@@ -162,107 +160,6 @@ fn plan(local: Zone, weeks: [Week], order: Order, now: Minute) -> List<Sale> {
   sales
 }
 
-// Cancels a lesson, and each later one of its series that still stands.
-pub fn stop(edit state: State, tx: Tx, id: Str, asks_to_close_gaps: Bool) {
-  claim if succeeds {
-    every other: Text {
-      if is_stopped_with(old state, id, other) {
-        can_cancel(old state, tx, other) and is_canceled(old state, state, other, minute_of(tx.now))
-      } else {
-        state.bookings.row(other) == (old state).bookings.row(other)
-      }
-    }
-  }
-
-  claim if succeeds {
-    every date: Date {
-      state.days.row(date) == (old state).days.row(date) or any other: Text {
-        is_stopped_with(old state, id, other) and (old state).booking_at(other)?.date == date
-      }
-    }
-  }
-
-  // It's refused only if one of those lessons would be, by itself.
-  claim if fails and is_one_students(old state, id) {
-    any other: Text {
-      is_stopped_with(old state, id, other) and not can_cancel(old state, tx, other)
-    }
-  }
-
-  // No earlier lesson is canceled, and none outside the series.
-  claim if succeeds {
-    every other: Text {
-      if other != id
-          and (old state).booking_at(id) is some(first)
-          and (old state).booking_at(other) is some(made)
-          and (made.date <= first.date or made.series is none or made.series != first.series) {
-        state.booking_at(other) == made
-      }
-    }
-  }
-
-  // The coach may be canceling because they're away, so nobody is moved into that time.
-  claim if succeeds and tx.role >= coach_role and not asks_to_close_gaps {
-    moves_nobody(old state, state)
-  }
-
-  cancel_all(edit state, tx, ids_to_stop(state, access.writer_for(tx), id), asks_to_close_gaps)
-}
-
-// The lesson's own id comes first, so that it's the one whose refusal is given.
-fn ids_to_stop(state: State, caller: Viewer, id: Str) -> List<Text> {
-  claim if is_one_students(state, id) {
-    succeeds
-      == (state.booking_at(id) is not none
-        and (caller.is_coach or state.bookings.row(id)?.owner == caller.id))
-  }
-
-  claim if succeeds {
-    are_on_different_dates(state, result)
-      and every other: Text { result.has(other) == is_stopped_with(state, id, other) }
-  }
-
-  first = access.booking(state, caller, id)
-  var ids: List<Text> = [id], reached = first.date
-  series = first.series else return ids
-  members = state.bookings.all_with_key(it => it.series, series).keys()
-  for done, other_id in members {
-    invariant reached >= first.date and are_on_different_dates(state, ids)
-    invariant every found in ids {
-      state.booking_at(found) is some(made) and made.date <= reached
-    }
-
-    invariant every other: Text {
-      ids.has(other)
-        == (is_stopped_with(state, id, other) and (other == id or members[..done].has(other)))
-    }
-
-    prove state.booking_at(other_id)?.series == series
-    other = access.booking(state, caller, other_id)
-    if other.date <= first.date or other.cancellation is not none { continue }
-    if other.date <= reached {
-      panic("a series' ids are made in order of date, one for each")
-    }
-
-    reached = other.date
-    ids.push(other_id)
-  }
-
-  ids
-}
-
-fn cancel_all(edit state: State, tx: Tx, ids: [Text], asks_to_close_gaps: Bool) {
-  proved require are_on_different_dates(state, ids)
-  claim succeeds == every id in ids { can_cancel(old state, tx, id) }
-  claim if succeeds { are_canceled(old state, state, tx, ids, asks_to_close_gaps) }
-
-  for done, id in ids {
-    invariant are_canceled(old state, state, tx, ids[..done], asks_to_close_gaps)
-
-    cancel(edit state, tx, id, asks_to_close_gaps)
-  }
-}
-
 // What follows says what a student may expect. It's kept apart from the code above, which it
 // judges.
 
@@ -337,63 +234,4 @@ spec fn is_as_sold(state: State, id: Str, now: Minute) -> Bool {
     and state.days.row(made.date) is some(day)
     and day.lesson(id) is some(lesson)
     and is_sold_under(day.terms, lesson, made, now)
-}
-
-// It's the lesson itself, or a later one of its series that still stands.
-spec fn is_stopped_with(state: State, id: Str, other: Str) -> Bool {
-  other == id
-    or (state.booking_at(id) is some(first)
-      and state.booking_at(other) is some(made)
-      and first.series is not none
-      and made.series == first.series
-      and made.date > first.date
-      and made.cancellation is none)
-}
-
-// The lesson's series, if it has one, is all one student's. The store's rules keep it so.
-spec fn is_one_students(state: State, id: Str) -> Bool {
-  every other: Text {
-    if state.booking_at(id)?.series is some(series) and state.booking_at(other)?.series == series {
-      state.bookings.row(other)?.owner == state.bookings.row(id)?.owner
-    }
-  }
-}
-
-spec fn are_on_different_dates(state: State, ids: [Text]) -> Bool {
-  (every id in ids { state.booking_at(id) is not none }) and every j in 0..ids.size {
-    every i in 0..j {
-      state.booking_at(ids[i])?.date != state.booking_at(ids[j])?.date
-    }
-  }
-}
-
-// The caller has canceled each of these lessons, and no other day or booking has changed.
-spec fn are_canceled(
-  before: State,
-  after: State,
-  tx: Tx,
-  ids: [Text],
-  asks_to_close_gaps: Bool,
-) -> Bool {
-  after.terms == before.terms
-    and (every id in ids {
-      can_cancel(before, tx, id) and is_canceled(before, after, id, minute_of(tx.now))
-    })
-    and (every id: Text {
-      ids.has(id) or after.bookings.row(id) == before.bookings.row(id)
-    })
-    and (every date: Date {
-      (any id in ids { before.booking_at(id)?.date == date })
-        or after.days.row(date) == before.days.row(date)
-    })
-    and if tx.role >= coach_role and not asks_to_close_gaps { moves_nobody(before, after) }
-}
-
-// Every lesson that's left, on every day, is just as it was.
-spec fn moves_nobody(before: State, after: State) -> Bool {
-  every date: Date {
-    if after.days.row(date) is some(day) {
-      every lesson in day.lessons { before.days.row(date)?.lesson(lesson.id) == lesson }
-    }
-  }
 }
