@@ -1,22 +1,15 @@
-// Booking and moving a lesson. Its time goes in its day, and who booked it goes in a
-// private row.
+// Booking a lesson. Its time goes in its day, and who booked it goes in a private row.
 import error
 import time { Date }
 import server/private_rows { Private }
 import server/saved_state { Tx }
-import ./access
 import ./calendar
 import ./day { Day, Lesson, has_room, with_lesson }
 import ./gaps { Slot }
 import ./leeway { Leeway, discounted, is_agreed, leeway_for }
-import ./minutes { Minute, minute_of, on_step }
-import ./moving { Around, Obstacle, may_move, move_lesson, with_start }
-import ./neighbors { lesson_after, lesson_before }
+import ./minutes { Minute, minute_of }
 import ./offers { is_on_offer, offers }
-import ./state {
-  Booking, State, coach_role, is_sold_under, keeps_break, max_bookings_per_student,
-  too_many_bookings,
-}
+import ./state { Booking, State, is_sold_under, max_bookings_per_student, too_many_bookings }
 import ./terms { Cents, ShiftMinutes, Terms }
 
 // Returns the id of the new lesson, which is also its booking's.
@@ -151,74 +144,6 @@ pub fn not_offered() -> error.Error {
   error.conflict("that start isn't on offer", code: "not_offered")
 }
 
-// The coach's move by hand. It closes no gaps, and the start needn't be on offer.
-pub fn move(edit state: State, tx: Tx, id: Str, to: Moment) {
-  claim if tx.role >= coach_role { succeeds == can_move(old state, id, to, minute_of(tx.now)) }
-  claim if fails { identical(state, old state) }
-
-  // The lesson starts just when the coach asked, and that's all that changes. It takes nothing from
-  // the required breaks within its day.
-  claim if succeeds {
-    (old state).booking_at(id) is some(made)
-      and (old state).days.row(made.date) is some(was)
-      and state.days.row(made.date) is some(day)
-      and day.lesson(id) is some(lesson)
-      and lesson.slot.start * 60_000_000 == to.micros()
-      and day.lessons == with_start(was.lessons, id, lesson.slot.start)
-      and day.has_hours_and_terms_of(was)
-      and state.days.differs_only_at((old state).days, made.date)
-      and state.terms is some(required)
-      and every at in 1..day.lessons.size {
-        keeps_break(required, was, day.lessons[at - 1], day.lessons[at])
-      }
-  }
-
-  claim state.terms == (old state).terms and identical(state.bookings, (old state).bookings)
-
-  // No student is surprised: a start that they could take as final stays.
-  claim every date: Date {
-    if (old state).days.row(date) is some(was) {
-      every lesson in was.lessons {
-        (lesson.leeway is some(leeway) and tx.now.micros() <= leeway.cutoff * 60_000_000)
-          or state.days.row(date)?.lesson(lesson.id) == lesson
-      }
-    }
-  }
-
-  date = access.standing_booking(state, access.writer_for(tx), id).date
-  start = on_step(to) else fail cannot_move("a start has to be a multiple of 5 minutes")
-  day = calendar.find_day(state, date)
-  required = state.terms else panic("the terms are set before a day is opened")
-  moved = move_lesson(
-    day,
-    around(state, date),
-    required,
-    id,
-    start,
-    minute_of(tx.now),
-  ) catch obstacle {
-    fail cannot_move(reason(obstacle))
-  }
-
-  state.days.put(date, moved)
-}
-
-fn around(state: State, date: Date) -> Around {
-  Around { previous: lesson_before(state, date), next: lesson_after(state, date) }
-}
-
-fn cannot_move(take why: error.Sentence) -> error.Error { error.conflict(why, code: "cannot_move") }
-
-table reason(obstacle: Obstacle) -> error.Sentence {
-  :no_shift                => "that lesson was booked without a shift"
-  :past_cutoff             => "that lesson's notice cutoff has passed"
-  :out_of_range            => "that start is outside the range that the student allowed"
-  :out_of_hours            => "the lesson wouldn't lie within the day's hours"
-  :out_of_order            => "the lesson would pass another, and lessons keep their order"
-  :too_close               => "that leaves too little time for the break and any trip"
-  :too_close_for_new_terms => "that takes from the longer break or trip of the current terms"
-}
-
 // What follows says what a student may expect. It's kept apart from the code above, which it
 // judges.
 
@@ -304,14 +229,4 @@ pub spec fn is_added(
     and booking.price_cents == sale.quoted.price_cents
     and booking.cancellation is none
     and booking.series == series
-}
-
-// The lesson hasn't been canceled, and may move to this time, which is a multiple of 5 minutes.
-spec fn can_move(state: State, id: Str, to: Moment, now: Minute) -> Bool {
-  state.booking_at(id) is some(booking)
-    and booking.cancellation is none
-    and state.days.row(booking.date) is some(day)
-    and state.terms is some(required)
-    and to.micros() % 300_000_000 == 0
-    and may_move(day, around(state, booking.date), required, id, minute_of(to), now)
 }

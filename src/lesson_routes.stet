@@ -1,9 +1,9 @@
-// Students choose, book and cancel their lessons, and the coach moves them.
+// Students choose, book and cancel their lessons.
 import error
 import json { Json }
 import time { Date }
 import url
-import server/http { Created, Reply, Request, Response, SignedIn, Staff }
+import server/http { Created, Reply, Request, Response, SignedIn }
 import server/verbs { Verbs }
 import ./access
 import ./booking
@@ -24,7 +24,6 @@ pub fn add_routes(edit router: http.Router<Text>) {
   router.read("GET /lessons", list)
   router.read("GET /lessons/:id", show)
   router.write("POST /lessons/:id/cancel", cancel)
-  router.write("POST /lessons/:id/move", move)
 }
 
 data LessonWanted is http.Query { minutes: Length, place: Place }
@@ -151,16 +150,6 @@ fn cancel(
       canceling.cancel(edit state, tx, id, asks_to_close_gaps)
     }
 
-    http.json_of(200, lesson_view(local, state, access.writer_for(tx), id))
-  })
-}
-
-data NewStart is Json { start: Moment }
-
-fn move(coach: Staff<Text>, request: Request, id: Str, new: NewStart) -> Response {
-  local = coach_zone()
-  database.write(request, coach, (state, tx) => {
-    booking.move(edit state, tx, id, new.start)
     http.json_of(200, lesson_view(local, state, access.writer_for(tx), id))
   })
 }

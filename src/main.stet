@@ -17,6 +17,7 @@ import ./booking
 import ./day_routes
 import ./join_code
 import ./lesson_routes
+import ./move_routes
 import ./privacy
 import ./series
 import ./series_routes
@@ -49,6 +50,7 @@ fn add_routes(edit router: http.Router<Text>) {
   terms_routes.add_routes(edit router)
   day_routes.add_routes(edit router)
   lesson_routes.add_routes(edit router)
+  move_routes.add_routes(edit router)
   series_routes.add_routes(edit router)
   router.health("/healthz", () => true)
 }

@@ -1,27 +1,93 @@
 // Moving one lesson by hand, to the start that the coach asks for.
+import error
+import time { Date }
+import server/saved_state { Tx }
+import ./access
+import ./calendar
 import ./closing { is_consented, spares_breaks }
 import ./day { Day, Lesson, can_follow, is_in_hours, is_workable, leaves_time }
 import ./gaps { Slot }
-import ./minutes { Minute }
+import ./minutes { Minute, minute_of, on_step }
+import ./neighbors { lesson_after, lesson_before }
+import ./state { State, coach_role, keeps_break }
 import ./terms { Terms, step }
 
 // Why a move can't be made.
-pub type Obstacle =
-  | no_shift
-  | past_cutoff
-  | out_of_range
-  | out_of_hours
-  | out_of_order
-  | too_close
-  | too_close_for_new_terms
+table Obstacle            | reason: error.Sentence {
+  no_shift                | "that lesson was booked without a shift"
+  past_cutoff             | "that lesson's notice cutoff has passed"
+  out_of_range            | "that start is outside the range that the student allowed"
+  out_of_hours            | "the lesson wouldn't lie within the day's hours"
+  out_of_order            | "the lesson would pass another, and lessons keep their order"
+  too_close               | "that leaves too little time for the break and any trip"
+  too_close_for_new_terms | "that takes from the longer break or trip of the current terms"
+}
+
+// The coach's move by hand. It closes no gaps, and the start needn't be on offer.
+pub fn move(edit state: State, tx: Tx, id: Str, to: Moment) {
+  claim if tx.role >= coach_role { succeeds == can_move(old state, id, to, minute_of(tx.now)) }
+  claim if fails { identical(state, old state) }
+
+  // The lesson starts just when the coach asked, and that's all that changes. It takes nothing from
+  // the required breaks within its day.
+  claim if succeeds {
+    (old state).booking_at(id) is some(made)
+      and (old state).days.row(made.date) is some(was)
+      and state.days.row(made.date) is some(day)
+      and day.lesson(id) is some(lesson)
+      and lesson.slot.start * 60_000_000 == to.micros()
+      and day.lessons == with_start(was.lessons, id, lesson.slot.start)
+      and day.has_hours_and_terms_of(was)
+      and state.days.differs_only_at((old state).days, made.date)
+      and state.terms is some(required)
+      and every at in 1..day.lessons.size {
+        keeps_break(required, was, day.lessons[at - 1], day.lessons[at])
+      }
+  }
+
+  claim state.terms == (old state).terms and identical(state.bookings, (old state).bookings)
+
+  // No student is surprised: a start that they could take as final stays.
+  claim every date: Date {
+    if (old state).days.row(date) is some(was) {
+      every lesson in was.lessons {
+        (lesson.leeway is some(leeway) and tx.now.micros() <= leeway.cutoff * 60_000_000)
+          or state.days.row(date)?.lesson(lesson.id) == lesson
+      }
+    }
+  }
+
+  date = access.standing_booking(state, access.writer_for(tx), id).date
+  start = on_step(to) else fail cannot_move("a start has to be a multiple of 5 minutes")
+  day = calendar.find_day(state, date)
+  required = state.terms else panic("the terms are set before a day is opened")
+  moved = move_lesson(
+    day,
+    around(state, date),
+    required,
+    id,
+    start,
+    minute_of(tx.now),
+  ) catch obstacle {
+    fail cannot_move(obstacle.reason)
+  }
+
+  state.days.put(date, moved)
+}
+
+fn cannot_move(take why: error.Sentence) -> error.Error { error.conflict(why, code: "cannot_move") }
 
 // The lessons of other days that come just before and just after a day's own.
-pub data Around { previous: Slot? = none, next: Slot? = none }
+data Around { previous: Slot? = none, next: Slot? = none }
+
+fn around(state: State, date: Date) -> Around {
+  Around { previous: lesson_before(state, date), next: lesson_after(state, date) }
+}
 
 // Returns the day with that lesson at `start`, which is on a step, or fails with an Obstacle.
 //
 // `required` is the coach's current terms, which may ask for a longer break or trip than the day's.
-pub fn move_lesson(
+fn move_lesson(
   day: Day,
   around: Around,
   required: Terms,
@@ -78,8 +144,18 @@ fn check_required(required: Terms, earlier: Slot, later: Slot) {
 // What follows says what the coach may expect. It's kept apart from the code above, which it
 // judges.
 
+// The lesson hasn't been canceled, and may move to this time, which is a multiple of 5 minutes.
+spec fn can_move(state: State, id: Str, to: Moment, now: Minute) -> Bool {
+  state.booking_at(id) is some(booking)
+    and booking.cancellation is none
+    and state.days.row(booking.date) is some(day)
+    and state.terms is some(required)
+    and to.micros() % 300_000_000 == 0
+    and may_move(day, around(state, booking.date), required, id, minute_of(to), now)
+}
+
 // The same lessons in the same order, where only that one's start is new.
-pub spec fn with_start(lessons: [Lesson], id: Str, start: Minute) -> [Lesson] {
+spec fn with_start(lessons: [Lesson], id: Str, start: Minute) -> [Lesson] {
   lessons.map(lesson => {
     if lesson.id == id { Lesson { ..lesson, slot: Slot { ..lesson.slot, start } } } else { lesson }
   })
@@ -87,7 +163,7 @@ pub spec fn with_start(lessons: [Lesson], id: Str, start: Minute) -> [Lesson] {
 
 // The move is one that the student allowed. It leaves the lessons in order and within the hours,
 // with the day's breaks and trips, and takes nothing from the required ones, on any day.
-pub spec fn may_move(
+spec fn may_move(
   day: Day,
   around: Around,
   required: Terms,
