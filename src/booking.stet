@@ -65,7 +65,8 @@ pub fn book(
 
   quoted = quote(day, slot, shift_minutes, now)
   if expected_cents is some(cents) and cents != quoted.price_cents {
-    fail after_quota(state, tx.user_id, new_lessons: 1, price_changed())
+    check_quota(state, tx.user_id, new_lessons: 1)
+    fail price_changed()
   }
 
   add_lesson(edit state, edit tx, Sale { date, slot, quoted }, series: none)
@@ -121,19 +122,12 @@ pub fn quote(day: Day, slot: Slot, shift_minutes: ShiftMinutes?, now: Minute) ->
   Quote { leeway, price_cents: discounted(price_cents, shift) }
 }
 
-// Every other refusal comes before one for what the student expected, even the quota's, which the
-// store would only give once the booking was made.
-pub fn after_quota(
-  state: State,
-  student: Str,
-  new_lessons: Int,
-  take refusal: error.Error,
-) -> error.Error {
+// Fails as the store would, once the lessons were added. Call it before refusing a booking for what
+// its student expected, since every other refusal comes before that one.
+pub fn check_quota(state: State, student: Str, new_lessons: Int) {
   if state.count_bookings(student) + new_lessons > max_bookings_per_student {
-    return error.conflict(too_many_bookings)
+    fail error.conflict(too_many_bookings)
   }
-
-  refusal
 }
 
 pub fn price_changed() -> error.Error {

@@ -4,7 +4,7 @@ import time { Date }
 import zone { Zone }
 import server/saved_state { Tx }
 import ./booking {
-  Sale, add_lesson, after_quota, is_added, is_as_chosen, is_sold, not_offered, price_changed, quote,
+  Sale, add_lesson, check_quota, is_added, is_as_chosen, is_sold, not_offered, price_changed, quote,
 }
 import ./calendar { open_weeks }
 import ./day { Lesson, has_room, is_for_sale }
@@ -78,13 +78,14 @@ pub fn book(
 
   sales = plan(local, calendar.find_weeks(state, dates), order, minute_of(tx.now))
   if expected_dates is some(expected) and not are_on(sales, expected) {
-    refusal = error.conflict("that series has other dates", code: "dates_changed")
-    fail after_quota(state, tx.user_id, new_lessons: sales.size, refusal)
+    check_quota(state, tx.user_id, new_lessons: sales.size)
+    fail error.conflict("that series has other dates", code: "dates_changed")
   }
 
   price_cents = sales.sum(sale => Int(sale.quoted.price_cents))
   if expected_cents is some(cents) and cents != price_cents {
-    fail after_quota(state, tx.user_id, new_lessons: sales.size, price_changed())
+    check_quota(state, tx.user_id, new_lessons: sales.size)
+    fail price_changed()
   }
 
   id = tx.new_id()
