@@ -15,11 +15,10 @@ import ./state { Booking, Canceler, Cancellation, State, coach_role, keeps_break
 // lessons shift in the same change, so nobody can book a gap that's about to close.
 pub fn cancel(edit state: State, tx: Tx, id: Str, asks_to_close_gaps: Bool) {
   claim succeeds == can_cancel(old state, tx, id)
+  claim if fails { identical(state, old state) }
 
   // The coach may be canceling because they're away, so nobody is moved into that time.
-  claim if tx.role >= coach_role and not asks_to_close_gaps {
-    leaves_others_alone(old state, state, id)
-  }
+  claim if tx.role >= coach_role and not asks_to_close_gaps { moves_nobody(old state, state) }
 
   claim if succeeds { is_canceled(old state, state, id, minute_of(tx.now)) }
 
@@ -70,6 +69,7 @@ pub fn cancel(edit state: State, tx: Tx, id: Str, asks_to_close_gaps: Bool) {
 
 // Cancels a lesson, and each later one of its series that still stands.
 pub fn stop_series(edit state: State, tx: Tx, id: Str, asks_to_close_gaps: Bool) {
+  // Just those are canceled, so no earlier lesson is, and none outside the series.
   claim if succeeds {
     every other: Text {
       if is_stopped_with(old state, id, other) {
@@ -92,18 +92,6 @@ pub fn stop_series(edit state: State, tx: Tx, id: Str, asks_to_close_gaps: Bool)
   claim if fails and is_one_students(old state, id) {
     any other: Text {
       is_stopped_with(old state, id, other) and not can_cancel(old state, tx, other)
-    }
-  }
-
-  // No earlier lesson is canceled, and none outside the series.
-  claim if succeeds {
-    every other: Text {
-      if other != id
-          and (old state).booking_at(id) is some(first)
-          and (old state).booking_at(other) is some(made)
-          and (made.date <= first.date or made.series is none or made.series != first.series) {
-        state.booking_at(other) == made
-      }
     }
   }
 
@@ -203,16 +191,6 @@ spec fn is_canceled(before: State, after: State, id: Str, now: Minute) -> Bool {
     and every at in 1..day.lessons.size {
       keeps_break(required, was, day.lessons[at - 1], day.lessons[at])
     }
-}
-
-// Every other lesson, on every day, is just as it was.
-spec fn leaves_others_alone(before: State, after: State, id: Str) -> Bool {
-  every date: Date {
-    if before.days.row(date) is some(was) {
-      after.days.row(date) is some(day)
-        and every lesson in was.lessons { lesson.id == id or day.lesson(lesson.id) == lesson }
-    }
-  }
 }
 
 // It's the lesson itself, or a later one of its series that still stands.

@@ -142,14 +142,7 @@ pub fn Day.add(edit self, lesson: Lesson) -> Bool {
   require @lesson(lesson.id) is none
   claim result == has_room(old self, lesson.slot)
   claim @has_hours_and_terms_of(old self)
-  claim if result {
-    @lessons.has(lesson) and @lessons.size == (old @lessons).size + 1
-  } else {
-    @lessons == old @lessons
-  }
-
-  claim every other in old @lessons { @lessons.has(other) }
-  claim if result { @lessons == with_lesson(old @lessons, lesson) }
+  claim @lessons == if result { with_lesson(old @lessons, lesson) } else { old @lessons }
 
   slot = lesson.slot
   if not is_in_hours(@opens, @closes, slot) { return false }
@@ -165,8 +158,6 @@ pub fn Day.remove(edit self, id: Str) -> Lesson? {
   claim result == (old self).lesson(id)
   claim @has_hours_and_terms_of(old self)
   claim @lessons == (old @lessons).filter(other => other.id != id)
-  claim every other in old @lessons { other.id == id or @lessons.has(other) }
-  claim @lesson(id) is none
 
   removed = try @lesson(id)
   @lessons.retain(other => other.id != id)
