@@ -5,9 +5,10 @@ import server/private_rows { Private }
 import server/saved_state { Tx }
 import ./access { Viewer }
 import ./calendar
-import ./closing { close_gaps, is_consented }
+import ./closing { close_gaps }
 import ./day { Day }
 import ./minutes { Minute, minute_of }
+import ./move_limits { is_consented }
 import ./neighbors { has_time_around }
 import ./state { Booking, Canceler, Cancellation, State, coach_role, keeps_break }
 

@@ -1,9 +1,10 @@
 // Closing gaps: shifting lessons, as far as their students allow, to win back teachable time.
 part proofs/closing
 
-import ./day { Day, Lesson, can_follow, have_different_ids, is_in_hours, is_workable, leaves_time }
+import ./day { Day, Lesson, can_follow, have_different_ids, is_in_hours, is_workable }
 import ./gaps { Gap, Slot }
 import ./minutes { Minute }
+import ./move_limits { is_consented, spares_breaks }
 import ./teachable { Packings, teachable_around, teachable_in, teachable_in_first }
 import ./terms { Terms, step }
 
@@ -204,27 +205,6 @@ fn Plan.leaves_room_for(self, gap: Gap, day: Day, required: Terms) -> Bool {
 
 fn Plan.teachable_with(self, gap: Gap, packings: Packings) -> Int {
   @teachable + packings.teachable(Gap { ..gap, previous: @lessons.last()?.slot })
-}
-
-// The lesson is as it was, or else only its start has changed, within its range and by its cutoff.
-pub spec fn is_consented(was: Lesson, placed: Lesson, now: Int) -> Bool {
-  placed.id == was.id
-    and placed.leeway == was.leeway
-    and placed.slot.minutes == was.slot.minutes
-    and placed.slot.place == was.slot.place
-    and (placed.slot.start == was.slot.start
-      or (was.leeway is some(leeway)
-        and now <= leeway.cutoff
-        and leeway.earliest <= placed.slot.start <= leeway.latest))
-}
-
-// Lessons in a row have the required break and trip between them, or no less time than they had.
-pub spec fn spares_breaks(required: Terms, was: [Lesson], placed: [Lesson]) -> Bool {
-  placed.size <= was.size and every i in 1..placed.size {
-    leaves_time(required, placed[i - 1].slot, placed[i].slot)
-      or placed[i].slot.start - placed[i - 1].slot.start
-        >= was[i].slot.start - was[i - 1].slot.start
-  }
 }
 
 spec fn is_allowed(day: Day, required: Terms, placed: [Lesson], count: Int, now: Int) -> Bool {

@@ -4,10 +4,10 @@ import time { Date }
 import server/saved_state { Tx }
 import ./access
 import ./calendar
-import ./closing { is_consented, spares_breaks }
 import ./day { Day, Lesson, can_follow, is_in_hours, is_workable, leaves_time }
 import ./gaps { Slot }
 import ./minutes { Minute, minute_of, on_step }
+import ./move_limits { is_consented, spares_breaks }
 import ./neighbors { lesson_after, lesson_before }
 import ./state { State, coach_role, keeps_break }
 import ./terms { Terms, step }
