@@ -5,7 +5,7 @@ import zone { Zone }
 import ./day { Day, Lesson, is_workable }
 import ./local_time { minute_at }
 import ./minutes { Minute }
-import ./neighbors { is_clear_of_other_days }
+import ./neighbors { hours_leave_break }
 import ./state { State }
 import ./terms { Length, Product, Shift, ShiftMinutes, Terms }
 import ./weeks { Week, are_in_order }
@@ -53,7 +53,7 @@ pub fn set_terms(edit state: State, terms: Terms, today: Date) -> List<Date> {
   var kept = List<Date>()
   for (date, was) in state.days.all().from(today).to_list() {
     if Day.of(terms, was.opens, was.closes, was.lessons) is some(day)
-        and is_clear_of_other_days(state, date, day) {
+        and hours_leave_break(state, date, day, terms) {
       state.days.put(date, day)
     } else {
       kept.push(date)
@@ -87,7 +87,7 @@ pub fn set_hours(edit state: State, date: Date, opens: Minute, closes: Minute, n
 
   was = state.days.get(date)
   renewed = Day.of(terms, opens, closes, was?.lessons else [])
-  if renewed is some(day) and is_clear_of_other_days(state, date, day) {
+  if renewed is some(day) and hours_leave_break(state, date, day, terms) {
     state.days.put(date, day)
   } else if shortened(was, opens, closes) is some(day) {
     state.days.put(date, day)

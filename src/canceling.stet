@@ -9,8 +9,8 @@ import ./closing { close_gaps }
 import ./day { Day }
 import ./minutes { Minute, minute_of }
 import ./move_limits { is_consented }
-import ./neighbors { has_time_around }
-import ./state { Booking, Canceler, Cancellation, State, coach_role, keeps_break }
+import ./neighbors { hours_leave_break }
+import ./state { Booking, Canceler, Cancellation, State, coach_role, pair_keeps_current_break }
 
 // A student's cancellation closes the day's gaps, and the coach's does only if they ask. The other
 // lessons shift in the same change, so nobody can book a gap that's about to close.
@@ -28,14 +28,14 @@ pub fn cancel(edit state: State, tx: Tx, id: Str, asks_to_close_gaps: Bool) {
     (old state).booking_at(id) is some(made)
       and (old state).days.row(made.date) is some(was)
       and state.days.row(made.date) is some(day)
-      and (old state).terms is some(required)
+      and (old state).terms is some(current)
       and any rest: Day {
         rest.has_hours_and_terms_of(was)
           and rest.lessons == was.lessons.filter(other => other.id != id)
           and day
             == if (tx.role < coach_role or asks_to_close_gaps)
-                and has_time_around(old state, made.date, rest, required) {
-                  close_gaps(rest, required, minute_of(tx.now))
+                and hours_leave_break(old state, made.date, rest, current) {
+                  close_gaps(rest, current, minute_of(tx.now))
                 } else {
                   rest
                 }
@@ -57,10 +57,10 @@ pub fn cancel(edit state: State, tx: Tx, id: Str, asks_to_close_gaps: Bool) {
     fail error.conflict("that lesson has begun", code: "too_late")
   }
 
-  required = state.terms else panic("the terms are set before a day is opened")
+  current = state.terms else panic("the terms are set before a day is opened")
   may_shift = (asks_to_close_gaps or not caller.is_coach)
-    and has_time_around(state, booking.date, day, required)
-  state.days.put(booking.date, if may_shift { close_gaps(day, required, now) } else { day })
+    and hours_leave_break(state, booking.date, day, current)
+  state.days.put(booking.date, if may_shift { close_gaps(day, current, now) } else { day })
 
   student = state.bookings.get(id)?.owner else panic("the booking was just read")
   by: Canceler = if student == tx.user_id { :student } else { :coach }
@@ -188,9 +188,9 @@ spec fn is_canceled(before: State, after: State, id: Str, now: Minute) -> Bool {
     and (every placed in day.lessons { was.lesson(placed.id) is not none })
     and day.lesson(id) is none
     and day.has_hours_and_terms_of(was)
-    and before.terms is some(required)
+    and before.terms is some(current)
     and every at in 1..day.lessons.size {
-      keeps_break(required, was, day.lessons[at - 1], day.lessons[at])
+      pair_keeps_current_break(current, was, day.lessons[at - 1], day.lessons[at])
     }
 }
 

@@ -213,8 +213,8 @@ fn Play.move(edit self) {
     and slot.start + slot.minutes <= @closes
     and model.is_free(@terms, others, slot)
     and others.all(other => (other.start < was.start) == (other.start < slot.start))
-  spares_break = model.spares_break(@newest_terms, others, was, slot)
-  if slot == was or (is_in_range and is_in_time and has_room and spares_break) {
+  keeps_current_break = model.lesson_keeps_break(@newest_terms, others, was, slot)
+  if slot == was or (is_in_range and is_in_time and has_room and keeps_current_break) {
     expect reply.status() == 200
     @promises[id] = Promise { ..promise, slot }
     if slot != was { @seen.add(:moved_by_hand) }
@@ -222,7 +222,7 @@ fn Play.move(edit self) {
   }
 
   expect refusal(reply) == "409 cannot_move"
-  match (is_in_range, is_in_time, has_room, spares_break) {
+  match (is_in_range, is_in_time, has_room, keeps_current_break) {
     (true, false, true, true) => @seen.add(:move_refused_for_cutoff)
     (true, true, false, _) => @seen.add(:move_refused_for_room)
     (true, true, true, false) => @seen.add(:move_refused_for_new_terms)

@@ -4,7 +4,7 @@ part proofs/closing
 import ./day { Day, Lesson, can_follow, have_different_ids, is_in_hours, is_workable }
 import ./gaps { Gap, Slot }
 import ./minutes { Minute }
-import ./move_limits { is_consented, spares_breaks }
+import ./move_limits { is_consented, lessons_keep_current_break }
 import ./teachable { Packings, teachable_around, teachable_in, teachable_in_first }
 import ./terms { Terms, step }
 
@@ -14,17 +14,17 @@ data Plan { lessons: List<Lesson> = [], teachable: Int = 0, moves: Int = 0, minu
 // Returns the day with the most teachable time that keeps its lessons in their order. Of those,
 // it's one that moves the fewest lessons, and then by the least, so nobody is moved for nothing.
 //
-// `required` is the coach's current terms, which may ask for a longer break or trip than the day's.
+// The coach's `current` terms may ask for a longer break or trip than the day's own.
 //
 // A gap depends only on the two lessons beside it. So it's enough to go through the lessons in
 // order, and keep the best plan for each start that the latest one could have.
-pub fn close_gaps(day: Day, required: Terms, now: Minute) -> Day {
+pub fn close_gaps(day: Day, current: Terms, now: Minute) -> Day {
   claim result.terms == day.terms and result.opens == day.opens and result.closes == day.closes
   claim result.lessons.size == day.lessons.size
   claim every i in 0..day.lessons.size { is_consented(day.lessons[i], result.lessons[i], now) }
-  claim spares_breaks(required, day.lessons, result.lessons)
+  claim lessons_keep_current_break(current, day.lessons, result.lessons)
   claim every other: [Lesson] {
-    if is_allowed(day, required, other, day.lessons.size, now) {
+    if is_allowed(day, current, other, day.lessons.size, now) {
       score(day, other, now) <= score(day, result.lessons, now)
     }
   }
@@ -37,23 +37,23 @@ pub fn close_gaps(day: Day, required: Terms, now: Minute) -> Day {
   packings = Packings(day.terms, day.closes - day.opens)
   var plans: List<Plan> = [Plan {}]
   for done, lesson in day.lessons {
-    invariant every plan in plans { is_allowed(day, required, plan.lessons, done, now) }
+    invariant every plan in plans { is_allowed(day, current, plan.lessons, done, now) }
 
     // Whatever else could be done with these lessons, a plan does as well and ends the same way.
     invariant every other: [Lesson] {
-      if is_allowed(day, required, other, done, now) { has_match(day, plans, other, now) }
+      if is_allowed(day, current, other, done, now) { has_match(day, plans, other, now) }
     }
 
     var longer = List<Plan>()
     possible = placements(lesson, now)
     for tried, placed in possible {
       invariant every other: [Lesson] {
-        if is_allowed(day, required, other, done + 1, now) and possible[..tried].has(other[done]) {
+        if is_allowed(day, current, other, done + 1, now) and possible[..tried].has(other[done]) {
           has_match(day, longer, other, now)
         }
       }
 
-      if best_ending_with(placed, done, plans, day, required, now, packings) is some(plan) {
+      if best_ending_with(placed, done, plans, day, current, now, packings) is some(plan) {
         longer.push(plan)
       }
     }
@@ -62,16 +62,16 @@ pub fn close_gaps(day: Day, required: Terms, now: Minute) -> Day {
   }
 
   // Moving nobody is always a plan, so the panic below can't happen.
-  prove is_allowed(day, required, day.lessons, day.lessons.size, now) and not plans.is_empty()
-  best = best_before(plans, day.hours_for_sale(now), day, required, packings)
+  prove is_allowed(day, current, day.lessons, day.lessons.size, now) and not plans.is_empty()
+  best = best_before(plans, day.hours_for_sale(now), day, current, packings)
     else panic("moving nobody is always a plan")
   prove every other: [Lesson] {
-    if is_allowed(day, required, other, day.lessons.size, now) {
+    if is_allowed(day, current, other, day.lessons.size, now) {
       score(day, other, now) <= score(day, best.lessons, now)
     }
   }
 
-  proof stays_if_unmoved(day, required, best.lessons, now)
+  proof stays_if_unmoved(day, current, best.lessons, now)
 
   // This shows that the plan keeps every break and trip, so the test in `Day.of` can't fail.
   prove is_workable(day.terms, day.opens, day.closes, best.lessons)
@@ -86,22 +86,22 @@ fn best_ending_with(
   done: Size,
   plans: [Plan],
   day: Day,
-  required: Terms,
+  current: Terms,
   now: Minute,
   packings: Packings,
 ) -> Plan? {
   proved require packings.terms == day.terms
   proved require done < day.lessons.size and is_consented(day.lessons[done], placed, now)
   proved require every plan in plans {
-    is_allowed(day, required, plan.lessons, done, now) and is_scored(day, plan, now)
+    is_allowed(day, current, plan.lessons, done, now) and is_scored(day, plan, now)
   }
 
   claim if result is some(plan) {
-    is_allowed(day, required, plan.lessons, done + 1, now) and is_scored(day, plan, now)
+    is_allowed(day, current, plan.lessons, done + 1, now) and is_scored(day, plan, now)
   }
 
   claim every other: [Lesson] {
-    if is_allowed(day, required, other, done + 1, now)
+    if is_allowed(day, current, other, done + 1, now)
         and other[done] == placed
         and has_match(day, plans, other[..done], now) {
       result is some(plan) and is_match(day, plan, other, now)
@@ -110,7 +110,7 @@ fn best_ending_with(
 
   if not is_in_hours(day.opens, day.closes, placed.slot) { return none }
   gap = Gap { ..day.hours_for_sale(now), next: placed.slot }
-  best = try best_before(plans, gap, day, required, packings)
+  best = try best_before(plans, gap, day, current, packings)
   distance = (placed.slot.start - day.lessons[done].slot.start).abs()
   longer = Plan {
     lessons: best.lessons + [placed],
@@ -122,7 +122,7 @@ fn best_ending_with(
   proof one_more(day, longer.lessons, now)
   prove longer.lessons[..done] == best.lessons
   prove every other: [Lesson] {
-    if is_allowed(day, required, other, done + 1, now)
+    if is_allowed(day, current, other, done + 1, now)
         and other[done] == placed
         and has_match(day, plans, other[..done], now) {
       is_match(day, longer, other, now)
@@ -132,7 +132,7 @@ fn best_ending_with(
     prove every plan in plans {
       if is_match(day, plan, other[..done], now) { is_match(day, longer, other, now) }
     } by {
-      prove plan.leaves_room_for(gap, day, required)
+      prove plan.leaves_room_for(gap, day, current)
     }
   }
 
@@ -172,12 +172,12 @@ fn best_before(
   plans: [Plan],
   gap: Gap,
   day: Day,
-  required: Terms,
+  current: Terms,
   packings: Packings,
 ) -> read Plan? {
-  claim if result is some(best) { plans.has(best) and best.leaves_room_for(gap, day, required) }
+  claim if result is some(best) { plans.has(best) and best.leaves_room_for(gap, day, current) }
   claim every plan in plans {
-    if plan.leaves_room_for(gap, day, required) {
+    if plan.leaves_room_for(gap, day, current) {
       result is some(best)
         and plan.score_with(gap, packings.terms) <= best.score_with(gap, packings.terms)
     }
@@ -185,33 +185,33 @@ fn best_before(
 
   at = try plans.find_max_by(
     plan => (
-      plan.leaves_room_for(gap, day, required),
+      plan.leaves_room_for(gap, day, current),
       plan.teachable_with(gap, packings),
       -plan.moves,
       -plan.minutes_moved,
     )
   )
 
-  if plans[at].leaves_room_for(gap, day, required) { plans[at] } else { none }
+  if plans[at].leaves_room_for(gap, day, current) { plans[at] } else { none }
 }
 
-fn Plan.leaves_room_for(self, gap: Gap, day: Day, required: Terms) -> Bool {
+fn Plan.leaves_room_for(self, gap: Gap, day: Day, current: Terms) -> Bool {
   next = gap.next else return true
   last = @lessons.last() else return true
   was_apart = day.lessons[@lessons.size].slot.start - day.lessons[@lessons.size - 1].slot.start
   can_follow(day.terms, last.slot, next)
-    and (can_follow(required, last.slot, next) or next.start - last.slot.start >= was_apart)
+    and (can_follow(current, last.slot, next) or next.start - last.slot.start >= was_apart)
 }
 
 fn Plan.teachable_with(self, gap: Gap, packings: Packings) -> Int {
   @teachable + packings.teachable(Gap { ..gap, previous: @lessons.last()?.slot })
 }
 
-spec fn is_allowed(day: Day, required: Terms, placed: [Lesson], count: Int, now: Int) -> Bool {
+spec fn is_allowed(day: Day, current: Terms, placed: [Lesson], count: Int, now: Int) -> Bool {
   placed.size == count
     and count <= day.lessons.size
     and is_workable(day.terms, day.opens, day.closes, placed)
-    and spares_breaks(required, day.lessons, placed)
+    and lessons_keep_current_break(current, day.lessons, placed)
     and every i in 0..count { is_consented(day.lessons[i], placed[i], now) }
 }
 

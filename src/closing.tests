@@ -61,7 +61,7 @@ fn score(day: Day, slots: [Slot]) -> (Int, Int, Int) {
 type Few = List<(DrawnLesson, Steps)> where it.size <= 4
 
 test "no other arrangement is better" (drawn: DrawnTerms, newer: DrawnTerms?, few: Few) {
-  required = (newer else drawn).terms()
+  current = (newer else drawn).terms()
   shifts = few.map(((_, steps)) => steps % 3 * 5)
   day = allowing(drawn_day(drawn.terms(), few.map(((lesson, _)) => lesson), at(13)), shifts)
 
@@ -74,7 +74,7 @@ test "no other arrangement is better" (drawn: DrawnTerms, newer: DrawnTerms?, fe
         is_in_hours = new.start >= day.opens and new.start + new.minutes <= day.closes
         if not is_in_hours or not model.is_free(day.terms, earlier, new) { continue }
         is_closer = i > 0 and shift < earlier[i - 1].start - day.lessons[i - 1].slot.start
-        if is_closer and not model.is_free(required, earlier[i - 1..], new) { continue }
+        if is_closer and not model.is_free(current, earlier[i - 1..], new) { continue }
         longer.push(earlier + [new])
       }
     }
@@ -82,7 +82,7 @@ test "no other arrangement is better" (drawn: DrawnTerms, newer: DrawnTerms?, fe
     arrangements = longer
   }
 
-  closed = close_gaps(day, required, cutoff).lessons.map(lesson => lesson.slot)
+  closed = close_gaps(day, current, cutoff).lessons.map(lesson => lesson.slot)
   expect arrangements.has(closed)
   best = score(day, closed)
   expect arrangements.all(other => score(day, other) <= best)

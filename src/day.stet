@@ -81,12 +81,6 @@ pub fn can_follow(terms: Terms, earlier: Slot, later: Slot) -> Bool {
   earlier.end() + turnaround(terms, earlier.place, later.place) <= later.start
 }
 
-// Whether a break and a trip fit between this day and a later one, under the terms of either.
-pub fn Day.ends_well_before(self, later: Day) -> Bool {
-  needed = max(turnaround(@terms, :home, :club), turnaround(later.terms, :home, :club))
-  @closes + needed <= later.opens
-}
-
 // The day's hours as one gap, without its lessons or the time that's too near to book. It's
 // empty once the day is over.
 pub fn Day.hours_for_sale(self, now: Minute) -> Gap {

@@ -14,7 +14,7 @@ pub fn is_free(terms: Terms, booked: [Slot], new: Slot) -> Bool {
 
 // A lesson that has moved leaves these terms' break and trip to each of its neighbors, or is no
 // nearer to it than it was.
-pub fn spares_break(terms: Terms, others: [Slot], was: Slot, moved: Slot) -> Bool {
+pub fn lesson_keeps_break(terms: Terms, others: [Slot], was: Slot, moved: Slot) -> Bool {
   previous = others.filter(other => other.start < was.start).max_by(other => other.start)
   next = others.filter(other => other.start > was.start).min_by(other => other.start)
   [previous, next].all(beside => {

@@ -15,10 +15,10 @@ pub spec fn is_consented(was: Lesson, placed: Lesson, now: Int) -> Bool {
         and leeway.earliest <= placed.slot.start <= leeway.latest))
 }
 
-// Lessons in a row have the required break and trip between them, or no less time than they had.
-pub spec fn spares_breaks(required: Terms, was: [Lesson], placed: [Lesson]) -> Bool {
+// Lessons in a row have the current break and trip between them, or no less time than they had.
+pub spec fn lessons_keep_current_break(current: Terms, was: [Lesson], placed: [Lesson]) -> Bool {
   placed.size <= was.size and every i in 1..placed.size {
-    leaves_time(required, placed[i - 1].slot, placed[i].slot)
+    leaves_time(current, placed[i - 1].slot, placed[i].slot)
       or placed[i].slot.start - placed[i - 1].slot.start
         >= was[i].slot.start - was[i - 1].slot.start
   }

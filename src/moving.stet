@@ -7,9 +7,9 @@ import ./calendar
 import ./day { Day, Lesson, can_follow, is_in_hours, is_workable, leaves_time }
 import ./gaps { Slot }
 import ./minutes { Minute, minute_of, on_step }
-import ./move_limits { is_consented, spares_breaks }
+import ./move_limits { is_consented, lessons_keep_current_break }
 import ./neighbors { lesson_after, lesson_before }
-import ./state { State, coach_role, keeps_break }
+import ./state { State, coach_role, pair_keeps_current_break }
 import ./terms { Terms, step }
 
 // Why a move can't be made.
@@ -29,7 +29,7 @@ pub fn move(edit state: State, tx: Tx, id: Str, to: Moment) {
   claim if fails { identical(state, old state) }
 
   // The lesson starts just when the coach asked, and that's all that changes. It takes nothing from
-  // the required breaks within its day.
+  // the current breaks within its day.
   claim if succeeds {
     (old state).booking_at(id) is some(made)
       and (old state).days.row(made.date) is some(was)
@@ -39,9 +39,9 @@ pub fn move(edit state: State, tx: Tx, id: Str, to: Moment) {
       and day.lessons == with_start(was.lessons, id, lesson.slot.start)
       and day.has_hours_and_terms_of(was)
       and state.days.differs_only_at((old state).days, made.date)
-      and state.terms is some(required)
+      and state.terms is some(current)
       and every at in 1..day.lessons.size {
-        keeps_break(required, was, day.lessons[at - 1], day.lessons[at])
+        pair_keeps_current_break(current, was, day.lessons[at - 1], day.lessons[at])
       }
   }
 
@@ -60,11 +60,11 @@ pub fn move(edit state: State, tx: Tx, id: Str, to: Moment) {
   date = access.standing_booking(state, access.writer_for(tx), id).date
   start = on_step(to) else fail cannot_move("a start has to be a multiple of 5 minutes")
   day = calendar.find_day(state, date)
-  required = state.terms else panic("the terms are set before a day is opened")
+  current = state.terms else panic("the terms are set before a day is opened")
   moved = move_lesson(
     day,
     around(state, date),
-    required,
+    current,
     id,
     start,
     minute_of(tx.now),
@@ -86,18 +86,18 @@ fn around(state: State, date: Date) -> Around {
 
 // Returns the day with that lesson at `start`, which is on a step, or fails with an Obstacle.
 //
-// `required` is the coach's current terms, which may ask for a longer break or trip than the day's.
+// The coach's `current` terms may ask for a longer break or trip than the day's own.
 fn move_lesson(
   day: Day,
   around: Around,
-  required: Terms,
+  current: Terms,
   id: Str,
   start: Minute,
   now: Minute,
 ) -> Day {
   proved require start % step == 0
 
-  claim succeeds == may_move(day, around, required, id, start, now)
+  claim succeeds == may_move(day, around, current, id, start, now)
   claim if succeeds {
     result.has_hours_and_terms_of(day) and result.lessons == with_start(day.lessons, id, start)
   }
@@ -116,14 +116,14 @@ fn move_lesson(
   // Only the neighbor that it moves toward can be in the way, which may be another day's.
   if start < was.start {
     if day.lessons.get(at - 1) is some(previous) {
-      check_apart(day.terms, required, previous.slot, slot)
+      check_lessons_leave_both_breaks(day.terms, current, previous.slot, slot)
     } else if around.previous is some(previous) {
-      check_required(required, previous, slot)
+      check_lessons_leave_current_break(current, previous, slot)
     }
   } else if day.lessons.get(at + 1) is some(next) {
-    check_apart(day.terms, required, slot, next.slot)
+    check_lessons_leave_both_breaks(day.terms, current, slot, next.slot)
   } else if around.next is some(next) {
-    check_required(required, slot, next)
+    check_lessons_leave_current_break(current, slot, next)
   }
 
   var lessons = copy day.lessons
@@ -131,14 +131,15 @@ fn move_lesson(
   Day.of(day.terms, day.opens, day.closes, lessons) else panic("nothing is in the way")
 }
 
-fn check_apart(terms: Terms, required: Terms, earlier: Slot, later: Slot) {
+// Two lessons of one day go by its own terms, and by the current ones.
+fn check_lessons_leave_both_breaks(own: Terms, current: Terms, earlier: Slot, later: Slot) {
   if later.start < earlier.start { fail Obstacle.out_of_order }
-  if not can_follow(terms, earlier, later) { fail Obstacle.too_close }
-  check_required(required, earlier, later)
+  if not can_follow(own, earlier, later) { fail Obstacle.too_close }
+  check_lessons_leave_current_break(current, earlier, later)
 }
 
-fn check_required(required: Terms, earlier: Slot, later: Slot) {
-  if not can_follow(required, earlier, later) { fail Obstacle.too_close_for_new_terms }
+fn check_lessons_leave_current_break(current: Terms, earlier: Slot, later: Slot) {
+  if not can_follow(current, earlier, later) { fail Obstacle.too_close_for_new_terms }
 }
 
 // What follows says what the coach may expect. It's kept apart from the code above, which it
@@ -149,9 +150,9 @@ spec fn can_move(state: State, id: Str, to: Moment, now: Minute) -> Bool {
   state.booking_at(id) is some(booking)
     and booking.cancellation is none
     and state.days.row(booking.date) is some(day)
-    and state.terms is some(required)
+    and state.terms is some(current)
     and to.micros() % 300_000_000 == 0
-    and may_move(day, around(state, booking.date), required, id, minute_of(to), now)
+    and may_move(day, around(state, booking.date), current, id, minute_of(to), now)
 }
 
 // The same lessons in the same order, where only that one's start is new.
@@ -162,11 +163,11 @@ spec fn with_start(lessons: [Lesson], id: Str, start: Minute) -> [Lesson] {
 }
 
 // The move is one that the student allowed. It leaves the lessons in order and within the hours,
-// with the day's breaks and trips, and takes nothing from the required ones, on any day.
+// with the day's breaks and trips, and takes nothing from the current ones, on any day.
 spec fn may_move(
   day: Day,
   around: Around,
-  required: Terms,
+  current: Terms,
   id: Str,
   start: Minute,
   now: Minute,
@@ -174,25 +175,24 @@ spec fn may_move(
   moved = with_start(day.lessons, id, start)
   (every i in 0..day.lessons.size { is_consented(day.lessons[i], moved[i], now) })
     and is_workable(day.terms, day.opens, day.closes, moved)
-    and spares_breaks(required, day.lessons, moved)
-    and spares_breaks_around(required, around, day.lessons, moved)
+    and lessons_keep_current_break(current, day.lessons, moved)
+    and lessons_keep_current_break_overnight(current, around, day.lessons, moved)
 }
 
-// The first and last lessons have the required break and trip beside those of other days, or no
+// The first and last lessons have the current break and trip beside those of other days, or no
 // less time than they had.
-spec fn spares_breaks_around(
-  required: Terms,
+spec fn lessons_keep_current_break_overnight(
+  current: Terms,
   around: Around,
   was: [Lesson],
   moved: [Lesson],
 ) -> Bool {
   moved.size == was.size
     and (if around.previous is some(previous) and not moved.is_empty() {
-      leaves_time(required, previous, moved[0].slot) or moved[0].slot.start >= was[0].slot.start
+      leaves_time(current, previous, moved[0].slot) or moved[0].slot.start >= was[0].slot.start
     })
     and if around.next is some(next) and not moved.is_empty() {
       last = moved.size - 1
-      leaves_time(required, moved[last].slot, next)
-        or moved[last].slot.start <= was[last].slot.start
+      leaves_time(current, moved[last].slot, next) or moved[last].slot.start <= was[last].slot.start
     }
 }

@@ -11,10 +11,10 @@ fn obstacle(
   id: Str,
   start: Minute,
   now: Minute = 0,
-  required: Terms = sample_terms,
+  current: Terms = sample_terms,
   around: Around = Around {},
 ) -> Obstacle? {
-  moved = move_lesson(day, around, required, id, start, now) catch found { return found }
+  moved = move_lesson(day, around, current, id, start, now) catch found { return found }
   expect moved.lesson(id)?.slot.start == start
   none
 }
@@ -66,24 +66,24 @@ test obstacle_between {
 }
 
 test "a move takes nothing from a break that has been lengthened since, but may add to it" {
-  required = Terms { ..sample_terms, break_minutes: 30 }
+  current = Terms { ..sample_terms, break_minutes: 30 }
   day = day_with([slot(at(10)), slot(at(11, 20)), slot(at(13))], leeway: wide)
-  expect obstacle(day, "1", each(at(11, 25), at(11, 30)), required: required) is none
-  expect obstacle(day, "1", each(at(11, 15), at(11, 35)), required: required)
+  expect obstacle(day, "1", each(at(11, 25), at(11, 30)), current: current) is none
+  expect obstacle(day, "1", each(at(11, 15), at(11, 35)), current: current)
     == :too_close_for_new_terms
 }
 
 test "a day's own break holds, even if the current one is shorter" {
-  required = Terms { ..sample_terms, break_minutes: 0 }
+  current = Terms { ..sample_terms, break_minutes: 0 }
   day = day_with([slot(at(10)), slot(at(12))], leeway: wide)
-  expect obstacle(day, "1", at(11, 5), required: required) == :too_close
+  expect obstacle(day, "1", at(11, 5), current: current) == :too_close
 }
 
 test "the first and last lessons keep the current break and trip beside other days' lessons" {
-  required = Terms { ..sample_terms, trip_minutes: 120 }
+  current = Terms { ..sample_terms, trip_minutes: 120 }
   around = Around { previous: slot(at(6, 30), 60, :club), next: slot(at(18), 60, :club) }
   day = day_with([slot(at(10)), slot(at(14))], leeway: wide)
   (id, allowed, refused) = each(("0", at(9, 40), at(9, 35)), ("1", at(14, 50), at(14, 55)))
-  expect obstacle(day, id, allowed, required: required, around: around) is none
-  expect obstacle(day, id, refused, required: required, around: around) == :too_close_for_new_terms
+  expect obstacle(day, id, allowed, current: current, around: around) is none
+  expect obstacle(day, id, refused, current: current, around: around) == :too_close_for_new_terms
 }

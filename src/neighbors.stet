@@ -1,24 +1,25 @@
 // Finding the days, and the lessons of other days, that come just before and after a date.
 import time { Date }
 import ./day { Day }
-import ./gaps { Slot }
+import ./gaps { Slot, turnaround }
 import ./state { State }
 import ./terms { Terms }
 
-// Each day is planned by itself, so the last lesson of one mustn't be able to crowd the first of
-// the next.
-pub fn is_clear_of_other_days(state: State, date: Date, day: Day) -> Bool {
+// Whether a lesson could be anywhere in the day's hours, and leave a break and a trip beside any in
+// the nearest days' hours. Each day is planned by itself, so they mustn't be able to crowd each
+// other.
+//
+// It goes by `terms`, or by the other day's own if those need longer. Pass the day's own terms, or
+// the current ones, which a day that kept older ones may have no time for.
+pub fn hours_leave_break(state: State, date: Date, day: Day, terms: Terms) -> Bool {
   earlier = state.days.all().before(date).reversed().limit(1).values()
   later = state.days.all().after(date).limit(1).values()
-  earlier.all(other => other.ends_well_before(day))
-    and later.all(other => day.ends_well_before(other))
+  earlier.all(other => other.closes + longest_turnaround(terms, other.terms) <= day.opens)
+    and later.all(other => day.closes + longest_turnaround(terms, other.terms) <= other.opens)
 }
 
-// Whether a lesson could be anywhere in the day's hours, and leave the break and trip of these
-// terms beside the other days. That's false only of a day that kept older terms.
-pub fn has_time_around(state: State, date: Date, day: Day, terms: Terms) -> Bool {
-  hours = Day.of(terms, day.opens, day.closes, []) else panic("any terms fit an empty day")
-  is_clear_of_other_days(state, date, hours)
+fn longest_turnaround(one: Terms, other: Terms) -> Int {
+  max(turnaround(one, :home, :club), turnaround(other, :home, :club))
 }
 
 // The last lesson of the nearest earlier day that has any.

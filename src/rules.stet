@@ -10,7 +10,7 @@ import server/saved_state { Tx }
 import ./day { can_follow, is_for_sale }
 import ./gaps { Slot }
 import ./minutes { minute_of, moment_of }
-import ./neighbors { is_clear_of_other_days, lesson_after, lesson_before }
+import ./neighbors { hours_leave_break, lesson_after, lesson_before }
 import ./offers { is_on_offer }
 
 pub State is saved_state.Stored {
@@ -33,7 +33,7 @@ pub State is saved_state.Stored {
     kept = tx.keeps_rule("only the coach sets a day's hours and terms", holds)
     proved require kept
 
-    holds = hours_leave_break_between_days(before, after)
+    holds = hours_leave_own_break(before, after)
     tx.guard_rule("there's time for a break and a trip between days", holds)
 
     holds = booking_belongs_to_its_maker(before, after, tx)
@@ -52,11 +52,11 @@ pub State is saved_state.Stored {
     kept = tx.keeps_rule("a lesson moves only within its range, and by its cutoff", holds)
     proved require kept
 
-    holds = moves_keep_current_break(before, after)
+    holds = moved_lessons_keep_current_break(before, after)
     kept = tx.keeps_rule("a move takes nothing from the break that the coach requires", holds)
     proved require kept
 
-    holds = moves_keep_current_break_overnight(before, after)
+    holds = moved_lessons_keep_current_break_overnight(before, after)
     tx.guard_rule("a move takes nothing from the break beside another day's lesson", holds)
 
     holds = lesson_enters_only_when_booked(before, after)
@@ -104,9 +104,10 @@ fn only_coach_sets_hours(before: State, after: State, tx: Tx) -> Bool {
   })
 }
 
-fn hours_leave_break_between_days(before: State, after: State) -> Bool {
+fn hours_leave_own_break(before: State, after: State) -> Bool {
   after.days.all_changes(before.days, (date, _, now) => {
-    is_clear_of_other_days(after, date, now else return true)
+    day = now else return true
+    hours_leave_break(after, date, day, day.terms)
   })
 }
 
@@ -152,35 +153,39 @@ fn may_become(was: Lesson, lesson: Lesson, now: Moment) -> Bool {
     and now <= moment_of(leeway.cutoff)
 }
 
-// This goes by the coach's current terms, since a day may have kept older ones.
-fn moves_keep_current_break(before: State, after: State) -> Bool {
+// This goes by the coach's current terms, since a day may have kept older ones. A Day itself keeps
+// its own break between its lessons.
+fn moved_lessons_keep_current_break(before: State, after: State) -> Bool {
   after.days.all_changes(before.days, (_, was, now) => {
-    keeps_breaks(after.terms else return true, was else return true, now?.lessons else [])
+    current = after.terms else return true
+    all_pairs_keep_current_break(current, was else return true, now?.lessons else [])
   })
 }
 
-fn keeps_breaks(terms: Terms, was: Day, lessons: [Lesson]) -> Bool {
-  claim result
-    == every at in 1..lessons.size { keeps_break(terms, was, lessons[at - 1], lessons[at]) }
+fn all_pairs_keep_current_break(current: Terms, was: Day, lessons: [Lesson]) -> Bool {
+  // The rule's proof for every route needs this.
+  claim result == every at in 1..lessons.size {
+    pair_keeps_current_break(current, was, lessons[at - 1], lessons[at])
+  }
 
   for at in 1..lessons.size {
-    if not keeps_break(terms, was, lessons[at - 1], lessons[at]) { return false }
+    if not pair_keeps_current_break(current, was, lessons[at - 1], lessons[at]) { return false }
   }
 
   true
 }
 
-// The two lessons have the break and trip that the terms require, or haven't come any closer.
-pub fn keeps_break(terms: Terms, was: Day, earlier: Lesson, later: Lesson) -> Bool {
+// The two lessons have the current break and trip, or haven't come any closer.
+pub fn pair_keeps_current_break(current: Terms, was: Day, earlier: Lesson, later: Lesson) -> Bool {
   first = was.lesson(earlier.id) else return true
   second = was.lesson(later.id) else return true
-  can_follow(terms, earlier.slot, later.slot)
+  can_follow(current, earlier.slot, later.slot)
     or later.slot.start - earlier.slot.start >= second.slot.start - first.slot.start
 }
 
 // If a day's first lesson has moved earlier, or its last one later, it has left the current break
 // and trip beside the nearest lesson of another day.
-fn moves_keep_current_break_overnight(before: State, after: State) -> Bool {
+fn moved_lessons_keep_current_break_overnight(before: State, after: State) -> Bool {
   after.days.all_changes(before.days, (date, was, now) => {
     current = after.terms else return true
     first = now?.lessons.first() else return true

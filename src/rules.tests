@@ -319,7 +319,7 @@ test "even the coach moves a lesson only within its range, and by its cutoff" {
 }
 
 // The day's own break is 10 minutes. Its first lesson ends at noon, and the second may move.
-fn may_move_up(required: Terms, from: Minute, to: Minute, place: Place = :home) -> Bool {
+fn may_move_up(current: Terms, from: Minute, to: Minute, place: Place = :home) -> Bool {
   first = Lesson { id: "0", slot: slot(at(11)) }
   leeway = Leeway { earliest: at(12), latest: at(14), cutoff: 0 }
   days = [from, to].map(start => {
@@ -327,7 +327,7 @@ fn may_move_up(required: Terms, from: Minute, to: Minute, place: Place = :home) 
     Day.of(sample_terms, at(9), at(17), [first, second]) else panic("they fit")
   })
 
-  var before = State { terms: required }
+  var before = State { terms: current }
   before.days.put(date(1), days[0])
   broken = broken_rule(before, "coach", state => state.days.put(date(1), days[1]))
   expect broken is none or broken == "a move takes nothing from the break that the coach requires"
@@ -335,13 +335,13 @@ fn may_move_up(required: Terms, from: Minute, to: Minute, place: Place = :home) 
 }
 
 test "a move keeps the break and trip of the current terms, or what it had of them" {
-  required = Terms { ..sample_terms, break_minutes: 30, trip_minutes: 20 }
-  expect may_move_up(required, at(13), at(12, 30))
-  expect not may_move_up(required, at(13), at(12, 25))
-  expect may_move_up(required, at(13), at(12, 50), :club)
-  expect not may_move_up(required, at(13), at(12, 45), :club)
-  expect may_move_up(required, at(12, 20), each(at(12, 20), at(12, 25)))
-  expect not may_move_up(required, at(12, 20), at(12, 15))
+  current = Terms { ..sample_terms, break_minutes: 30, trip_minutes: 20 }
+  expect may_move_up(current, at(13), at(12, 30))
+  expect not may_move_up(current, at(13), at(12, 25))
+  expect may_move_up(current, at(13), at(12, 50), :club)
+  expect not may_move_up(current, at(13), at(12, 45), :club)
+  expect may_move_up(current, at(12, 20), each(at(12, 20), at(12, 25)))
+  expect not may_move_up(current, at(12, 20), at(12, 15))
 }
 
 // An hour at home ends the 1st, and one at `place` begins the 3rd, with only an empty day

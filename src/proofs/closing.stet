@@ -45,12 +45,12 @@ proof fn one_more(day: Day, placed: [Lesson], now: Minute) {
     == teachable_before_last(day, earlier, now) + teachable_in(day.terms, gap)
 }
 
-proof fn stays_if_unmoved(day: Day, required: Terms, placed: [Lesson], now: Minute) {
-  require is_allowed(day, required, placed, placed.size, now)
+proof fn stays_if_unmoved(day: Day, current: Terms, placed: [Lesson], now: Minute) {
+  require is_allowed(day, current, placed, placed.size, now)
   claim moves(day, day.lessons[..placed.size]) == 0
   claim if moves(day, placed) == 0 { placed == day.lessons[..placed.size] }
 
   if placed.size > 0 {
-    stays_if_unmoved(day, required, placed[..placed.size - 1], now)
+    stays_if_unmoved(day, current, placed[..placed.size - 1], now)
   }
 }
