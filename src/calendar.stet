@@ -34,7 +34,7 @@ pub fn find_weeks(state: State, dates: [Date]) -> List<Week> {
 }
 
 pub fn find_product(day: Day, minutes: Length) -> Product {
-  day.terms.lessons.first_where(lesson => lesson.minutes == minutes)
+  day.terms.lessons.first_where(product => product.minutes == minutes)
     else fail error.bad_request("there are no lessons of that length", code: "no_such_length")
 }
 

@@ -126,10 +126,10 @@ fn gap_views(local: Zone, day: Day, now: Minute) -> List<GapView> {
     from: timestamp(local, gap.start()),
     until: timestamp(local, gap.end()),
     teachable_minutes: packings.teachable(gap),
-    fits: day.terms.lessons.map(lesson => FitView {
-      minutes: lesson.minutes,
-      home: gap.count_fitting(day.terms, lesson.minutes, :home),
-      club: gap.count_fitting(day.terms, lesson.minutes, :club),
+    fits: day.terms.lessons.map(product => FitView {
+      minutes: product.minutes,
+      home: gap.count_fitting(day.terms, product.minutes, :home),
+      club: gap.count_fitting(day.terms, product.minutes, :club),
     }),
   })
 }

@@ -30,9 +30,9 @@ pub fn teachable(terms: Terms, booked: [Slot], from: Int, until: Int) -> Int {
   // Each lesson that could be added, and the most that could be taught by the time it ends.
   var possible = List<(Slot, Int)>()
   for start in from..until by 5 {
-    for lesson in terms.lessons {
+    for product in terms.lessons {
       for place in Place.all {
-        new = Slot { start, minutes: lesson.minutes, place }
+        new = Slot { start, minutes: product.minutes, place }
         if start + new.minutes > until or not is_free(terms, booked, new) { continue }
         var earlier = 0
         for (other, total) in possible {

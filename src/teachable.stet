@@ -26,12 +26,12 @@ pub fn Packings.new(terms: Terms, longest: Int) -> Packings {
     invariant most.size == room and every less, minutes in most { minutes == most_in(terms, less) }
 
     var best = 0
-    for done, lesson in terms.lessons {
+    for done, product in terms.lessons {
       invariant best == most_ending_with(terms, room, done)
 
-      if lesson.minutes > room { continue }
-      rest = room - lesson.minutes - terms.break_minutes
-      best = max(best, lesson.minutes + (if rest > 0 { most[rest] } else { 0 }))
+      if product.minutes > room { continue }
+      rest = room - product.minutes - terms.break_minutes
+      best = max(best, product.minutes + (if rest > 0 { most[rest] } else { 0 }))
     }
 
     most.push(best)

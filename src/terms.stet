@@ -9,6 +9,7 @@ pub type Length = Int where 15 <= it <= 480 and it % step == 0
 pub type Pause = Int where 0 <= it <= 240 and it % step == 0
 pub type Cents = Int where 0 <= it <= 1_000_000_000
 
+// A length of lesson that the coach sells, and its full price.
 pub data Product { minutes: Length, price_cents: Cents }
 
 type Products = List<Product>
@@ -34,7 +35,7 @@ type Shifts = List<Shift>
   where Set.of(it.map(shift => shift.minutes)).size == it.size, "must each be of a different size"
 
 pub data Terms {
-  lessons: Products,
+  lessons: Products,     // The API and the saved data call the products this.
   break_minutes: Pause,  // The coach's rest between any two lessons.
   trip_minutes: Pause,   // The time between home and the club, in either direction.
   lead_hours: Hours,     // How long before its start a lesson has to be booked.

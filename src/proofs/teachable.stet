@@ -54,7 +54,7 @@ spec fn fill(terms: Terms, gap: Gap, slots: [Slot]) -> Bool {
 
 spec fn are_sold(terms: Terms, slots: [Slot]) -> Bool {
   every slot in slots {
-    any lesson in terms.lessons { lesson.minutes == slot.minutes }
+    any product in terms.lessons { product.minutes == slot.minutes }
   }
 }
 
@@ -119,13 +119,13 @@ spec fn mix(terms: Terms, start: Int, end: Int, place: Place) -> [Slot] {
   decreases max(end - start, 0)
 
   room = end - start
-  lesson = terms.lessons.first_where(lesson => {
-    lesson.minutes <= room and most_with(terms, room, lesson.minutes) == most_in(terms, room)
+  product = terms.lessons.first_where(product => {
+    product.minutes <= room and most_with(terms, room, product.minutes) == most_in(terms, room)
   }) else return []
 
   minute = Minute.of(start) else return []
-  slot = Slot { start: minute, minutes: lesson.minutes, place }
-  [slot] + mix(terms, start + lesson.minutes + terms.break_minutes, end, place)
+  slot = Slot { start: minute, minutes: product.minutes, place }
+  [slot] + mix(terms, start + product.minutes + terms.break_minutes, end, place)
 }
 
 proof fn mix_is_best(terms: Terms, start: Int, end: Int, place: Place) {
