@@ -9,8 +9,8 @@ import ./access
 import ./booking
 import ./calendar
 import ./canceling
+import ./discounts { Discount, lesson_discounts }
 import ./gaps { Place, Slot }
-import ./leeway { discounted, leeway_for }
 import ./lesson_view { LessonView, lesson_view }
 import ./local_time { coach_zone, timestamp }
 import ./minutes { minute_of, on_step }
@@ -32,10 +32,9 @@ data OfferView is Json {
   start: Text,
   teachable_minutes_left: Int,
   wasted_minutes: Int,
-  discounts: List<DiscountView>,
+  discounts: List<Discount>,
 }
 
-pub data DiscountView is Json { shift_minutes: Int, price_cents: Int }
 data OffersView is Json { price_cents: Int, offers: List<OfferView> }
 
 fn list_offers(
@@ -54,12 +53,7 @@ fn list_offers(
         start: timestamp(local, offer.start),
         teachable_minutes_left: offer.teachable_left,
         wasted_minutes: offer.wasted,
-        discounts: day.terms.shifts
-          .filter(shift => leeway_for(offer.start, shift, day.terms.notice_hours, now) is not none)
-          .map(shift => DiscountView {
-            shift_minutes: shift.minutes,
-            price_cents: discounted(price_cents, shift),
-          }),
+        discounts: lesson_discounts(day.terms, price_cents, offer.start, now),
       }),
     }
   })

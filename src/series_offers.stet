@@ -1,4 +1,5 @@
 // Which times a student may book for every week of a series.
+import time { Date }
 import zone { Zone }
 import ./day { is_for_sale }
 import ./gaps { Place, Slot }
@@ -43,6 +44,11 @@ pub fn series_offers(
   all
     .filter(choice => choice.wasted == best.wasted or choice.is_offered_by_each)
     .sorted_by(choice => (choice.wasted, choice.time))
+}
+
+// The dates on which no start has room for the lesson.
+pub fn full_dates(weeks: [Week], minutes: Length, place: Place, now: Minute) -> List<Date> {
+  weeks.filter(week => choices(week.day, minutes, place, now).is_empty()).map(week => week.date)
 }
 
 // Every time that has room in all of the weeks.

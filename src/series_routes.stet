@@ -2,24 +2,21 @@
 import error
 import json { Json }
 import time { Date, TimeOfDay }
-import zone { Zone }
 import server/http { Created, Reply, Request, Response, SignedIn }
 import server/verbs { Verbs }
 import ./access
 import ./booking
 import ./calendar
+import ./discounts { Discount, series_discounts }
 import ./gaps { Place }
-import ./leeway { discounted, leeway_for }
-import ./lesson_routes { DiscountView }
 import ./lesson_view { LessonView, lesson_view }
-import ./local_time { ClockTime, clock_text, clock_time, coach_zone, start_at }
-import ./minutes { Minute, minute_of }
-import ./offers { choices }
+import ./local_time { clock_text, clock_time, coach_zone }
+import ./minutes { minute_of }
 import ./series { Order }
-import ./series_offers { series_offers }
+import ./series_offers { full_dates, series_offers }
 import ./state { database }
-import ./terms { Cents, Length, ShiftMinutes }
-import ./weeks { Week, WeekCount, wanted_dates }
+import ./terms { Length, ShiftMinutes }
+import ./weeks { WeekCount, wanted_dates }
 
 pub fn add_routes(edit router: http.Router<Text>) {
   router.read("GET /weeks/:date/offers", list_offers)
@@ -28,7 +25,7 @@ pub fn add_routes(edit router: http.Router<Text>) {
 
 data SeriesWanted is http.Query { weeks: WeekCount, minutes: Length, place: Place, skip: Text = "" }
 
-data OfferView is Json { time: Text, wasted_minutes: Int, discounts: List<DiscountView> }
+data OfferView is Json { time: Text, wasted_minutes: Int, discounts: List<Discount> }
 
 data OffersView is Json {
   dates: List<Date>,
@@ -50,15 +47,13 @@ fn list_offers(
     prices = weeks.map(week => calendar.find_product(week.day, wanted.minutes).price_cents)
     OffersView {
       dates: weeks.map(week => week.date),
-      full: weeks
-        .filter(week => choices(week.day, wanted.minutes, wanted.place, now).is_empty())
-        .map(week => week.date),
+      full: full_dates(weeks, wanted.minutes, wanted.place, now),
       price_cents: prices.sum(price => Int(price)),
       offers: series_offers(local, weeks, wanted.minutes, wanted.place, now)
         .map(offer => OfferView {
           time: clock_text(offer.time),
           wasted_minutes: offer.wasted,
-          discounts: discounts(local, weeks, prices, offer.time, now),
+          discounts: series_discounts(local, weeks, prices, offer.time, now),
         }),
     }
   })
@@ -68,28 +63,6 @@ fn parse_dates(list: Str) -> List<Date> {
   if list.is_empty() { return [] }
   list.split(',').map(date => {
     Date.parse(date) else fail error.bad_request("skip has to be dates, separated by commas")
-  })
-}
-
-// The shifts that every week can still give at this time. `prices` are the weeks' full prices.
-fn discounts(
-  local: Zone,
-  weeks: [Week],
-  prices: [Cents],
-  time: ClockTime,
-  now: Minute,
-) -> List<DiscountView> {
-  starts = weeks.map(week => start_at(local, week.date, time) else panic("that time is on offer"))
-  weeks[0].day.terms.shifts.filter_map(first => {
-    var total = 0
-    for at, week in weeks {
-      terms = week.day.terms
-      shift = try terms.shifts.first_where(shift => shift.minutes == first.minutes)
-      if leeway_for(starts[at], shift, terms.notice_hours, now) is none { return none }
-      total += discounted(prices[at], shift)
-    }
-
-    DiscountView { shift_minutes: first.minutes, price_cents: total }
   })
 }
 
