@@ -1,14 +1,11 @@
-// Students choose, book and cancel their lessons.
-import error
+// Students choose, book and look up their lessons.
 import json { Json }
 import time { Date }
-import url
 import server/http { Created, Reply, Request, Response, SignedIn }
 import server/verbs { Verbs }
 import ./access
 import ./booking
 import ./calendar
-import ./canceling
 import ./discounts { Discount, lesson_discounts }
 import ./gaps { Place, Slot }
 import ./lesson_view { LessonView, lesson_view }
@@ -23,7 +20,6 @@ pub fn add_routes(edit router: http.Router<Text>) {
   router.write("POST /days/:date/lessons", create)
   router.read("GET /lessons", list)
   router.read("GET /lessons/:id", show)
-  router.write("POST /lessons/:id/cancel", cancel)
 }
 
 data LessonWanted is http.Query { minutes: Length, place: Place }
@@ -101,49 +97,4 @@ fn list(student: SignedIn<Text>, request: Request, wanted: LessonsWanted) -> Les
 fn show(caller: SignedIn<Text>, request: Request, id: Str) -> LessonView {
   local = coach_zone()
   database.read(request, state => lesson_view(local, state, access.viewer_for(caller), id))
-}
-
-// A query's Bool would take other spellings too, such as 1.
-type TrueOrFalse = Text where it == "true" or it == "false", "must be true or false"
-
-data CancelOptions is http.Query {
-  close_gaps: TrueOrFalse = "false",
-  and_later: TrueOrFalse = "false",
-}
-
-data EmptyObject is Json {}
-
-fn not_understood() -> error.Error {
-  error.bad_request(
-    "send no body, and put any options in the query, as ?and_later=true or ?close_gaps=true"
-  )
-}
-
-fn cancel(
-  caller: SignedIn<Text>,
-  request: Request,
-  id: Str,
-  query: http.Later<CancelOptions>,
-  body: http.Body,
-  as_object: http.Later<EmptyObject>,
-) -> Response {
-  // If another name or a body were ignored, the caller would think that all they asked was done.
-  params = url.parse_query(request.target().cut('?').1 else "")
-  if params.any(param => param.name is not "and_later" | "close_gaps") { fail not_understood() }
-  if not body.bytes.is_empty() {
-    _ = as_object.read() catch _ { fail not_understood() }
-  }
-
-  options = query.read()
-  local = coach_zone()
-  asks_to_close_gaps = options.close_gaps == "true"
-  database.write(request, caller, (state, tx) => {
-    if options.and_later == "true" {
-      canceling.stop_series(edit state, tx, id, asks_to_close_gaps)
-    } else {
-      canceling.cancel(edit state, tx, id, asks_to_close_gaps)
-    }
-
-    http.json_of(200, lesson_view(local, state, access.writer_for(tx), id))
-  })
 }

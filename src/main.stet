@@ -14,6 +14,7 @@ import server/saved_state
 import ./access
 import ./accounts
 import ./booking
+import ./cancel_routes
 import ./day_routes
 import ./join_code
 import ./lesson_routes
@@ -50,6 +51,7 @@ fn add_routes(edit router: http.Router<Text>) {
   terms_routes.add_routes(edit router)
   day_routes.add_routes(edit router)
   lesson_routes.add_routes(edit router)
+  cancel_routes.add_routes(edit router)
   move_routes.add_routes(edit router)
   series_routes.add_routes(edit router)
   router.health("/healthz", () => true)
