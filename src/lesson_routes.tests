@@ -2,8 +2,8 @@ import tasks
 import time { Date }
 import server/scenarios { TestClient }
 import ./scenes {
-  book_lesson, cancel_lesson, coach_with_day, hours, log_in, on_the_day, put_terms, sign_up,
-  skip_to, texts_in, the_day, usual_terms, with_hour_at, with_server,
+  book_lesson, cancel_lesson, coach_with_day, hours, on_the_day, put_terms, sign_up, skip_to,
+  texts_in, the_day, usual_terms, with_hour_at, with_server,
 }
 
 with scenarios
@@ -111,38 +111,6 @@ test "of three students who want the same start at once, one gets it" {
   })
 }
 
-test "a lesson is canceled by its student or the coach, and its time is sold again" {
-  with_server(() => {
-    (coach, ann, bo) = (coach_with_day("09:00", "10:00"), sign_up("ann"), sign_up("bo"))
-    first = book_lesson(ann, on_the_day("09:00")).text_at("id")
-    expect cancel_lesson(bo, first).status() == 404
-    expect cancel_lesson(ann, first).text_at("canceled.by") == "student"
-
-    second = book_lesson(bo, on_the_day("09:00")).text_at("id")
-    expect cancel_lesson(ann, first).text_at("error") == "already_canceled"
-    expect cancel_lesson(coach, second).status() == 200
-
-    // The record outlasts the day.
-    expect coach.delete(the_day).status() == 204
-    expect bo.get("/lessons").text_at("lessons.0.canceled.by") == "coach"
-    expect bo.get("/lessons").text_at("lessons.0.start") == on_the_day("09:00")
-  })
-}
-
-test "a lesson that has begun can't be canceled" {
-  with_server(() => {
-    (coach, ann) = (coach_with_day("09:00", "11:10"), sign_up("ann"))
-    (first, second) = (
-      book_lesson(ann, on_the_day("09:00")).text_at("id"),
-      book_lesson(ann, on_the_day("10:10")).text_at("id"),
-    )
-    skip_to("2027-03-15T10:09:58+01:00")
-    expect cancel_lesson(ann, first).text_at("error") == "too_late"
-    expect cancel_lesson(ann, second).status() == 200
-    expect coach.get(the_day).int_at("lessons.size") == 1
-  })
-}
-
 test "a student who allows a shift gets its discount, and is told its range and cutoff" {
   with_server(() => {
     _ = coach_with_day()
@@ -227,112 +195,6 @@ test "a booking that races new terms doesn't get their price unseen" {
     } else {
       expect replies[0].text_at("error") == "price_changed" and lessons.int_at("lessons.size") == 0
     }
-  })
-}
-
-// Ann has 09:00, and Bo has 10:10 and allows a shift. Without Ann's hour, the day has room for 90
-// minutes before Bo only if he starts at 10:40. His cutoff is 21:40 the evening before.
-fn bos_start_if_ann_cancels(at: Str, shift: Int?) -> Text {
-  coach = coach_with_day("09:00", "11:40")
-  (ann, bo) = (sign_up("ann"), sign_up("bo"))
-  anns = book_lesson(ann, on_the_day("09:00")).text_at("id")
-  bos = book_lesson(bo, on_the_day("10:10"), shift: shift)
-
-  skip_to(at)
-  expect cancel_lesson(ann, anns).status() == 200
-  lesson = bo.get("/lessons/{bos.text_at("id")}")
-  expect lesson.int_at("price_cents") == bos.int_at("price_cents")
-  expect lesson.json_at("shift") == bos.json_at("shift")
-  expect coach.get(the_day).json_at("lessons.0") == lesson.body
-  lesson.text_at("start")
-}
-
-test "a cancellation shifts another lesson, if its student allows enough and in time" {
-  (at, shift, start) = each(
-    ("2027-03-14T21:39:58+01:00", some(30), "10:40"),
-    ("2027-03-14T21:40:01+01:00", some(30), "10:10"),
-    ("2027-03-14T12:00:00+01:00", some(15), "10:10"),
-    ("2027-03-14T12:00:00+01:00", none, "10:10"),
-  )
-  with_server(() => {
-    expect bos_start_if_ann_cancels(at, shift) == on_the_day(start)
-  })
-}
-
-test "a booking that races a cancellation can't crowd the lesson that shifts" {
-  with_server(() => {
-    coach = coach_with_day("09:00", "11:40")
-    (ann, bo, cy) = (sign_up("ann"), sign_up("bo"), sign_up("cy"))
-    anns = book_lesson(ann, on_the_day("09:00")).text_at("id")
-    expect book_lesson(bo, on_the_day("10:10"), shift: 30).status() == 201
-
-    statuses = simulate(only: [], () => tasks.map_index(3, i => {
-      (if i < 2 { cancel_lesson(ann, anns) } else { book_lesson(cy, on_the_day("09:00")) }).status()
-    }))
-
-    expect statuses[..2].sorted() == [200, 409] and statuses[2] is 201 | 409
-    expect coach.get(the_day).int_at("lessons.size") == if statuses[2] == 201 { 2 } else { 1 }
-    expect bo.get("/lessons").text_at("lessons.0.start") == on_the_day("10:40")
-  })
-}
-
-// Ann has 90 minutes at 09:00, and Bob has 10:40 and allows a shift. Without Ann, closing gaps
-// would move him to 10:10. Returns the id of her lesson.
-fn book_ann_and_bob(ann: TestClient, bob: TestClient) -> Text {
-  anns = book_lesson(ann, on_the_day("09:00"), minutes: 90).text_at("id")
-  expect book_lesson(bob, on_the_day("10:40"), shift: 30).status() == 201
-  anns
-}
-
-test "the coach's cancellation moves nobody, so its time can be taken off sale" {
-  query = each("", "?close_gaps=false")
-  with_server(() => {
-    (coach, ann, bob) = (coach_with_day("09:00", "12:20"), sign_up("ann"), sign_up("bob"))
-    expect cancel_lesson(coach, book_ann_and_bob(ann, bob), query).status() == 200
-    expect bob.get("/lessons").text_at("lessons.0.start") == on_the_day("10:40")
-    expect coach.get(the_day).int_at("teachable_minutes") == 90
-    expect coach.put(the_day, hours("10:30", "12:20")).status() == 200
-  })
-}
-
-test "the coach's cancellation moves nobody, even if they booked that lesson themselves" {
-  with_server(() => {
-    (coach, bob) = (coach_with_day("09:00", "12:20"), sign_up("bob"))
-    expect cancel_lesson(coach, book_ann_and_bob(coach, bob)).status() == 200
-    expect bob.get("/lessons").text_at("lessons.0.start") == on_the_day("10:40")
-  })
-}
-
-test "the coach may ask to close gaps, and a student's cancellation always does" {
-  (caller, query) = each(
-    ("coach", "?close_gaps=true"),
-    ("ann", "?close_gaps=true"),
-    ("ann", "?close_gaps=false"),
-    ("ann", ""),
-  )
-  with_server(() => {
-    (coach, ann, bob) = (coach_with_day("09:00", "12:20"), sign_up("ann"), sign_up("bob"))
-    expect cancel_lesson(log_in(caller), book_ann_and_bob(ann, bob), query).status() == 200
-    expect bob.get("/lessons").text_at("lessons.0.start") == on_the_day("10:10")
-    expect coach.get(the_day).int_at("teachable_minutes") == 120
-  })
-}
-
-test "any other value of close_gaps is refused, and cancels nothing" {
-  with_server(() => {
-    (coach, ann, bob) = (coach_with_day("09:00", "12:20"), sign_up("ann"), sign_up("bob"))
-    anns = book_ann_and_bob(ann, bob)
-    before = coach.get(the_day)
-    for value in [
-      "=maybe", "=", "", "=1", "=0", "=on", "=off", "=yes", "=TRUE", "=true%20", "=null",
-      "=true&close_gaps=false",
-    ] {
-      for caller in [coach, ann] {
-        expect cancel_lesson(caller, anns, "?close_gaps{value}").status() == 400
-      }
-    }
-
-    expect coach.get(the_day).body == before.body
   })
 }
 

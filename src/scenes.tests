@@ -186,3 +186,17 @@ pub fn book_series(
   if dates is some(expected) { series = series.put("dates", copy expected) }
   student.post("{path}/lessons", series.finish())
 }
+
+// Each of the student's lessons by date: its time, or who canceled it.
+pub fn standing(student: TestClient) -> Text {
+  list = student.get("/lessons?from=2027-01-01")
+  List
+    .filled_by(list.int_at("lessons.size"), i => {
+      if list.json_at("lessons.{i}.canceled") != "null" {
+        return list.text_at("lessons.{i}.canceled.by")
+      }
+
+      copy list.text_at("lessons.{i}.start")[11..16]
+    })
+    .join(" ")
+}
