@@ -22,11 +22,12 @@ Hours and terms:
 - A date has one stretch of hours, which ends by 23:55. The coach can be at either place when it opens and closes, so there's no trip before the first lesson or after the last.
 - An opening or closing time that the clocks skip is refused, and one that they repeat means the first.
 - A refusal of several weeks' hours has its date at the start of `message`, and as `field`.
-- New terms apply from today. A day that keeps its old ones keeps them all, prices included, and can be shortened, but not lengthened.
+- The coach can shorten a day to any hours that hold its lessons and aren't over, whatever the terms have become.
 - Zones are told apart by name, so `Etc/UTC` isn't `UTC`. A day's hours are over once its closing time has passed, whether or not it has lessons. After a change of zone, past lessons are shown by the new clock.
 
 Booking:
-- A start is compared with the best one for the same length and place on the same day.
+- A day that isn't changed loses no offer until its opening time is too near to book.
+- A start's waste is compared with that of the best start for the same length and place on the same day.
 - The discount is earned by allowing a shift, whether or not the lesson moves. It isn't offered once the cutoff has passed. Each lesson's discounted price is rounded down, before a series' prices are added up.
 - A booking is refused for its price only if there's no other reason to refuse it. A `price_cents` of null says nothing.
 - A student can make 10,000 bookings, counting canceled ones. A series that would go past that is refused whole.
@@ -51,4 +52,4 @@ Accounts:
 - Without the join code, a sign-up is told nothing else, such as whether its name is taken. A new code affects only new sign-ups. An empty `JOIN_CODE` counts as too short, and not as unset.
 - A blocked student can't see or cancel their lessons, which can still be moved as they allowed. Their old sessions stay ended once they're unblocked. Unblocking a student who isn't blocked changes nothing.
 - After several wrong old passwords, further tries to change a password wait or get 429.
-- A forgotten password can't be reset, and an account can't be deleted.
+- A student's forgotten password can't be reset, and an account can't be deleted.

@@ -1,24 +1,18 @@
 # Chess Lessons Without Gaps
 
-A JSON service that books one chess coach's lessons so that the rest of each day stays sellable.
+This is a JSON service that books one chess coach's lessons so that the rest of each day stays sellable.
 
-For every start that has room, it works out how many minutes of lessons the day could still hold, allowing for breaks and for trips between home and the club. Students are offered the least wasteful starts, and more as the day nears. A student may allow a small shift in return for a discount. After a student cancels, the service uses those shifts to win back as much teachable time as it can, and the coach can use them by hand. A regular can book one time for a whole term.
+A day's *teachable time* is the most minutes of lessons that it could still sell, allowing for breaks and for trips between home and the club. A start's *waste* is what the day would lose of that, beyond the lesson's own minutes. Students are offered the least wasteful starts, and more as the day nears.
 
-## Running it
+A student may allow a small shift in return for a discount. After a student cancels, the service uses those shifts to win back teachable time, and the coach can use them by hand. A regular student can book one time for a whole term.
 
-Build it with `stet build`, and start it:
+## Booking a first lesson
 
-    COACH_NAME=coach COACH_PASSWORD='a long password' TIME_ZONE=Europe/Berlin tmp/main
+Build the service with `stet build`, and start it. This makes the coach's account, and lets students join if they have the code:
 
-The first two settings make the coach's account at the first start. After that, `COACH_PASSWORD` is ignored, and the password is changed by `POST /password`. `HOST` defaults to 127.0.0.1, `PORT` to 8080, and `DATA`, the folder for its data, to `data`.
+    COACH_NAME=coach COACH_PASSWORD='a long password' JOIN_CODE=knight-to-f3-club TIME_ZONE=Europe/Berlin tmp/main
 
-The data remembers its time zone, and uses it when `TIME_ZONE` is unset. For new data, that's UTC unless you set another. While any day's hours aren't over, another zone's name stops the service from starting, with a message that names both. Otherwise the new zone replaces the old. **Data from a version that didn't remember its zone takes the first `TIME_ZONE` that it's given,** and runs in UTC until then, so give it the right one when you upgrade.
-
-Set `JOIN_CODE` too, and give it to your students: joining then needs it. It has to have at least 12 characters, or the service won't start. Choose one that's hard to guess, since wrong tries aren't limited. **Without it, anyone who can reach the service may join.** One stranger could then book every open hour for free, or use a name that looks like a student's, and join again whenever you blocked them.
-
-To stop a student from booking, send their `name` to `POST /students/block`. **Change `JOIN_CODE` too, and restart,** or they can join again under another name. Their lessons stay until you cancel them.
-
-The coach sets the terms, and opens a day:
+In another shell, the coach sets the terms and opens a day:
 
 ```sh
 api=http://127.0.0.1:8080
@@ -39,10 +33,10 @@ curl -s -X PUT $api/terms -H "$coach" --json '{
 curl -s -X PUT $api/days/$day -H "$coach" --json '{"opens": "09:00", "closes": "11:40"}'
 ```
 
-A student is offered 09:00 and 10:40, the only starts that leave room for a 90-minute lesson, and books the first:
+Ann joins with the code. She is offered 09:00 and 10:40, the only starts that leave room for a 90-minute lesson, and books the first:
 
 ```sh
-ann=$(curl -s $api/join --json '{"name": "ann", "password": "another password"}' | token)
+ann=$(curl -s $api/join --json '{"name": "ann", "password": "another password", "code": "knight-to-f3-club"}' | token)
 offers=$(curl -s "$api/days/$day/offers?minutes=60&place=home" -H "$ann")
 echo "$offers"
 start=$(echo "$offers" | grep -o '"start":"[^"]*"' | head -1)
@@ -86,7 +80,7 @@ curl -s -X POST "$api/lessons/$ninth/cancel?and_later=true" -H "$ann"
 
 `weeks` is 1 to 52, and covers that many dates, seven days apart. A series leaves out those that aren't open, and those in `skip`. Skipping a date that isn't covered gets 400, and a series with no dates gets 404.
 
-The coach may open or close a date after a student has seen the offers. So send the offers' `dates` back with the booking. Unless they're just the series' dates, ignoring order and repeats, it gets 409 `dates_changed` and books nothing. That comes after every other refusal but `price_changed`. Null says nothing.
+The coach may open or close a date after a student has seen the offers. So send the offers' `dates` back with the booking. Unless they're just the series' dates, ignoring order and repeats, it gets 409 `dates_changed` and books nothing. That comes after every other refusal but `price_changed`. A `dates` of null is ignored.
 
 Times are those of the coach's clock, summer and winter. One that the clocks skip on any date has no room, and one that they repeat means the first. A time has to have room on every date, and not be too near to book. It's offered if no such time wastes less in total, or if every date offers it by itself. So a series may take a start that its day alone wouldn't offer yet.
 
@@ -104,6 +98,29 @@ Lengths, breaks, trips, shifts and opening hours are multiples of 5 minutes.
 | `shifts` | How far a student may let a lesson move either way, up to 60 minutes, and the discount for it |
 | `notice_hours` | A lesson's cutoff is this long before the earliest start that its student allowed |
 
+New terms apply from today, and never change a booked lesson's price, range or cutoff. A day *keeps its old terms* if the new ones would leave too little time between its lessons, or beside another day. It goes on with all of them, prices included, even once it's empty, until the coach sets the terms or its hours again and the new terms fit. Meanwhile it can be shortened, but not lengthened, and a booking on it can leave less than the current break and trip.
+
+## Looking after the service
+
+| Setting | Meaning |
+|-|-|
+| `COACH_NAME`, `COACH_PASSWORD` | The coach's account, which is made the first time that the service starts with that name |
+| `JOIN_CODE` | What a student needs in order to join. With fewer than 12 characters, the service won't start |
+| `TIME_ZONE` | The coach's time zone. If it's unset, the data's own is used, which for new data is UTC |
+| `HOST`, `PORT` | Where the service listens, by default 127.0.0.1 and 8080 |
+| `DATA` | The folder for its data, by default `data` |
+| `DATA_THERE` | If it's 1, the service refuses to start without its data. Set it after the first start, or a mistyped `DATA` starts an empty calendar |
+
+**Back up the data folder,** especially before an upgrade, since an older version may then refuse the data. One way is to stop the service and copy the folder. `GET /healthz` says that the service is up, but not whether anything can be saved.
+
+**Choose a join code that's hard to guess,** since wrong tries aren't limited. Without a code, anyone who can reach the service may join, and one stranger could book every open hour for free. Even with one, someone who has it can use a name that looks like a student's.
+
+**To stop a student from booking,** send their `name` to `POST /students/block`. Change `JOIN_CODE` too, and restart, or they can join again under another name. Their lessons stay until you cancel them.
+
+**Change the coach's password by `POST /password`,** since `COACH_PASSWORD` is ignored once the account exists. Starting with a new `COACH_NAME` makes a second coach, with `COACH_PASSWORD`, and the first stays. That's the only way back in after a forgotten password.
+
+**The data remembers its time zone.** While any day's hours aren't over, another zone's name stops the service from starting, with a message that names both. Otherwise the new zone replaces the old. Data from a version that didn't remember its zone takes the first `TIME_ZONE` that it's given, and runs in UTC until then, so give it the right one when you upgrade.
+
 ## Routes
 
 | Route | Who | What |
@@ -118,7 +135,7 @@ Lengths, breaks, trips, shifts and opening hours are multiples of 5 minutes.
 | `GET /days` | signed in | The open days from today, with their hours and terms |
 | `PUT /days/:date` | coach | Opens a day, or changes its hours. The last date is 9998-12-31, and a later one gets 400 `bad_hours` |
 | `DELETE /days/:date` | coach | Closes a day that has no lessons |
-| `GET /days/:date` | coach | Its lessons, and each gap's teachable time and count of lessons that fit |
+| `GET /days/:date` | coach | Its lessons, and each gap's teachable time and count of lessons that fit. A gap's `from` and `until` include the breaks and trips at its ends |
 | `GET /days/:date/offers?minutes=&place=` | signed in | The starts on offer, least wasteful first. The place is `home` or `club` |
 | `POST /days/:date/lessons` | signed in | Books `start`, `minutes` and `place`, with an optional `shift_minutes`. If it has `price_cents`, the price expected after any discount, any other price gets 409 `price_changed` |
 | `PUT /weeks/:date` | coach | Sets `opens` and `closes` for `weeks` dates, and returns the `days`. If any is refused, none changes, and the refusal is the earliest one's, with that date in its message |
@@ -126,93 +143,38 @@ Lengths, breaks, trips, shifts and opening hours are multiples of 5 minutes.
 | `POST /weeks/:date/lessons` | signed in | Books `weeks`, `time`, `minutes` and `place`, with an optional `skip` list, `shift_minutes`, expected `dates` and expected total `price_cents`. Returns the `series` id, the total and the `lessons`. Its refusals are a single booking's or 409 `dates_changed`, and refuse it all |
 | `GET /lessons` | signed in | The caller's lessons by date, from today or from `?from=DATE` |
 | `GET /lessons/:id` | its student, coach | The lesson as it stands now. Its `series` is null if it was booked singly |
-| `POST /lessons/:id/cancel` | its student, coach | Cancels it. A student's cancellation closes the day's gaps, and the coach's does only with `?close_gaps=true`. With `?and_later=true`, the later lessons of its series that still stand are canceled too, in the same way. For either, any value but `true` or `false` gets 400. So does any other name in the query, or any body but `{}`, and nothing is canceled |
+| `POST /lessons/:id/cancel` | its student, coach | Cancels it, until it starts. A student's cancellation closes the day's gaps, and the coach's does only with `?close_gaps=true`. With `?and_later=true`, the later lessons of its series that still stand are canceled too, in the same way. For either, any value but `true` or `false` gets 400. So does any other name in the query, or any body but `{}`, and nothing is canceled |
 | `POST /lessons/:id/move` | coach | Moves it to `start`, and returns it. A canceled lesson gets 409 `already_canceled`, and a move that can't be made gets 409 `cannot_move`, with the reason as its message |
-| `GET /healthz` | anyone | Whether the service is up |
+| `GET /healthz` | anyone | Says that the service is up |
 
 The two lists come in pages of 100: pass a reply's `next` as `?cursor=`. A refusal looks like `{"error": "not_offered", "message": "…"}`. A booking, a cancellation or a move that's sent again with the same `Idempotency-Key` header gets its first reply, for up to a day.
 
-## What's proved, and what isn't
+Only a cancellation refuses unknown names in its query, and the other routes ignore what they don't read. In particular, a series' booking takes `skip` in its body, and skips nothing if it's in the query.
 
-A day's *teachable time* is the most minutes of lessons that it could still sell. A start's *waste* is what the day would lose of that, beyond the lesson's own minutes. A day *keeps its old terms* if new ones would leave too little time between its lessons, or beside another day.
+## What's proved, and what's only tested
 
-Proved of the planning, for all inputs:
-- A day's lessons are always within its hours, with the break, and any trip, between them. That covers booking, canceling, moving, closing gaps and new terms. A day that kept its old terms goes by those.
-- A lesson fits in one of a day's gaps just if it has room and isn't too near to book. The `from` and `until` that a gap shows still include the breaks and trips at its ends.
-- The count of lessons of one length and place in a gap is exact: the day has room for that many there, and for no more.
-- Teachable time is exact, for a gap and for a day. Some mix of the lengths that are sold, in either place, fills that many minutes, and none fills more.
-- The offers are exactly the starts with room that waste the least, or only as much more as `releases` allows by then. The least wasteful come first. What each says it leaves and wastes is right, and a lesson that fits always has an offer. A day that isn't changed loses no offer until its opening time is too near to book.
-- Closing gaps keeps every lesson, and changes only the starts of those whose cutoff hasn't passed, within their ranges. It brings two of the day's lessons closer only if that leaves the break and trip of the current terms, even on a day that kept older ones.
-- No other such arrangement, with the lessons in the same order, has more teachable time, or as much with fewer or shorter moves. Nobody is moved unless that wins time.
+These are proved for all inputs:
+- **Breaks.** A day's lessons always lie within its hours, with that day's break and any trip between them. No move takes from the break and trip that the current terms require within a day.
+- **Counts.** A gap's count of lessons that fit is exact, and so is the teachable time of a gap and of a day.
+- **Offers.** The offers for a lesson or a series are exactly those described above, least wasteful first, and there's always one while something has room and isn't too near to book. Nothing else can be booked.
+- **Booking.** A new lesson is its student's, with the range, cutoff and price of the shift that they chose, and those never change. A series gets one lesson on each of its dates, at the chosen time. A student who says what price or dates they expect gets exactly those, and a refused booking changes nothing.
+- **Canceling.** Only a lesson's student or the coach can cancel it, and they can until it starts. A lesson stays in its day unless it's canceled. Stopping a series cancels that lesson and the series' later ones, and no other. The coach's cancellation moves nobody unless they ask.
+- **Moving.** A lesson moves only within its range and by its cutoff. Closing gaps keeps the lessons in order and wins the most teachable time that it can, with the fewest moves and then the shortest. Given the nearest lessons of other days, a move by hand of a lesson that isn't canceled is accepted just under the conditions above, and changes only that start.
+- **Access.** Only the coach sets terms and hours. Nobody signs up without passing the join code's check. Looking up a lesson shows a student nothing of anyone else's booking.
+- **The time zone.** The data never forgets its zone, and replaces it only once every day's hours are over.
 
-Proved of booking and canceling a single lesson:
-- A booking is refused just if its day isn't open, its length or shift isn't sold, its start isn't on offer, its shift's cutoff has passed, or it expects another price.
-- A student who says what they expect to pay is booked at exactly that price, or nothing changes.
-- The new lesson is the caller's, and has exactly the range, cutoff and price of the shift that was asked for. Without a shift, it's fixed and at full price.
-- A cancellation is accepted just from the lesson's student or the coach, once, and until the lesson starts. It takes the lesson out of its day.
-- When the coach cancels without asking to close gaps, every other lesson stays as it was. Any other cancellation closes that day's gaps, unless the day is too near another for the current break and trip.
-- Looking up a lesson by its id shows a student nothing from anyone else's booking record, not even whether there is one.
+The proofs trust sign-in, the machine's clock, the time zone's rules and the store. They begin after a request has been read and end before its reply is written, and they don't go back over data that was saved earlier. A request that they accept can still fail and save nothing, as on a full disk or after a panic.
 
-Proved of moving a lesson by hand:
-- The coach's move is accepted just if the lesson isn't canceled, and the start is the one that it has or meets the conditions under "Moving a lesson by hand". Finding its neighbors on other days is only tested.
-- The lesson then starts just when the coach asked. Nothing else changes about it, or about any other lesson, booking or day.
-- A refused move changes nothing.
+These aren't proved, but every change is checked, and refused if it breaks one:
+- Days' hours leave a break and a trip between them, by those days' own terms.
+- No move takes from the current break and trip beside another day's lesson.
+- A student makes at most 10,000 bookings, and no lesson joins a series that's already booked.
 
-Proved of a series:
-- Its dates are just those that are covered, open and not skipped.
-- Its offers are exactly the times that have room on every date, aren't too near to book, and either waste the least in total or are offered by every date. Their waste and their order are right. If some time has room on all of the dates and isn't too near, one is offered.
-- It's booked only at a time that's on offer, with a length and a shift that every date can give. If no total is expected, and no other dates, such a booking is accepted.
-- A student who says which dates they expect gets a lesson on each of those and on no other, or nothing changes.
-- A booking adds one lesson of the caller's on each of its dates, at the chosen time, with the range, cutoff and price of that day's terms. It changes no other lesson or day. Their prices add up to the total, and to any total that was expected. A refused booking changes nothing.
-- Each lesson is booked for the first moment at which the coach's clock shows the chosen time on its date, up to the year 9998.
-- Stopping a series at a lesson, with `and_later`, cancels that one and each later one that still stands, and no other. It's accepted just if each of them could be canceled by itself. Other lessons move only on those days, and not at all if it's the coach who stops it without asking to close gaps.
-
-Proved of setting hours:
-- When several weeks' hours are accepted, each of those dates has them, and no other date and no lesson changes.
-- The coach can shorten a day to any hours that hold its lessons and aren't over, whatever the terms have become. Times that the clocks skip, and dates after 9998-12-31, are refused before that.
-
-Proved of the time zone:
-- A new zone is refused just if the data has another and some day's hours aren't over. That changes nothing, and accepting it changes only the zone.
-
-Proved of joining:
-- No sign-up goes ahead unless the join code's check has passed in that request. While there's a code, only exactly that text passes.
-
-Proved for every route. All but the last are also checked whenever a change is saved:
-- A lesson moves only within its range and by its cutoff, and nothing else about it changes.
-- A move takes nothing from the break and trip that the current terms require between a day's lessons.
-- A lesson enters a day only with a new booking, and stays there until that booking is canceled, and no longer.
-- A new lesson's range, cutoff and price are ones that its day's terms give.
-- A booking belongs to the student who made it, its price never changes, and only they or the coach cancel it.
-- Only the coach sets terms and hours.
-- The data's time zone is never forgotten, and is replaced only once every day's hours are over.
-- A new lesson's start had room and wasn't too near to book. Unless it's in a series, its day offered it.
-
-Where the proofs stop:
-- They trust sign-in, the machine's clock, the time zone's rules and the store. The rules for every route are about changes, so they don't go back over rows that were saved earlier.
-- Where they say that a request is accepted, the store may still refuse to save it, as when the disk is full or a student has made 10,000 bookings.
-- They don't rule out a panic, which fails its request and saves nothing.
-- Their breaks and trips are those between the lessons of one day, except for a move by hand.
-- They begin after a request has been read, and end before its reply is written.
-
-Only checked at every change, which is refused if it fails:
-- Days leave time for a break and a trip between them, by those days' own terms. If both kept old terms, a booking can leave less than the current ones require.
-- No move, by hand or in closing gaps, takes from the break and trip that the current terms require beside another day's lesson.
-- A student makes at most 10,000 bookings.
-- No lesson joins a series that's already booked, so a series is one student's. The proof of when stopping is accepted relies on this.
-
-Only tested:
-- That each route passes on what was asked, and shows what was worked out. Generated plays compare the replies with a slow, plain model, while the terms and hours change.
-- Which refusal comes first, when a booking, a move, a sign-up or several weeks' hours have more than one.
-- That only the coach can move a lesson by hand, and the reason that's given for a refused move.
-- The `full` dates, price and discounts that are shown with a series' offers, and that a series is accepted at the right expected total.
-- That a cancellation with a body or a name that it doesn't know is refused.
-- That stopping a series closes each day's gaps as a single cancellation would.
-- That a refusal partway through setting hours or stopping a series saves nothing. The store sees to that.
-- Which days take new terms, which other hours are refused, which days are too near another to close gaps, and the last date.
-- That a day's hours are read, and all times are shown, by the coach's clock. Also that a series treats a time as missing from a date only if the clocks skip it, which the proofs of its offers take for granted.
-- That lists, offers, and refused bookings and cancellations don't show who has a lesson, or what they allowed and paid. Students can tell that a time is taken, and that a lesson has moved.
-- Which zone a start asks for, and that the service then runs in the one that's remembered.
-- Reading the join code from its setting and from a request, and that no reply or log line shows it.
-- Changing a password, and that it ends the account's sessions.
-- Blocking and unblocking, and that a blocked student books nothing, even by a request that was under way.
-- Behavior under races, crashes and disk faults.
+These are only tested:
+- Each route passes on what was asked and shows what was worked out, including discounts, `full` dates and times by the coach's clock. Generated plays compare the replies with a slow, plain model.
+- The right refusal comes first, only the coach moves a lesson by hand, and a cancellation refuses what it can't read.
+- The right days take new terms, the right hours are refused, and the right days are found too near another for their gaps to be closed. The nearest lessons of other days are found.
+- A series treats a time as missing from a date only if the clocks skip it, and stopping one closes gaps as single cancellations would.
+- Lists, offers and refusals don't show who has a lesson, or what they allowed and paid. Students can tell that a time is taken, and that a lesson has moved.
+- The settings are read as described, and the join code never appears in a reply or the log. A new password ends the account's sessions, and a blocked student books nothing.
+- A change is saved whole or not at all, even under races, crashes and disk faults.
